@@ -1,0 +1,38 @@
+// The commands that add to a store. Each returns the line to tell the user.
+import bytes
+import ./catalog { Core, Digest, Name }
+import ./metres { Distance }
+import ./samples
+import ./store { Store }
+
+pub fn seal(
+  store: Store,
+  name: Name,
+  hole: Name,
+  top: Distance,
+  length: Distance,
+  file: [u8],
+) -> Text {
+  require length > 0
+
+  index = samples.scan(file, length)
+  saved_index = bytes.encode(index)
+  core = Core {
+    name,
+    hole,
+    top,
+    length,
+    columns: index.columns,
+    sample_count: index.sample_count,
+    file: Digest.of(file),
+    index: Digest.of(saved_index),
+  }
+
+  store.change((edit catalog) => {
+    catalog.seal(core)
+    store.put(:measurements, file)
+    store.put(:index, saved_index)
+  })
+
+  "sealed {name} with {index.sample_count.with_noun("sample", "samples")}"
+}

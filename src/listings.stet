@@ -1,0 +1,28 @@
+// What a store holds, as CSV tables.
+import csv
+import ./catalog { Catalog }
+import ./metres { show }
+import ./store { Kind }
+
+pub fn row(cells: [Text]) -> Text {
+  var line = ""
+  csv.add_exact_row(edit line, cells, ',', line_ending: :lf)
+  line
+}
+
+pub fn cores(catalog: Catalog) -> Text {
+  var table = row(["core", "hole", "top", "length", "samples", "file"])
+  for core in catalog.cores {
+    file = Kind.measurements.file_name(core.file)
+    table += row([
+      core.name,
+      core.hole,
+      show(core.top),
+      show(core.length),
+      "{core.sample_count}",
+      file,
+    ])
+  }
+
+  table
+}

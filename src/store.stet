@@ -1,0 +1,94 @@
+// A store's files. The catalog is the only one that's ever replaced with other contents. The rest
+// are named by their digests, and are saved before the catalog that first mentions them, so saving
+// the catalog is the one step that commits a change.
+import bytes
+import file_trees
+import io
+import sha256
+import ./catalog { Catalog, Core, Digest, Refused }
+
+pub type Store { folder: Path }
+
+// A file that's missing, or isn't what was saved. `file` is relative to the store.
+pub data Damaged { file: Text }
+
+pub table Kind | folder: Str | extension: Str {
+  measurements | "cores"     | ".csv"
+  index        | "indexes"   | ""
+}
+
+const catalog_header = "splice catalog 1\n"
+const digest_size = 32
+
+pub fn Store.new(take folder: Path) -> Store { Store { folder } }
+
+// Makes an empty store, and leaves one that's already there as it is.
+pub fn Store.create(self) {
+  io.make_folders(@folder)
+  _lock = io.lock("{@folder}/")
+  if io.exists(@catalog_path()) {
+    _ = @catalog()
+    return
+  }
+
+  // A store that has lost its catalog mustn't start again, and reuse its version numbers.
+  if not io.list_names(@folder).all(name => file_trees.is_unfinished(name)) {
+    fail Refused { reason: "a new store needs an empty folder" }
+  }
+
+  io.save_new(@catalog_path(), encode_catalog(Catalog()))
+}
+
+// Needs no lock, since the catalog is replaced in one step, and what it mentions never changes.
+pub fn Store.catalog(self) -> Catalog {
+  saved = io.read(@catalog_path()) catch io.Error { reason: :missing, .. } { fail no_store() }
+
+  // Its writer may not have synced it yet. Nobody may be shown what a power cut could take back.
+  io.sync(@folder)
+  decode_catalog(saved) else fail Damaged { file: "catalog" }
+}
+
+// Every change goes through here. If `change` fails, the catalog stays as it was.
+pub fn Store.change<T: Owned, E>(self, change: fn(edit Catalog) -> T fails E) -> T {
+  _lock = io.lock("{@folder}/") catch io.Error { reason: :missing, .. } { fail no_store() }
+  earlier = @catalog()
+  var later = copy earlier
+  answer = change(edit later)
+  if not later.extends(earlier) { panic("a change may only add to the catalog") }
+  @save_catalog(later)
+  answer
+}
+
+fn no_store() -> Refused {
+  Refused { reason: "there's no store here. Make one with init" }
+}
+
+fn Store.catalog_path(self) -> Path { "{@folder}/catalog" }
+
+fn Store.save_catalog(self, catalog: Catalog) { io.save(@catalog_path(), encode_catalog(catalog)) }
+
+fn encode_catalog(catalog: Catalog) -> List<u8> {
+  body = bytes.encode(catalog)
+  concat([catalog_header, sha256.sha256(body), body])
+}
+
+fn decode_catalog(saved: [u8]) -> Catalog? {
+  rest = try saved.strip_prefix(catalog_header)
+  body = try rest.slice(digest_size, rest.size)
+  if not rest.starts_with(sha256.sha256(body)) { return none }
+  bytes.try_decode<Catalog>(body)
+}
+
+// Returns a file's name relative to the store.
+pub fn Kind.file_name(self, digest: Digest) -> Text { "{@folder}/{digest.hex()}{@extension}" }
+
+fn Store.path(self, kind: Kind, digest: Digest) -> Path {
+  name = "{digest.hex()}{kind.extension}"
+  "{@folder}/{kind.folder}/{name}"
+}
+
+// If the file exists, this writes the same bytes again, which mends a damaged one.
+pub fn Store.put(self, kind: Kind, contents: [u8]) {
+  io.make_folders("{@folder}/{kind.folder}")
+  io.save(@path(kind, Digest.of(contents)), contents)
+}
