@@ -2,7 +2,8 @@
 import bytes { Bytes }
 import codec
 import sha256
-import ./metres { Distance }
+import ./metres { Distance, parse_distance, show }
+import ./ties { Conflict, CoreId, Point, Tie, find_conflict }
 
 // A request that the rules don't allow. Nothing was changed.
 pub data Refused { reason: Text }
@@ -34,17 +35,30 @@ pub data Core {
   index: Digest,
 } where length > 0
 
-// A core's position in `Catalog.cores`.
-pub type CoreId = Size
+// A point as people write it, such as A1@8.25.
+pub data NamedPoint { core: Name, offset: Distance }
 
-pub type Catalog { pub readonly cores: List<Core> = [] }
+pub NamedPoint is Shown, FromText {
+  misfit = "must be a core and an offset in metres, as in A1@8.25"
+
+  fn text(self) -> Text { "{@core}@{show(@offset)}" }
+
+  fn read(text: Str) -> NamedPoint? {
+    (core, offset) = text.cut('@')
+    NamedPoint { core: try Name.of(core), offset: try parse_distance(try offset) }
+  }
+}
+
+pub type Catalog { pub readonly cores: List<Core> = [], pub readonly ties: List<Tie> = [] }
 
 pub Catalog is Bytes { is_saved = true }
 
 pub fn Catalog.new() -> Catalog { Catalog {} }
 
 // Whether all that `earlier` records is still here, unchanged and in the same place.
-pub fn Catalog.extends(self, earlier: Catalog) -> Bool { begins_with(@cores, earlier.cores) }
+pub fn Catalog.extends(self, earlier: Catalog) -> Bool {
+  begins_with(@cores, earlier.cores) and begins_with(@ties, earlier.ties)
+}
 
 fn begins_with<T: Equal>(items: [T], start: [T]) -> Bool {
   start.size <= items.size and items[..start.size] == start
@@ -62,4 +76,44 @@ pub fn Catalog.seal(edit self, take core: Core) {
   }
 
   @cores.push(core)
+}
+
+pub fn Catalog.named(self, point: Point) -> NamedPoint {
+  NamedPoint { core: @cores[point.core].name, offset: point.offset }
+}
+
+fn Catalog.resolve(self, point: NamedPoint) -> Point {
+  core = @find_core(point.core) else fail Refused { reason: "there's no core {point.core}" }
+  length = @cores[core].length
+  if point.offset > length {
+    fail Refused { reason: "{point} is outside its core, which is {show(length)} m long" }
+  }
+
+  Point { core, offset: point.offset }
+}
+
+// Returns the tie's number. If the two points already have a tie, that's the one returned.
+pub fn Catalog.tie(edit self, first: NamedPoint, second: NamedPoint) -> Int {
+  (a, b) = (@resolve(first), @resolve(second))
+  if a == b { fail Refused { reason: "a tie needs two different points" } }
+
+  for tie in @ties {
+    if (tie.a, tie.b) == (a, b) or (tie.a, tie.b) == (b, a) { return tie.number }
+  }
+
+  if find_conflict(@ties, a, b) is some(conflict) { fail Refused { reason: @explain(conflict) } }
+
+  number = @ties.size + 1
+  @ties.push(Tie { number, a, b })
+  number
+}
+
+fn Catalog.explain(self, conflict: Conflict) -> Text {
+  order = "{@named(conflict.upper)} above {@named(conflict.lower)}"
+  numbers = conflict.tie_numbers.map(number => "{number}").join(", ")
+  match conflict.tie_numbers.size {
+    0 => "the tie would break the order of layers within a core, which has {order}"
+    1 => "the tie contradicts tie {numbers}, which puts {order}"
+    else => "the tie contradicts ties {numbers}, which put {order}"
+  }
 }

@@ -1,6 +1,6 @@
 // The commands that add to a store. Each returns the line to tell the user.
 import bytes
-import ./catalog { Core, Digest, Name }
+import ./catalog { Core, Digest, Name, NamedPoint }
 import ./metres { Distance }
 import ./samples
 import ./store { Store }
@@ -35,4 +35,9 @@ pub fn seal(
   })
 
   "sealed {name} with {index.sample_count.with_noun("sample", "samples")}"
+}
+
+pub fn tie(store: Store, a: NamedPoint, b: NamedPoint) -> Text {
+  number = store.change((edit catalog) => catalog.tie(a, b))
+  "tie {number}: {a} = {b}"
 }

@@ -26,3 +26,12 @@ pub fn cores(catalog: Catalog) -> Text {
 
   table
 }
+
+pub fn ties(catalog: Catalog) -> Text {
+  var table = row(["tie", "point", "same_layer_as"])
+  for tie in catalog.ties {
+    table += row(["{tie.number}", "{catalog.named(tie.a)}", "{catalog.named(tie.b)}"])
+  }
+
+  table
+}

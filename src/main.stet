@@ -2,7 +2,7 @@
 import cli
 import io
 import system
-import ./catalog { Name, Refused }
+import ./catalog { Name, NamedPoint, Refused }
 import ./commands
 import ./listings
 import ./metres { Distance }
@@ -16,7 +16,10 @@ data Options { store: cli.File, command: Command }
 type Command =
   | init                                          // make an empty store
   | seal(core: Name, file: cli.FileOrDash, Seal)  // add a core and its CSV file of measurements
-  | cores                                         // list the cores
+  // say that two points, such as A1@8.25, are one layer
+  | tie(point: NamedPoint, other: NamedPoint)
+  | cores  // list the cores
+  | ties   // list the ties
 
 data Seal {
   hole: Name,        // the hole that it came from
@@ -40,7 +43,9 @@ fn run(store: Store, command: Command) {
       contents = io.reader_or_stdin(file.path()).read_all()
       Console.print(commands.seal(store, core, hole, top, length, contents))
     }
+    :tie(a, b) => Console.print(commands.tie(store, a, b))
     :cores => print(listings.cores(store.catalog()))
+    :ties => print(listings.ties(store.catalog()))
   }
 }
 

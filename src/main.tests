@@ -89,16 +89,47 @@ test "only init makes a store, and only in an empty folder" with scenarios {
   })
 }
 
-const started: List<Str> = [seal_a1, seal_b1]
-const reads: List<Text> = ["s cores"]
-
-table Change | command: Str {
-  seal       | seal_a2
-  seal_other | "seal A2 b1.csv --hole A --top 10 --length 9"
+test "a tie is recorded once, whichever way round it's given" with scenarios {
+  with_store([seal_a1, seal_b1], () => {
+    expect output("tie A1@7.50 B1@3") == "tie 1: A1@7.5 = B1@3\n"
+    expect output("tie B1@3 A1@7.5") == "tie 1: B1@3 = A1@7.5\n"
+    expect output("tie B1@9 A1@9") == "tie 2: B1@9 = A1@9\n"
+    expect output("ties") == "tie,point,same_layer_as\n1,A1@7.5,B1@3\n2,B1@9,A1@9\n"
+  })
 }
 
+test "a refused tie is explained" with scenarios {
+  with_store([seal_a1, seal_b1, seal_a2, "tie A1@7 B1@2", "tie B1@8 A2@1"], () => {
+    expect_refusal("tie A1@8 B1@1", "the tie contradicts tie 1, which puts B1@1 above A1@8")
+    expect_refusal("tie A1@7 B1@3", "the tie contradicts tie 1, which puts A1@7 above B1@3")
+    expect_refusal("tie A2@2 A1@3", "the tie contradicts ties 1, 2, which put A1@3 above A2@2")
+    expect_refusal(
+      "tie A1@5 A1@4",
+      "the tie would break the order of layers within a core, which has A1@4 above A1@5",
+    )
+
+    expect_refusal("tie A1@4 A1@4", "a tie needs two different points")
+    expect_refusal("tie A1@4 C1@4", "there's no core C1")
+    expect_refusal("tie A1@9.1 B1@4", "A1@9.1 is outside its core, which is 9 m long")
+    expect run_command("s tie A1 B1@4").exit_code == 2
+  })
+}
+
+const started: List<Str> = [seal_a1, seal_b1]
+const reads: List<Text> = ["s cores", "s ties"]
+
+table Change   | command: Str {
+  seal         | seal_a2
+  seal_other   | "seal A2 b1.csv --hole A --top 10 --length 9"
+  tie          | "tie A1@6 B1@2"
+  crossing_tie | "tie A1@7 B1@1"
+}
+
+// Changes whose outcome depends on which of them comes first.
+const rivals: List<(Change, Change)> = [(:seal, :seal_other), (:tie, :crossing_tie)]
+
 test "two changes at once act as if one ran after the other" with scenarios {
-  (first, second) = (each(Change.all), each(Change.all))
+  (first, second) = rivals[each(0..rivals.size)]
   with_store(
     started,
     () => check_concurrent("s {first.command}", "s {second.command}", reads: reads),
