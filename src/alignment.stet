@@ -1,0 +1,157 @@
+// Derives each core's mapping from the ties.
+//
+// Tied points are merged into layers, and the sediment between two neighboring points of a core
+// becomes an interval, which may be stretched but not squeezed. Layers are then placed one at a
+// time, each at exactly one interval's length from a layer that's already placed. So the only
+// intervals that stretch are those that close a loop of ties whose lengths don't add up.
+import graph
+import ./catalog { Core }
+import ./mapping { Knot, Mapping }
+import ./metres { Distance, Metres }
+import ./ties { CoreId, Point, Points, Tie }
+
+type Layer = Size
+
+data Interval { upper: Layer, lower: Layer, length: Distance }
+
+type Layers {
+  of_point: List<Layer>,
+  intervals: List<List<Interval>>,  // those that begin or end at each layer
+}
+
+// The ties have to be consistent. The result has a mapping for each core, in the same order.
+pub fn align(cores: [Core], ties: [Tie]) -> List<Mapping> {
+  claim result.size == cores.size
+  claim every id, core in cores { result[id].length() == core.length }
+  claim every tie in ties {
+    result[tie.a.core].depth_at(tie.a.offset) == result[tie.b.core].depth_at(tie.b.offset)
+  }
+
+  mappings = propose(cores, ties)
+  if mappings.size != cores.size { panic("each core has a mapping") }
+  for id, core in cores {
+    if mappings[id].length() != core.length { panic("a mapping covers its whole core") }
+  }
+
+  for tie in ties {
+    if mappings[tie.a.core].depth_at(tie.a.offset) != mappings[tie.b.core].depth_at(tie.b.offset) {
+      panic("tied points have the same depth")
+    }
+  }
+
+  mappings
+}
+
+fn propose(cores: [Core], ties: [Tie]) -> List<Mapping> {
+  var ends = List<Point>()
+  for id, core in cores {
+    ends.extend([Point { core: id, offset: 0 }, Point { core: id, offset: core.length }])
+  }
+
+  points = Points.of(ties, ends)
+  layers = Layers.of(points, ties)
+  depths = place_groups(cores, points, layers)
+
+  var knots = List.filled(cores.size, List<Knot>())
+  for at, point in points.all {
+    knots[point.core].push(Knot { offset: point.offset, depth: depths[layers.of_point[at]] })
+  }
+
+  knots.map(line => Mapping.through(line) else panic("no interval is squeezed"))
+}
+
+// A layer has the number of one of its points, so some numbers go unused.
+fn Layers.of(points: Points, ties: [Tie]) -> Layers {
+  var tied = graph.UnionFind.new()
+  for tie in ties {
+    _ = tied.union(points.position(tie.a), points.position(tie.b))
+  }
+
+  of_point = List.filled_by(points.all.size, at => tied.find(at))
+
+  var intervals = List.filled(points.all.size, List<Interval>())
+  for at, point in points.all {
+    next = points.below(at) else continue
+    length = points.all[next].offset - point.offset
+    interval = Interval { upper: of_point[at], lower: of_point[next], length }
+    intervals[interval.upper].push(interval)
+    intervals[interval.lower].push(interval)
+  }
+
+  Layers { of_point, intervals }
+}
+
+// A group is the cores that ties connect. Nothing relates one group to another but the drilling,
+// so each begins where its shallowest core does, given the core above that one in its hole.
+fn place_groups(cores: [Core], points: Points, layers: Layers) -> Map<Layer, Metres> {
+  rough = layers.rough_depths()
+  var depths = Map<Layer, Metres>(), last_in_hole = Map<Text, CoreId>()
+  for id in List.filled_by(cores.size, id => CoreId(id)).sorted_by(id => cores[id].top) {
+    core = cores[id]
+    top_layer = layers.of_point[points.position(Point { core: id, offset: 0 })]
+    if not depths.has(top_layer) {
+      var start: Metres = core.top
+      if last_in_hole.get(core.hole) is some(above) {
+        bottom = points.position(Point { core: above, offset: cores[above].length })
+        start = depths[layers.of_point[bottom]] + coring_gap(cores[above], core)
+      }
+
+      group = layers.place_group(top_layer, rough)
+      highest = group.values().min() else panic("a group has its first layer")
+      for layer, depth in group { depths[layer] = start + depth - highest }
+    }
+
+    last_in_hole[core.hole] = id
+  }
+
+  depths
+}
+
+// Cores swell once they're up, so one may be longer than the drill advanced. But two cores of one
+// hole can't hold the same sediment, so they don't overlap.
+fn coring_gap(above: Core, below: Core) -> Metres { max(below.top - above.top - above.length, 0) }
+
+// Returns depths that squeeze no interval, but may stretch some for no reason.
+fn Layers.rough_depths(self) -> List<Metres> {
+  downward = graph.Graph.filled_by(@intervals.size, (edit edges, layer) => {
+    for interval in @intervals[layer] {
+      if interval.upper == layer { edges.add(interval.lower) }
+    }
+  })
+
+  deepest_first = downward.reverse_toposort() catch _ { panic("the ties are consistent") }
+  var depths = List.filled(@intervals.size, Metres(0))
+  for layer in deepest_first.reversed() {
+    for interval in @intervals[layer] {
+      depths[interval.lower] = max(depths[interval.lower], depths[interval.upper] + interval.length)
+    }
+  }
+
+  depths
+}
+
+// A depth for a layer that would leave one of its intervals unstretched. `room` is how far the
+// layers that aren't placed yet would have to move toward the others, from their rough depths.
+data Offer { is_upward: Bool, room: Metres, layer: Layer, depth: Metres }
+Offer is Ordered
+
+// Returns the depths of a group's layers, relative to `first`. Think of the unplaced layers as one
+// rigid body at their rough depths, which slides up, or else down, until an interval stops it.
+// Taking the offer with the least room is what keeps every other interval from being squeezed.
+fn Layers.place_group(self, first: Layer, rough: [Metres]) -> Map<Layer, Metres> {
+  var depths = Map<Layer, Metres>(), offers = Heap<Offer>()
+  offers.push(Offer { is_upward: false, room: 0, layer: first, depth: 0 }, (a, b) => a < b)
+  while offers.pop((a, b) => a < b) is some(taken) {
+    if depths.has(taken.layer) { continue }
+    depths[taken.layer] = taken.depth
+    for interval in @intervals[taken.layer] {
+      is_upward = interval.lower == taken.layer
+      layer = if is_upward { interval.upper } else { interval.lower }
+      depth = if is_upward { taken.depth - interval.length } else { taken.depth + interval.length }
+      room = if is_upward { depth - rough[layer] } else { rough[layer] - depth }
+      offers.push(Offer { is_upward, room, layer, depth }, (a, b) => a < b)
+    }
+  }
+
+  depths
+}

@@ -1,0 +1,44 @@
+// Small made-up drill sites, for other modules' tests. Their numbers are few, so they often meet.
+import ./catalog { Core, Digest }
+import ./metres { Distance }
+import ./ties { Point, Tie, find_conflict }
+
+pub fn core(hole: Str, top: Distance, length: Distance) -> Core {
+  digest = Digest { sum: [0; 32] }
+  Core { name: "c", hole, top, length, columns: [], sample_count: 0, file: digest, index: digest }
+}
+
+pub fn tie(core: Size, offset: Distance, other_core: Size, other_offset: Distance) -> Tie {
+  Tie { number: 0, a: Point { core, offset }, b: Point { core: other_core, offset: other_offset } }
+}
+
+pub type Hole = a | b | c
+pub type Top = Int where 0 <= it <= 20
+pub type Length = Int where 1 <= it <= 9
+pub data Drilled { hole: Hole, top: Top, length: Length }
+pub data Pick { core: u8, offset: u8 }
+pub data Site { drilled: List<Drilled>, picks: List<(Pick, Pick)> }
+
+pub fn Site.cores(self) -> List<Core> {
+  @drilled.first_items(8)
+    .map(each => core(each.hole.name, Distance(each.top), Distance(each.length)))
+}
+
+pub fn Site.point(self, pick: Pick) -> Point {
+  core = Int(pick.core) % min(@drilled.size, 8)
+  Point { core, offset: Distance(Int(pick.offset) % (@drilled[core].length + 1)) }
+}
+
+// The picks that would be accepted as ties.
+pub fn Site.ties(self) -> List<Tie> {
+  var ties = List<Tie>()
+  if @drilled.is_empty() { return ties }
+  for (first, second) in @picks {
+    (a, b) = (@point(first), @point(second))
+    if a != b and find_conflict(ties, a, b) is none {
+      ties.push(Tie { number: ties.size + 1, a, b })
+    }
+  }
+
+  ties
+}
