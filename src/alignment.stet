@@ -8,9 +8,7 @@ import graph
 import ./catalog { Core }
 import ./mapping { Knot, Mapping }
 import ./metres { Distance, Metres }
-import ./ties { CoreId, Point, Points, Tie }
-
-type Layer = Size
+import ./ties { CoreId, Layer, Point, Points, Tie }
 
 data Interval { upper: Layer, lower: Layer, length: Distance }
 
@@ -60,15 +58,8 @@ fn propose(cores: [Core], ties: [Tie]) -> List<Mapping> {
   knots.map(line => Mapping.through(line) else panic("no interval is squeezed"))
 }
 
-// A layer has the number of one of its points, so some numbers go unused.
 fn Layers.of(points: Points, ties: [Tie]) -> Layers {
-  var tied = graph.UnionFind.new()
-  for tie in ties {
-    _ = tied.union(points.position(tie.a), points.position(tie.b))
-  }
-
-  of_point = List.filled_by(points.all.size, at => tied.find(at))
-
+  of_point = points.layers(ties)
   var intervals = List.filled(points.all.size, List<Interval>())
   for at, point in points.all {
     next = points.below(at) else continue

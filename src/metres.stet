@@ -7,7 +7,9 @@ pub type Metres = Decimal(6)
 pub type Distance = Metres where 0 <= it <= 100_000
 
 // A depth on the spliced scale, which grows past the drilled depth as cores shift and stretch.
-pub type Depth = Metres where 0 <= it <= 1_000_000_000_000
+pub type Depth = Metres where 0 <= it <= end_of_scale
+
+pub const end_of_scale: Metres = 1_000_000_000_000
 
 pub fn parse_distance(text: Str) -> Distance? { Distance.of(try Metres.read(text)) }
 

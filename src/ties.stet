@@ -33,6 +33,17 @@ pub fn Points.below(self, at: Size) -> Size? {
   if at + 1 < @all.size and @all[at + 1].core == @all[at].core { at + 1 } else { none }
 }
 
+// Points that are tied, directly or through others, are one layer. It's known by the position of
+// one of them.
+pub type Layer = Size
+
+// Returns each point's layer.
+pub fn Points.layers(self, ties: [Tie]) -> List<Layer> {
+  var tied = graph.UnionFind.new()
+  for tie in ties { _ = tied.union(@position(tie.a), @position(tie.b)) }
+  List.filled_by(@all.size, at => tied.find(at))
+}
+
 // One point is above another if it can reach it by crossing ties and going down cores, with at
 // least one step down. `earlier` has to be consistent, so that no point is above itself.
 pub fn find_conflict(earlier: [Tie], a: Point, b: Point) -> Conflict? {

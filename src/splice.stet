@@ -1,0 +1,90 @@
+// The splice: which core to read at each depth.
+import bytes { Bytes }
+import ./mapping { Mapping }
+import ./metres { Depth, end_of_scale }
+import ./routes { Routes }
+import ./ties { CoreId, Tie }
+
+// The depths from `top` up to, but not including, `bottom`. One with no core is a gap.
+pub data Span {
+  top: Depth,
+  bottom: Depth,
+  core: CoreId?,
+  starts_at_tie: Bool = false,  // whether a tie joins it to the span above
+} where top < bottom
+
+// The spans cover the whole scale, so the last is the gap below the deepest core.
+pub type Splice { pub readonly spans: List<Span> }
+  claim @spans.size > 0 and @spans[0].top == 0 and @spans[@spans.size - 1].bottom == end_of_scale
+  claim every i in 1..@spans.size { @spans[i - 1].bottom == @spans[i].top }
+
+pub Splice is Bytes
+
+// A piece lies within its core, and a gap has no sediment from any core.
+spec fn is_honest(span: Span, mappings: [Mapping]) -> Bool {
+  if span.core is some(id) {
+    id < mappings.size and mappings[id].top() <= span.top and span.bottom <= mappings[id].bottom()
+  } else {
+    every mapping in mappings { mapping.bottom() <= span.top or span.bottom <= mapping.top() }
+  }
+}
+
+pub fn Splice.derive(mappings: [Mapping], ties: [Tie]) -> Splice {
+  claim every span in result.spans { is_honest(span, mappings) }
+
+  routes = Routes.of(mappings, ties)
+  var spans: List<Span> = [next_span(mappings, routes, 0, none)]
+  loop {
+    above = spans[spans.size - 1]
+    if above.bottom == end_of_scale { return Splice { spans } }
+    spans.push(next_span(mappings, routes, above.bottom, above.core))
+  }
+}
+
+fn next_span(mappings: [Mapping], routes: Routes, top: Depth, above: CoreId?) -> Span {
+  require top < end_of_scale
+  claim result.top == top and is_honest(result, mappings)
+
+  var candidates = List<Span>(), gap_bottom: Depth = end_of_scale
+  for id, mapping in mappings {
+    if mapping.top() > top {
+      gap_bottom = min(gap_bottom, mapping.top())
+    } else if mapping.bottom() > top {
+      bottom = min(routes.exit_below(id, top) else end_of_scale, mapping.bottom())
+      starts_at_tie = above is some(previous) and routes.are_tied_at(previous, id, top)
+      candidates.push(Span { top, bottom, core: id, starts_at_tie })
+    }
+  }
+
+  candidates.max_by(piece => preference(piece, routes))
+    else Span { top, bottom: gap_bottom, core: none }
+}
+
+// A core that's tied on is best, and next one that's tied to anything. Then comes the one whose
+// ties lead deepest, and last the one that was sealed first.
+fn preference(piece: Span, routes: Routes) -> (Bool, Bool, Depth, Int) {
+  core = piece.core else panic("a candidate has a core")
+  (piece.starts_at_tie, routes.has_ties(core), routes.reach_below(core, piece.top), -core)
+}
+
+// Where the deepest core ends.
+pub fn Splice.bottom(self) -> Depth {
+  @spans.last_where(span => span.core is not none)?.bottom else 0
+}
+
+// Each depth is in exactly one span.
+pub proof fn has_one_source(splice: Splice, depth: Depth) {
+  require depth < end_of_scale
+  claim splice.spans.count(span => span.top <= depth < span.bottom) == 1
+
+  count_in_first(splice, depth, splice.spans.size)
+}
+
+proof fn count_in_first(splice: Splice, depth: Depth, n: Int) {
+  require 1 <= n <= splice.spans.size
+  claim splice.spans[..n].count(span => span.top <= depth < span.bottom)
+    == if depth < splice.spans[n - 1].bottom { 1 } else { 0 }
+  decreases n
+
+  if n > 1 { count_in_first(splice, depth, n - 1) }
+}
