@@ -49,7 +49,14 @@ pub NamedPoint is Shown, FromText {
   }
 }
 
-pub type Catalog { pub readonly cores: List<Core> = [], pub readonly ties: List<Tie> = [] }
+pub data Version { manifest: Digest, core_count: Size, tie_count: Size }
+
+// Ties and versions are numbered from 1.
+pub type Catalog {
+  pub readonly cores: List<Core> = [],
+  pub readonly ties: List<Tie> = [],
+  pub readonly versions: List<Version> = [],
+}
 
 pub Catalog is Bytes { is_saved = true }
 
@@ -57,7 +64,9 @@ pub fn Catalog.new() -> Catalog { Catalog {} }
 
 // Whether all that `earlier` records is still here, unchanged and in the same place.
 pub fn Catalog.extends(self, earlier: Catalog) -> Bool {
-  begins_with(@cores, earlier.cores) and begins_with(@ties, earlier.ties)
+  begins_with(@cores, earlier.cores)
+    and begins_with(@ties, earlier.ties)
+    and begins_with(@versions, earlier.versions)
 }
 
 fn begins_with<T: Equal>(items: [T], start: [T]) -> Bool {
@@ -116,4 +125,22 @@ fn Catalog.explain(self, conflict: Conflict) -> Text {
     1 => "the tie contradicts tie {numbers}, which puts {order}"
     else => "the tie contradicts ties {numbers}, which put {order}"
   }
+}
+
+// Returns the version's number, which is the latest one's if nothing has changed since.
+pub fn Catalog.publish(edit self, version: Version) -> Int {
+  if @versions.last() != version { @versions.push(version) }
+  @versions.size
+}
+
+// Returns the latest version if there's no number.
+pub fn Catalog.version(self, number: Int?) -> Version {
+  if @versions.is_empty() { fail Refused { reason: "no version has been published yet" } }
+
+  wanted = number else @versions.size
+  if not 1 <= wanted <= @versions.size {
+    fail Refused { reason: "there's no version {wanted}. The latest is {@versions.size}" }
+  }
+
+  @versions[wanted - 1]
 }

@@ -1,6 +1,7 @@
 // The commands that add to a store. Each returns the line to tell the user.
 import bytes
-import ./catalog { Core, Digest, Name, NamedPoint }
+import ./catalog { Core, Digest, Name, NamedPoint, Version }
+import ./manifest { Manifest }
 import ./metres { Distance }
 import ./samples
 import ./store { Store }
@@ -40,4 +41,19 @@ pub fn seal(
 pub fn tie(store: Store, a: NamedPoint, b: NamedPoint) -> Text {
   number = store.change((edit catalog) => catalog.tie(a, b))
   "tie {number}: {a} = {b}"
+}
+
+pub fn publish(store: Store) -> Text {
+  number = store.change((edit catalog) => {
+    manifest = Manifest.derive(catalog.cores, catalog.ties)
+    saved = bytes.encode(manifest)
+    store.put(:manifest, saved)
+    catalog.publish(Version {
+      manifest: Digest.of(saved),
+      core_count: manifest.cores.size,
+      tie_count: manifest.ties.size,
+    })
+  })
+
+  "published version {number}"
 }

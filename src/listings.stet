@@ -1,6 +1,7 @@
 // What a store holds, as CSV tables.
 import csv
 import ./catalog { Catalog }
+import ./manifest { Manifest }
 import ./metres { show }
 import ./store { Kind }
 
@@ -31,6 +32,26 @@ pub fn ties(catalog: Catalog) -> Text {
   var table = row(["tie", "point", "same_layer_as"])
   for tie in catalog.ties {
     table += row(["{tie.number}", "{catalog.named(tie.a)}", "{catalog.named(tie.b)}"])
+  }
+
+  table
+}
+
+pub fn versions(catalog: Catalog) -> Text {
+  var table = row(["version", "cores", "ties"])
+  for at, version in catalog.versions {
+    table += row(["{at + 1}", "{version.core_count}", "{version.tie_count}"])
+  }
+
+  table
+}
+
+pub fn mappings(manifest: Manifest) -> Text {
+  var table = row(["core", "offset", "splice_depth"])
+  for id, core in manifest.cores {
+    for knot in manifest.mappings[id].knots {
+      table += row([core.name, show(knot.offset), show(knot.depth)])
+    }
   }
 
   table

@@ -18,14 +18,21 @@ type Command =
   | seal(core: Name, file: cli.FileOrDash, Seal)  // add a core and its CSV file of measurements
   // say that two points, such as A1@8.25, are one layer
   | tie(point: NamedPoint, other: NamedPoint)
-  | cores  // list the cores
-  | ties   // list the ties
+  | publish              // derive the mappings and the splice, as a new version
+  | cores                // list the cores
+  | ties                 // list the ties
+  | versions             // list the published versions
+  | mappings(Published)  // list the depth of each core's top, tied points and bottom
 
 data Seal {
   hole: Name,        // the hole that it came from
   top: Distance,     // the drilled depth of its top
   length: Distance,  // the length that was recovered
 } where length > 0, "--length must be more than 0"
+
+data Published {
+  version: Int?,  // the version to use, if not the latest
+}
 
 Options is cli.Cli { store as "STORE", command as "COMMAND" }
 
@@ -44,8 +51,11 @@ fn run(store: Store, command: Command) {
       Console.print(commands.seal(store, core, hole, top, length, contents))
     }
     :tie(a, b) => Console.print(commands.tie(store, a, b))
+    :publish => Console.print(commands.publish(store))
     :cores => print(listings.cores(store.catalog()))
     :ties => print(listings.ties(store.catalog()))
+    :versions => print(listings.versions(store.catalog()))
+    :mappings(Published { version }) => print(listings.mappings(store.published(version)))
   }
 }
 

@@ -115,18 +115,42 @@ test "a refused tie is explained" with scenarios {
   })
 }
 
+test "a version keeps its mappings when ties are added" with scenarios {
+  with_store([seal_a1, seal_b1], () => {
+    expect_refusal("mappings", "no version has been published yet")
+    expect output("publish") == "published version 1\n"
+    expect output("publish") == "published version 1\n"
+
+    untied = "core,offset,splice_depth\nA1,0,0\nA1,9,9\nB1,0,4\nB1,9,13\n"
+    _ = output("tie A1@7 B1@2")
+    expect output("mappings") == untied
+    expect output("publish") == "published version 2\n"
+    expect output("mappings")
+      == "core,offset,splice_depth\nA1,0,0\nA1,7,7\nA1,9,9\nB1,0,5\nB1,2,7\nB1,9,14\n"
+    expect output("mappings --version 1") == untied
+    expect output("versions") == "version,cores,ties\n1,2,0\n2,2,1\n"
+    expect_refusal("mappings --version 3", "there's no version 3. The latest is 2")
+    expect_refusal("mappings --version 0", "there's no version 0. The latest is 2")
+  })
+}
+
 const started: List<Str> = [seal_a1, seal_b1]
-const reads: List<Text> = ["s cores", "s ties"]
+const reads: List<Text> = ["s cores", "s ties", "s versions", "s mappings"]
 
 table Change   | command: Str {
   seal         | seal_a2
   seal_other   | "seal A2 b1.csv --hole A --top 10 --length 9"
   tie          | "tie A1@6 B1@2"
   crossing_tie | "tie A1@7 B1@1"
+  publish      | "publish"
 }
 
 // Changes whose outcome depends on which of them comes first.
-const rivals: List<(Change, Change)> = [(:seal, :seal_other), (:tie, :crossing_tie)]
+const rivals: List<(Change, Change)> = [
+  (:seal, :seal_other),
+  (:tie, :crossing_tie),
+  (:publish, :tie),
+]
 
 test "two changes at once act as if one ran after the other" with scenarios {
   (first, second) = rivals[each(0..rivals.size)]

@@ -5,7 +5,8 @@ import bytes
 import file_trees
 import io
 import sha256
-import ./catalog { Catalog, Core, Digest, Refused }
+import ./catalog { Catalog, Core, Digest, Refused, Version }
+import ./manifest { Manifest }
 
 pub type Store { folder: Path }
 
@@ -15,6 +16,7 @@ pub data Damaged { file: Text }
 pub table Kind | folder: Str | extension: Str {
   measurements | "cores"     | ".csv"
   index        | "indexes"   | ""
+  manifest     | "manifests" | ""
 }
 
 const catalog_header = "splice catalog 1\n"
@@ -91,4 +93,24 @@ fn Store.path(self, kind: Kind, digest: Digest) -> Path {
 pub fn Store.put(self, kind: Kind, contents: [u8]) {
   io.make_folders("{@folder}/{kind.folder}")
   io.save(@path(kind, Digest.of(contents)), contents)
+}
+
+fn damaged(kind: Kind, digest: Digest) -> Damaged { Damaged { file: kind.file_name(digest) } }
+
+// Returns the bytes that were put, or fails.
+fn Store.get(self, kind: Kind, digest: Digest) -> List<u8> {
+  contents = io.read(@path(kind, digest)) catch io.Error { reason: :missing, .. } {
+    fail damaged(kind, digest)
+  }
+
+  if Digest.of(contents) != digest { fail damaged(kind, digest) }
+  contents
+}
+
+// Returns the latest version if there's no number.
+pub fn Store.published(self, number: Int?) -> Manifest { @manifest(@catalog().version(number)) }
+
+pub fn Store.manifest(self, version: Version) -> Manifest {
+  bytes.try_decode<Manifest>(@get(:manifest, version.manifest))
+    else fail damaged(:manifest, version.manifest)
 }
