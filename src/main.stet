@@ -5,7 +5,8 @@ import system
 import ./catalog { Name, NamedPoint, Refused }
 import ./commands
 import ./listings
-import ./metres { Distance }
+import ./metres { Depth, Distance }
+import ./queries
 import ./samples { InvalidFile }
 import ./store { Damaged, Store }
 
@@ -19,6 +20,7 @@ type Command =
   // say that two points, such as A1@8.25, are one layer
   | tie(point: NamedPoint, other: NamedPoint)
   | publish              // derive the mappings and the splice, as a new version
+  | locate(Query)        // list the pieces and gaps in a range, and their bytes
   | cores                // list the cores
   | ties                 // list the ties
   | versions             // list the published versions
@@ -34,11 +36,19 @@ data Published {
   version: Int?,  // the version to use, if not the latest
 }
 
+data Query {
+  version: Int?,    // the version to use, if not the latest
+  from: Depth = 0,  // the first spliced depth
+  to: Depth?,       // the spliced depth to stop above, if not the bottom of the record
+} where from <= (to else from), "--from is deeper than --to"
+
 Options is cli.Cli { store as "STORE", command as "COMMAND" }
 
 Seal is cli.Cli {
   hole as "--hole NAME", top as "--top METRES", length as "--length METRES"
 }
+
+Query is cli.Cli { from as "--from METRES", to as "--to METRES" }
 
 const refused: u8 = 1
 const file_trouble: u8 = 3
@@ -52,6 +62,10 @@ fn run(store: Store, command: Command) {
     }
     :tie(a, b) => Console.print(commands.tie(store, a, b))
     :publish => Console.print(commands.publish(store))
+    :locate(Query { version, from, to }) => {
+      manifest = store.published(version)
+      io.with_stdout(add => queries.locate(store, manifest, from, to, add))
+    }
     :cores => print(listings.cores(store.catalog()))
     :ties => print(listings.ties(store.catalog()))
     :versions => print(listings.versions(store.catalog()))

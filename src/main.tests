@@ -134,6 +134,31 @@ test "a version keeps its mappings when ties are added" with scenarios {
   })
 }
 
+const spliced: List<Str> = [seal_a1, seal_b1, seal_a2, "tie A1@7 B1@2", "tie B1@8 A2@1", "publish"]
+
+fn located(rows: [Str]) -> Text {
+  "kind,top,bottom,core,from_offset,to_offset,file,start_byte,end_byte\n"
+    + rows.map(row => "{row}\n").join("")
+}
+
+test "a range of depths translates into ranges of the files, and gaps" with scenarios {
+  with_store(spliced, () => {
+    expect output("locate") == located([
+      "piece,0,7,A1,0,7,{file_of(a1)},15,39",
+      "tie,7,13,B1,2,8,{file_of(b1)},21,48",
+      "tie,13,21,A2,1,9,{file_of(a2)},23,35",
+    ])
+    expect b1[21..48] == "\"gray, dark\",3\r\nblue,5.50\r\n"
+
+    expect output("locate --from 15 --to 30")
+      == located(["piece,15,21,A2,3,9,{file_of(a2)},23,35", "gap,21,30,,,,,,"])
+    expect output("locate --from 1 --to 2") == located(["piece,1,2,A1,1,2,{file_of(a1)},21,21"])
+    expect output("locate --from 5 --to 5") == located([])
+    expect output("locate --from 50") == located([])
+    expect run_command("s locate --from 6 --to 5").exit_code == 2
+  })
+}
+
 const started: List<Str> = [seal_a1, seal_b1]
 const reads: List<Text> = ["s cores", "s ties", "s versions", "s mappings"]
 

@@ -72,6 +72,47 @@ pub fn Splice.bottom(self) -> Depth {
   @spans.last_where(span => span.core is not none)?.bottom else 0
 }
 
+// Returns the spans between two depths, cut to fit.
+pub fn Splice.within(self, from: Depth, to: Depth) -> List<Span> {
+  // The answer accounts for the whole range and no more, with nothing twice.
+  claim result.is_empty() == (from >= to)
+  claim if from < to {
+    result[0].top == from and result[result.size - 1].bottom == to
+  }
+
+  claim every i in 1..result.size { result[i - 1].bottom == result[i].top }
+
+  // It agrees with the splice on where each depth comes from.
+  claim every part in result {
+    any span in @spans { is_part_of(part, span) }
+  }
+
+  var parts = List<Span>(), reached = from
+  for at, span in @spans {
+    invariant reached >= span_top(@spans, at) or reached >= to
+    invariant if parts.is_empty() {
+      reached == from
+    } else {
+      parts[0].top == from and parts[parts.size - 1].bottom == reached and from < reached <= to
+    }
+
+    bottom = min(span.bottom, to)
+    if reached < bottom {
+      starts_at_tie = span.starts_at_tie and reached == span.top
+      parts.push(Span { top: reached, bottom, core: span.core, starts_at_tie })
+      reached = bottom
+    }
+  }
+
+  parts
+}
+
+spec fn span_top(spans: [Span], at: Int) -> Depth { spans.get(at)?.top else end_of_scale }
+
+spec fn is_part_of(part: Span, span: Span) -> Bool {
+  part.core == span.core and span.top <= part.top and part.bottom <= span.bottom
+}
+
 // Each depth is in exactly one span.
 pub proof fn has_one_source(splice: Splice, depth: Depth) {
   require depth < end_of_scale

@@ -7,6 +7,7 @@ import io
 import sha256
 import ./catalog { Catalog, Core, Digest, Refused, Version }
 import ./manifest { Manifest }
+import ./samples { Block, Index }
 
 pub type Store { folder: Path }
 
@@ -113,4 +114,26 @@ pub fn Store.published(self, number: Int?) -> Manifest { @manifest(@catalog().ve
 pub fn Store.manifest(self, version: Version) -> Manifest {
   bytes.try_decode<Manifest>(@get(:manifest, version.manifest))
     else fail damaged(:manifest, version.manifest)
+}
+
+// A core's measurements, open for reading.
+pub type CoreFile { pub readonly index: Index, digest: Digest, file: io.File }
+
+pub fn Store.open(self, core: Core) -> CoreFile {
+  index = bytes.try_decode<Index>(@get(:index, core.index)) else fail damaged(:index, core.index)
+  file = io.open(@path(:measurements, core.file)) catch io.Error { reason: :missing, .. } {
+    fail damaged(:measurements, core.file)
+  }
+
+  CoreFile { index, digest: core.file, file }
+}
+
+// Returns the bytes that were sealed, or fails.
+pub fn CoreFile.load(self, block: Block) -> List<u8> {
+  claim if succeeds { block.matches(result) }
+
+  contents = @file.read_exact(block.bytes.start, block.bytes.end - block.bytes.start)
+    else fail damaged(:measurements, @digest)
+  if not block.matches(contents) { fail damaged(:measurements, @digest) }
+  contents
 }

@@ -1,0 +1,60 @@
+// Depth queries, which translate a range of spliced depths back into ranges of the sealed files.
+import io
+import ./listings { row }
+import ./manifest { Manifest }
+import ./metres { Depth, Distance, show }
+import ./samples { ByteRange }
+import ./splice { Span }
+import ./store { CoreFile, Kind, Store }
+import ./ties { CoreId }
+
+// Where the samples of one span are.
+type Piece { from_offset: Distance, to_offset: Distance, file: CoreFile, bytes: ByteRange }
+
+fn find_piece(store: Store, manifest: Manifest, core: CoreId, span: Span) -> Piece {
+  mapping = manifest.mappings[core]
+  (from_offset, to_offset) = (mapping.offset_at(span.top), mapping.offset_at(span.bottom))
+  file = store.open(manifest.cores[core])
+  bytes = file.index.byte_range(from_offset, to_offset, block => file.load(block))
+  Piece { from_offset, to_offset, file, bytes }
+}
+
+// With no `to`, the range runs to the bottom of the deepest core.
+fn spans_of(manifest: Manifest, from: Depth, to: Depth?) -> List<Span> {
+  manifest.splice.within(from, to else manifest.splice.bottom())
+}
+
+const locate_columns: List<Text> = [
+  "kind", "top", "bottom", "core", "from_offset", "to_offset", "file", "start_byte", "end_byte",
+]
+
+// Writes a row for each piece and each gap.
+pub fn locate(
+  store: Store,
+  manifest: Manifest,
+  from: Depth,
+  to: Depth?,
+  add: fn([u8]) fails io.Error,
+) {
+  add(row(locate_columns))
+  for span in spans_of(manifest, from, to) {
+    var cells: List<Text> = [kind_of(span), show(span.top), show(span.bottom)]
+    if span.core is some(id) {
+      core = manifest.cores[id]
+      piece = find_piece(store, manifest, id, span)
+      cells.extend([core.name, show(piece.from_offset), show(piece.to_offset)])
+      cells.extend([
+        Kind.measurements.file_name(core.file),
+        "{piece.bytes.start}",
+        "{piece.bytes.end}",
+      ])
+    }
+
+    cells.grow_to(locate_columns.size, "")
+    add(row(cells))
+  }
+}
+
+fn kind_of(span: Span) -> Text {
+  if span.core is none { "gap" } else if span.starts_at_tie { "tie" } else { "piece" }
+}
