@@ -5,7 +5,7 @@ import system
 import ./catalog { Name, NamedPoint, Refused }
 import ./commands
 import ./listings
-import ./metres { Depth, Distance }
+import ./metres { Depth, Distance, show }
 import ./queries
 import ./samples { InvalidFile }
 import ./store { Damaged, Store }
@@ -21,6 +21,7 @@ type Command =
   | tie(point: NamedPoint, other: NamedPoint)
   | publish              // derive the mappings and the splice, as a new version
   | locate(Query)        // list the pieces and gaps in a range, and their bytes
+  | read(Query)          // print the samples in a range, and report its gaps
   | cores                // list the cores
   | ties                 // list the ties
   | versions             // list the published versions
@@ -65,6 +66,12 @@ fn run(store: Store, command: Command) {
     :locate(Query { version, from, to }) => {
       manifest = store.published(version)
       io.with_stdout(add => queries.locate(store, manifest, from, to, add))
+    }
+    :read(Query { version, from, to }) => {
+      manifest = store.published(version)
+      io.with_stdout(add => queries.read_samples(store, manifest, from, to, add, gap => {
+        io.print_error("gap: no core covers {show(gap.top)} to {show(gap.bottom)} m")
+      }))
     }
     :cores => print(listings.cores(store.catalog()))
     :ties => print(listings.ties(store.catalog()))

@@ -159,6 +159,42 @@ test "a range of depths translates into ranges of the files, and gaps" with scen
   })
 }
 
+const header = "splice_depth,splice_core,offset,density,color\n"
+
+test "samples come out in order of depth, with their cells as they were written" with scenarios {
+  with_store(spliced, () => {
+    expect output("read")
+      == header
+        + "0,A1,0,1.1,\n2,A1,2,1.2,\n4,A1,4,1.3,\n6,A1,6,1.4,\n"
+        + "8,B1,3,,\"gray, dark\"\n10.5,B1,5.50,,blue\n"
+        + "15,A2,3,2.2,\n20,A2,8,2.3,\n"
+    expect output("read --from 4 --to 8") == header + "4,A1,4,1.3,\n6,A1,6,1.4,\n"
+    expect run_command("s read --from 20 --to 25") == CommandResult {
+      stdout: header + "20,A2,8,2.3,\n",
+      stderr: "gap: no core covers 21 to 25 m\n",
+    }
+  })
+}
+
+test "a stretch moves the samples of the next version only" with scenarios {
+  with_store(spliced, () => {
+    first = output("read")
+    _ = output("tie A1@5.5 B1@0")
+    _ = output("publish")
+    expect output("read --from 4 --to 9")
+      == header + "4,A1,4,1.3,\n6.166666,A1,6,1.4,\n8.5,B1,3,,\"gray, dark\"\n"
+    expect output("read --version 1") == first
+  })
+}
+
+test "a reader that goes away ends the tool with 141" with scenarios {
+  with_store(spliced, () => {
+    process = scenarios.start_command("s read")
+    process.close_output()
+    expect process.wait_for_exit(1m) == 141
+  })
+}
+
 const started: List<Str> = [seal_a1, seal_b1]
 const reads: List<Text> = ["s cores", "s ties", "s versions", "s mappings"]
 
@@ -192,4 +228,83 @@ test "whatever fails, a change is made in full or not at all" with scenarios {
 
 test "whatever fails, a store is made in full or not at all" with scenarios {
   with_machine(() => check_all_or_nothing("s init", reads: reads))
+}
+
+type Small = Int where 0 <= it <= 4
+
+type Step =
+  | seal(hole: Bool, top: Small, length: Small)
+  | tie(core: Small, offset: Small, other: Small, other_offset: Small)
+  | publish(from: Small, size: Small)
+
+// Cores are named by number, and have a sample every half metre.
+fn take_step(step: Step, edit core_count: Int) {
+  match step {
+    :seal(hole, top, length) => {
+      write_file(
+        "in.csv",
+        "offset\n" + List.filled_by(2 * length + 8, n => "{F64(n) / 2.0}\n").join(""),
+      )
+      _ = output("seal {core_count} in.csv --hole {hole} --top {3 * top} --length {length + 4}")
+      core_count += 1
+    }
+    :tie(core, offset, other, other_offset) => {
+      points = "{core % core_count}@{offset} {other % core_count}@{other_offset}"
+      result = run_command("s tie {points}")
+      expect result.exit_code == 0 or result.stderr.contains(" tie ")
+    }
+    :publish(_, _) => _ = output("publish")
+  }
+}
+
+fn rows_of(command: Str) -> List<List<Text>> {
+  output(command).lines()[1..].map(line => line.split(',').map(cell => Text(cell)))
+}
+
+fn micrometres(text: Str) -> Int {
+  (F64(text.to_float() else panic("it's a number")) * 1e6).round().to_int() else panic("it's small")
+}
+
+// The model: goes through every sample of every core, works out its depth from the listed mappings,
+// and keeps it if that's in the range, and in a piece of that core.
+fn expected_samples(from: Int, to: Int) -> List<(Int, Text, Int)> {
+  knots = rows_of("mappings").map(row => (row[0], micrometres(row[1]), micrometres(row[2])))
+  pieces = rows_of("locate").map(row => (row[3], micrometres(row[1]), micrometres(row[2])))
+  var expected = List<(Int, Text, Int)>()
+  for i in 1..knots.size {
+    ((core, start, top), (next_core, end, bottom)) = (knots[i - 1], knots[i])
+    if core != next_core { continue }
+    for offset in start..end by 500_000 {
+      depth = top + (offset - start) * (bottom - top) / (end - start)
+      if from <= depth < to
+          and pieces.any(piece => piece.0 == core and piece.1 <= depth < piece.2) {
+        expected.push((depth, core, offset))
+      }
+    }
+  }
+
+  expected.sorted()
+}
+
+test "queries match a model, and old versions never change" (steps: List<Step>) with scenarios {
+  with_store([], () => {
+    var core_count = 0, answers = List<(Text, CommandResult)>()
+    start: List<Step> = [:seal(true, 0, 1), :seal(false, 1, 2)]
+    for step in start + steps.first_items(12) + [:publish(0, 4)] {
+      take_step(step, edit core_count)
+      :publish(from, size) = step else continue
+      to = from + 5 * size
+      query = "s read --version {rows_of("versions").size} --from {from} --to {to}"
+      answer = run_command(query)
+      samples = answer.stdout.lines()[1..].map(line => {
+        cells = line.split(',').list()
+        (micrometres(cells[0]), Text(cells[1]), micrometres(cells[2]))
+      })
+
+      expect answer.exit_code == 0 and samples == expected_samples(from * 1_000_000, to * 1_000_000)
+      answers.push((query, answer))
+    }
+
+    for (query, answer) in answers { expect run_command(query) == answer }
+  })
 }

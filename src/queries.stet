@@ -3,7 +3,7 @@ import io
 import ./listings { row }
 import ./manifest { Manifest }
 import ./metres { Depth, Distance, show }
-import ./samples { ByteRange }
+import ./samples { ByteRange, added_columns, offset_column }
 import ./splice { Span }
 import ./store { CoreFile, Kind, Store }
 import ./ties { CoreId }
@@ -57,4 +57,45 @@ pub fn locate(
 
 fn kind_of(span: Span) -> Text {
   if span.core is none { "gap" } else if span.starts_at_tie { "tie" } else { "piece" }
+}
+
+// Writes a row for each sample, in order of depth, and tells `on_gap` about each gap.
+pub fn read_samples(
+  store: Store,
+  manifest: Manifest,
+  from: Depth,
+  to: Depth?,
+  add: fn([u8]) fails io.Error,
+  on_gap: fn(Span),
+) {
+  header = header_of(manifest)
+  add(row(header))
+  for span in spans_of(manifest, from, to) {
+    id = span.core else {
+      on_gap(span)
+      continue
+    }
+
+    Piece { file, bytes, .. } = find_piece(store, manifest, id, span)
+    places = file.index.columns.map(name => header.find(name) else panic("the header has them all"))
+    var cells = List.filled(header.size, Text(""))
+    cells[1] = manifest.cores[id].name
+    file.index.each_sample(
+      bytes,
+      block => file.load(block),
+      (offset, measured) => {
+        cells[0] = show(manifest.mappings[id].depth_at(offset))
+        for at, cell in measured { cells[places[at]] = cell }
+        add(row(cells))
+      },
+    )
+  }
+}
+
+// Cores may have different columns. The header has them all, and is the same for any range.
+fn header_of(manifest: Manifest) -> List<Text> {
+  var names = Set.of(added_columns)
+  names.add(offset_column)
+  for core in manifest.cores { names.extend(core.columns) }
+  names.keys()
 }
