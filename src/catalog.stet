@@ -55,6 +55,7 @@ pub data Version { manifest: Digest, core_count: Size, tie_count: Size }
 pub type Catalog {
   pub readonly cores: List<Core> = [],
   pub readonly ties: List<Tie> = [],
+  pub readonly retracted: List<Int> = [],  // the numbers of ties
   pub readonly versions: List<Version> = [],
 }
 
@@ -66,6 +67,7 @@ pub fn Catalog.new() -> Catalog { Catalog {} }
 pub fn Catalog.extends(self, earlier: Catalog) -> Bool {
   begins_with(@cores, earlier.cores)
     and begins_with(@ties, earlier.ties)
+    and begins_with(@retracted, earlier.retracted)
     and begins_with(@versions, earlier.versions)
 }
 
@@ -101,16 +103,22 @@ fn Catalog.resolve(self, point: NamedPoint) -> Point {
   Point { core, offset: point.offset }
 }
 
+pub fn Catalog.active_ties(self) -> List<Tie> {
+  retracted = Set.of(@retracted)
+  @ties.filter(tie => not retracted.has(tie.number))
+}
+
 // Returns the tie's number. If the two points already have a tie, that's the one returned.
 pub fn Catalog.tie(edit self, first: NamedPoint, second: NamedPoint) -> Int {
   (a, b) = (@resolve(first), @resolve(second))
   if a == b { fail Refused { reason: "a tie needs two different points" } }
 
-  for tie in @ties {
+  active = @active_ties()
+  for tie in active {
     if (tie.a, tie.b) == (a, b) or (tie.a, tie.b) == (b, a) { return tie.number }
   }
 
-  if find_conflict(@ties, a, b) is some(conflict) { fail Refused { reason: @explain(conflict) } }
+  if find_conflict(active, a, b) is some(conflict) { fail Refused { reason: @explain(conflict) } }
 
   number = @ties.size + 1
   @ties.push(Tie { number, a, b })
@@ -125,6 +133,11 @@ fn Catalog.explain(self, conflict: Conflict) -> Text {
     1 => "the tie contradicts tie {numbers}, which puts {order}"
     else => "the tie contradicts ties {numbers}, which put {order}"
   }
+}
+
+pub fn Catalog.retract(edit self, number: Int) {
+  if not 1 <= number <= @ties.size { fail Refused { reason: "there's no tie {number}" } }
+  _ = @retracted.push_unique(number)
 }
 
 // Returns the version's number, which is the latest one's if nothing has changed since.

@@ -43,9 +43,14 @@ pub fn tie(store: Store, a: NamedPoint, b: NamedPoint) -> Text {
   "tie {number}: {a} = {b}"
 }
 
+pub fn retract(store: Store, number: Int) -> Text {
+  store.change((edit catalog) => catalog.retract(number))
+  "retracted tie {number}"
+}
+
 pub fn publish(store: Store) -> Text {
   number = store.change((edit catalog) => {
-    manifest = Manifest.derive(catalog.cores, catalog.ties)
+    manifest = Manifest.derive(catalog.cores, catalog.active_ties())
     saved = bytes.encode(manifest)
     store.put(:manifest, saved)
     catalog.publish(Version {

@@ -29,9 +29,10 @@ pub fn cores(catalog: Catalog) -> Text {
 }
 
 pub fn ties(catalog: Catalog) -> Text {
-  var table = row(["tie", "point", "same_layer_as"])
+  var table = row(["tie", "point", "same_layer_as", "status"])
   for tie in catalog.ties {
-    table += row(["{tie.number}", "{catalog.named(tie.a)}", "{catalog.named(tie.b)}"])
+    status = if catalog.retracted.has(tie.number) { "retracted" } else { "active" }
+    table += row(["{tie.number}", "{catalog.named(tie.a)}", "{catalog.named(tie.b)}", status])
   }
 
   table

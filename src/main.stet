@@ -19,6 +19,7 @@ type Command =
   | seal(core: Name, file: cli.FileOrDash, Seal)  // add a core and its CSV file of measurements
   // say that two points, such as A1@8.25, are one layer
   | tie(point: NamedPoint, other: NamedPoint)
+  | retract(tie: Int)    // leave a tie out of later versions
   | publish              // derive the mappings and the splice, as a new version
   | locate(Query)        // list the pieces and gaps in a range, and their bytes
   | read(Query)          // print the samples in a range, and report its gaps
@@ -62,6 +63,7 @@ fn run(store: Store, command: Command) {
       Console.print(commands.seal(store, core, hole, top, length, contents))
     }
     :tie(a, b) => Console.print(commands.tie(store, a, b))
+    :retract(number) => Console.print(commands.retract(store, number))
     :publish => Console.print(commands.publish(store))
     :locate(Query { version, from, to }) => {
       manifest = store.published(version)

@@ -94,7 +94,8 @@ test "a tie is recorded once, whichever way round it's given" with scenarios {
     expect output("tie A1@7.50 B1@3") == "tie 1: A1@7.5 = B1@3\n"
     expect output("tie B1@3 A1@7.5") == "tie 1: B1@3 = A1@7.5\n"
     expect output("tie B1@9 A1@9") == "tie 2: B1@9 = A1@9\n"
-    expect output("ties") == "tie,point,same_layer_as\n1,A1@7.5,B1@3\n2,B1@9,A1@9\n"
+    expect output("ties")
+      == "tie,point,same_layer_as,status\n1,A1@7.5,B1@3,active\n2,B1@9,A1@9,active\n"
   })
 }
 
@@ -187,6 +188,21 @@ test "a stretch moves the samples of the next version only" with scenarios {
   })
 }
 
+test "a retracted tie stays on record, and makes way for one that contradicts it" with scenarios {
+  with_store(spliced, () => {
+    first = output("read")
+    expect_refusal("tie A1@7 B1@3", "the tie contradicts tie 1, which puts A1@7 above B1@3")
+    expect output("retract 1") == "retracted tie 1\n" and output("retract 1") == "retracted tie 1\n"
+    expect output("tie A1@7 B1@3") == "tie 3: A1@7 = B1@3\n"
+    expect_refusal("tie A1@7 B1@2", "the tie contradicts tie 3, which puts B1@2 above A1@7")
+    expect_refusal("retract 4", "there's no tie 4")
+    expect output("ties").lines()[1] == "1,A1@7,B1@2,retracted"
+
+    expect output("publish") == "published version 2\n"
+    expect output("mappings").contains("B1,3,7\n") and output("read --version 1") == first
+  })
+}
+
 test "a reader that goes away ends the tool with 141" with scenarios {
   with_store(spliced, () => {
     process = scenarios.start_command("s read")
@@ -195,7 +211,7 @@ test "a reader that goes away ends the tool with 141" with scenarios {
   })
 }
 
-const started: List<Str> = [seal_a1, seal_b1]
+const started: List<Str> = [seal_a1, seal_b1, "tie A1@9 B1@8"]
 const reads: List<Text> = ["s cores", "s ties", "s versions", "s mappings"]
 
 table Change   | command: Str {
@@ -204,6 +220,7 @@ table Change   | command: Str {
   tie          | "tie A1@6 B1@2"
   crossing_tie | "tie A1@7 B1@1"
   publish      | "publish"
+  retract      | "retract 1"
 }
 
 // Changes whose outcome depends on which of them comes first.
@@ -235,6 +252,7 @@ type Small = Int where 0 <= it <= 4
 type Step =
   | seal(hole: Bool, top: Small, length: Small)
   | tie(core: Small, offset: Small, other: Small, other_offset: Small)
+  | retract(number: Small)
   | publish(from: Small, size: Small)
 
 // Cores are named by number, and have a sample every half metre.
@@ -252,6 +270,10 @@ fn take_step(step: Step, edit core_count: Int) {
       points = "{core % core_count}@{offset} {other % core_count}@{other_offset}"
       result = run_command("s tie {points}")
       expect result.exit_code == 0 or result.stderr.contains(" tie ")
+    }
+    :retract(number) => {
+      exists = 1 <= number <= rows_of("ties").size
+      expect run_command("s retract {number}").exit_code == if exists { 0 } else { 1 }
     }
     :publish(_, _) => _ = output("publish")
   }
