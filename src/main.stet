@@ -27,6 +27,7 @@ type Command =
   | ties                 // list the ties
   | versions             // list the published versions
   | mappings(Published)  // list the depth of each core's top, tied points and bottom
+  | verify               // check every file against its checksum
 
 data Seal {
   hole: Name,        // the hole that it came from
@@ -55,7 +56,7 @@ Query is cli.Cli { from as "--from METRES", to as "--to METRES" }
 const refused: u8 = 1
 const file_trouble: u8 = 3
 
-fn run(store: Store, command: Command) {
+fn run(store: Store, command: Command) -> u8 {
   match command {
     :init => store.create()
     :seal(core, file, Seal { hole, top, length }) => {
@@ -79,7 +80,18 @@ fn run(store: Store, command: Command) {
     :ties => print(listings.ties(store.catalog()))
     :versions => print(listings.versions(store.catalog()))
     :mappings(Published { version }) => print(listings.mappings(store.published(version)))
+    :verify => return verify(store)
   }
+
+  0
+}
+
+fn verify(store: Store) -> u8 {
+  damage = store.find_damage()
+  for damaged in damage { _ = report_damage(damaged) }
+  if not damage.is_empty() { return file_trouble }
+  Console.print("every file is intact")
+  0
 }
 
 fn print(table: Str) { io.with_stdout(add => add(table)) }
@@ -88,16 +100,18 @@ fn report(exit_code: u8, message: Str) -> u8 {
   io.report(exit_code, "splice: {system.unquoted_line(message)}")
 }
 
+fn report_damage(damaged: Damaged) -> u8 {
+  report(file_trouble, "the store's file {damaged.file} is damaged or missing")
+}
+
 fn main() -> u8 {
   options = cli.read<Options>("splice") catch e { return cli.report(e) }
   run(Store(options.store.path()), options.command) catch failure {
-    return match failure {
+    match failure {
       Refused(e) => report(refused, e.reason)
       InvalidFile(e) => report(refused, "line {e.line}: {e.reason}")
-      Damaged(e) => report(file_trouble, "the store's file {e.file} is damaged or missing")
+      Damaged(e) => report_damage(e)
       io.Error(e) => report(file_trouble, "{e}")
     }
   }
-
-  0
 }

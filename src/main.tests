@@ -211,8 +211,59 @@ test "a reader that goes away ends the tool with 141" with scenarios {
   })
 }
 
+fn stored_files() -> List<Text> {
+  scenarios.main_host().edit_disk(disk => disk.files.keys().filter(name => name.starts_with("s/")))
+}
+
+fn damage_report(file: Str) -> Text {
+  "splice: the store's file {file.trim_prefix("s/")} is damaged or missing\n"
+}
+
+test "damage is reported, and never changes a sample" (which: u8, at: u16, flip: u8?)
+    with scenarios {
+  with_store(spliced, () => {
+    (intact, files) = (output("read"), stored_files())
+    file = files[Int(which) % files.size]
+    var contents = scenarios.read_file_bytes(file) else panic("it was listed")
+    position = Int(at) % contents.size
+    if flip is some(bits) {
+      contents[position] ^= max(bits, 1)
+    } else {
+      contents.truncate(position)
+    }
+
+    write_file(file, contents)
+    expect run_command("s verify") == CommandResult { exit_code: 3, stderr: damage_report(file) }
+
+    // Queries take a core's header from its index, so they don't depend on that part of its file.
+    answer = run_command("s read")
+    if file.ends_with(".csv")
+        and flip is not none
+        and position < (if file.ends_with(file_of(b1)) { 14 } else { 15 }) {
+      expect answer == CommandResult { stdout: intact }
+    } else {
+      expect answer.exit_code == 3 and answer.stderr == damage_report(file)
+      expect intact.starts_with(answer.stdout)
+    }
+  })
+}
+
+test "sealing a core again mends its missing file" with scenarios {
+  with_store(spliced, () => {
+    intact = output("read")
+    for lost in [a1, a2] {
+      scenarios.main_host().edit_disk(disk => _ = disk.files.swap_remove("s/{file_of(lost)}"))
+    }
+
+    expect run_command("s read").stderr == damage_report(file_of(a1))
+    expect run_command("s verify").stderr == damage_report(file_of(a1)) + damage_report(file_of(a2))
+    for command in [seal_a1, seal_a2] { _ = output(command) }
+    expect output("verify") == "every file is intact\n" and output("read") == intact
+  })
+}
+
 const started: List<Str> = [seal_a1, seal_b1, "tie A1@9 B1@8"]
-const reads: List<Text> = ["s cores", "s ties", "s versions", "s mappings"]
+const reads: List<Text> = ["s cores", "s ties", "s versions", "s mappings", "s verify"]
 
 table Change   | command: Str {
   seal         | seal_a2

@@ -116,6 +116,22 @@ pub fn Store.manifest(self, version: Version) -> Manifest {
     else fail damaged(:manifest, version.manifest)
 }
 
+// Reads every file that the catalog mentions, and returns those that aren't as they were saved.
+pub fn Store.find_damage(self) -> List<Damaged> {
+  catalog = @catalog()
+  var files = Set<(Kind, Digest)>(), found = List<Damaged>()
+  for core in catalog.cores {
+    files.extend([(:measurements, core.file), (:index, core.index)])
+  }
+
+  for version in catalog.versions { files.add((:manifest, version.manifest)) }
+  for (kind, digest) in files {
+    _ = @get(kind, digest) catch Damaged(e) { found.push(e) }
+  }
+
+  found
+}
+
 // A core's measurements, open for reading.
 pub type CoreFile { pub readonly index: Index, digest: Digest, file: io.File }
 
