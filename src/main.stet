@@ -10,6 +10,24 @@ import ./queries
 import ./samples { InvalidFile }
 import ./store { Damaged, Store }
 
+// No command changes or drops a sealed core, a tie or a published version.
+claim before Store.save_catalog(_, later) {
+  last Store.catalog returned earlier
+    and (every id, core in earlier.cores { later.cores.get(id) == core })
+    and (every at, tie in earlier.ties { later.ties.get(at) == tie })
+    and (every at, version in earlier.versions { later.versions.get(at) == version })
+}
+
+// A store is only written by these, and a file is never removed.
+claim never uses files except [
+  files.read,
+  io.sync,
+  io.lock,
+  Store.create,
+  Store.put,
+  Store.save_catalog,
+]
+
 // Keeps sediment cores' measurements in the folder STORE, and splices them into one depth record.
 // All depths, lengths and offsets are in metres.
 data Options { store: cli.File, command: Command }

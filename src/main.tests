@@ -381,3 +381,13 @@ test "queries match a model, and old versions never change" (steps: List<Step>) 
     for (query, answer) in answers { expect run_command(query) == answer }
   })
 }
+
+test "a version that anyone has seen outlasts a power cut, though publish was killed"
+    with scenarios {
+  with_store(started, () => {
+    _ = simulate(() => run_command("s publish"))
+    seen = run_command("s read")
+    scenarios.power_loss()
+    expect run_command("s read") == seen
+  })
+}
