@@ -2,8 +2,32 @@
 # Runs the built program, $PROGRAM, on a real disk. It starts in an empty folder.
 set -eu
 
+# README.md's example.
 printf 'offset,density\n0,1.1\n4,1.3\n8,1.5\n' > a1.csv
-
+printf 'offset,density\n1,1.4\n3,1.5\n7,1.7\n' > b1.csv
 "$PROGRAM" site init
 "$PROGRAM" site seal A1 a1.csv --hole A --top 0 --length 9
-cmp a1.csv "site/$("$PROGRAM" site cores | tail -n 1 | cut -d , -f 6)"
+"$PROGRAM" site seal B1 b1.csv --hole B --top 4 --length 9
+"$PROGRAM" site tie A1@7 B1@2
+"$PROGRAM" site publish
+"$PROGRAM" site read --version 1 --from 3 --to 20 > out 2> err
+printf 'splice_depth,splice_core,offset,density\n4,A1,4,1.3\n8,B1,3,1.5\n12,B1,7,1.7\n' | diff - out
+echo 'gap: no core covers 14 to 20 m' | diff - err
+
+cmp a1.csv "site/$("$PROGRAM" site cores | grep ^A1 | cut -d , -f 6)"
+
+# Another program can cut the samples out of the sealed files by the ranges that locate gives.
+"$PROGRAM" site locate --from 3 | tail -n +2 | while IFS=, read -r _ _ _ _ _ _ file start end; do
+  tail -c "+$((start + 1))" "site/$file" | head -c "$((end - start))"
+done > out
+printf '4,1.3\n3,1.5\n7,1.7\n' | diff - out
+
+# Any two of these ties cross, so of eight that arrive at once, just one is accepted.
+"$PROGRAM" site retract 1
+for n in 1 2 3 4 5 6 7 8; do
+  "$PROGRAM" site tie "A1@$n" "B1@$((9 - n))" > /dev/null 2>> refusals &
+done
+wait
+test "$("$PROGRAM" site ties | grep -c active)" = 1
+test "$(grep -c contradicts refusals)" = 7
+"$PROGRAM" site verify
