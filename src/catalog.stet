@@ -29,7 +29,6 @@ pub data Core {
   hole: Name,
   top: Distance,  // the drilled depth
   length: Distance,
-  columns: List<Text>,
   sample_count: Size,
   file: Digest,
   index: Digest,

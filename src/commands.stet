@@ -23,7 +23,6 @@ pub fn seal(
     hole,
     top,
     length,
-    columns: index.columns,
     sample_count: index.sample_count,
     file: Digest.of(file),
     index: Digest.of(saved_index),
@@ -50,7 +49,8 @@ pub fn retract(store: Store, number: Int) -> Text {
 
 pub fn publish(store: Store) -> Text {
   number = store.change((edit catalog) => {
-    manifest = Manifest.derive(catalog.cores, catalog.active_ties())
+    columns = all_columns(store, catalog.cores)
+    manifest = Manifest.derive(catalog.cores, catalog.active_ties(), columns)
     saved = bytes.encode(manifest)
     store.put(:manifest, saved)
     catalog.publish(Version {
@@ -61,4 +61,12 @@ pub fn publish(store: Store) -> Text {
   })
 
   "published version {number}"
+}
+
+// Cores may have different columns. A version has them all, in the order that they first appear.
+fn all_columns(store: Store, cores: [Core]) -> List<Text> {
+  var names = Set<Text>()
+  names.add(samples.offset_column)
+  for core in cores { names.extend(store.index(core).columns) }
+  names.keys()
 }

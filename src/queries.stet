@@ -3,7 +3,7 @@ import io
 import ./listings { row }
 import ./manifest { Manifest }
 import ./metres { Depth, Distance, show }
-import ./samples { ByteRange, added_columns, offset_column }
+import ./samples { ByteRange, added_columns }
 import ./splice { Span }
 import ./store { CoreFile, Kind, Store }
 import ./ties { CoreId }
@@ -68,7 +68,8 @@ pub fn read_samples(
   add: fn([u8]) fails io.Error,
   on_gap: fn(Span),
 ) {
-  header = header_of(manifest)
+  header = added_columns + manifest.columns
+  place_of = Map.of_pairs(List.filled_by(header.size, at => (header[at], at)))
   add(row(header))
   for span in spans_of(manifest, from, to) {
     id = span.core else {
@@ -77,7 +78,7 @@ pub fn read_samples(
     }
 
     Piece { file, bytes, .. } = find_piece(store, manifest, id, span)
-    places = file.index.columns.map(name => header.find(name) else panic("the header has them all"))
+    places = file.index.columns.map(name => place_of[name])
     var cells = List.filled(header.size, Text(""))
     cells[1] = manifest.cores[id].name
     file.index.each_sample(
@@ -90,12 +91,4 @@ pub fn read_samples(
       },
     )
   }
-}
-
-// Cores may have different columns. The header has them all, and is the same for any range.
-fn header_of(manifest: Manifest) -> List<Text> {
-  var names = Set.of(added_columns)
-  names.add(offset_column)
-  for core in manifest.cores { names.extend(core.columns) }
-  names.keys()
 }

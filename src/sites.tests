@@ -5,7 +5,7 @@ import ./ties { Point, Tie, find_conflict }
 
 pub fn core(hole: Str, top: Distance, length: Distance) -> Core {
   digest = Digest { sum: [0; 32] }
-  Core { name: "c", hole, top, length, columns: [], sample_count: 0, file: digest, index: digest }
+  Core { name: "c", hole, top, length, sample_count: 0, file: digest, index: digest }
 }
 
 pub fn tie(core: Size, offset: Distance, other_core: Size, other_offset: Distance) -> Tie {

@@ -116,6 +116,10 @@ pub fn Store.manifest(self, version: Version) -> Manifest {
     else fail damaged(:manifest, version.manifest)
 }
 
+pub fn Store.index(self, core: Core) -> Index {
+  bytes.try_decode<Index>(@get(:index, core.index)) else fail damaged(:index, core.index)
+}
+
 // Reads every file that the catalog mentions, and returns those that aren't as they were saved.
 pub fn Store.find_damage(self) -> List<Damaged> {
   catalog = @catalog()
@@ -136,12 +140,11 @@ pub fn Store.find_damage(self) -> List<Damaged> {
 pub type CoreFile { pub readonly index: Index, digest: Digest, file: io.File }
 
 pub fn Store.open(self, core: Core) -> CoreFile {
-  index = bytes.try_decode<Index>(@get(:index, core.index)) else fail damaged(:index, core.index)
   file = io.open(@path(:measurements, core.file)) catch io.Error { reason: :missing, .. } {
     fail damaged(:measurements, core.file)
   }
 
-  CoreFile { index, digest: core.file, file }
+  CoreFile { index: @index(core), digest: core.file, file }
 }
 
 // Returns the bytes that were sealed, or fails.
