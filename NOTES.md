@@ -18,3 +18,25 @@
 5. A query gives me every spliced sample in its range, once, and no others.
 6. A published version always returns the same samples. If its files are damaged, I'm told so.
 7. A command that fails, crashes or runs beside another makes all of its change or none.
+
+## Other rules
+- A group of cores that ties connect begins where its shallowest-drilled core would. That's the
+  drilled depth for a hole's first core. For a later one, it's the bottom of the core above it in
+  its hole, plus any gap that the drilling left. An untied core is a group of one.
+- So no depth is negative, and an untied core that overlaps the one above it in its hole moves down.
+- If a loop of ties doesn't add up, one interval between neighboring tied points takes the whole
+  difference. It isn't spread over the loop's other intervals. Depths round down to a micrometre.
+- The splice stays in a core until a tie offers a way deeper than staying does, or the core ends.
+  Where no tie leads on, it prefers a core that has ties, then the one that leads deepest, then the
+  one sealed first. It uses an untied core rather than declare a gap.
+- A gap is where there's no core. A piece of a core that has no samples isn't one.
+- Repeating the same `init`, `seal`, `tie` or `retract` changes nothing and succeeds, and so does
+  `publish` if the cores and ties are the latest version's. Sealing again mends a core's files.
+- A tie may be at a core's very bottom, but a sample may not. A point can't be tied to itself.
+- Samples may share an offset, and then keep their order.
+- A name of a core or a hole is ASCII letters, digits, `-`, `_` and `.`, and begins with a letter or
+  a digit. Case matters. Tops, lengths and offsets are at most 100 km.
+- A core's file can't have two columns of one name, or one named `splice_depth` or `splice_core`.
+- `read` prints every column of the version's cores, with empty cells where a core lacks one. If it
+  meets damage it stops there, and the rows that it has printed are right.
+- `init` refuses a folder that has other files, such as a store that has lost its catalog.
