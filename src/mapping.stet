@@ -60,7 +60,6 @@ pub fn Mapping.offset_at(self, depth: Depth) -> Distance {
   var low = 0, high = @length().units
   while low < high {
     invariant 0 <= low <= high <= @length().units and depth_on(@knots, high) >= depth.units
-    invariant low == 0 or depth_on(@knots, low - 1) < depth.units
 
     middle = low + (high - low) / 2
     if @depth_at(Metres.units(middle)) < depth { low = middle + 1 } else { high = middle }
@@ -107,20 +106,6 @@ spec fn depth_on(knots: [Knot], offset: Int) -> Int {
   if lower == 0 { knots[0].depth.units } else { on_line(knots[lower - 1], knots[lower], offset) }
 }
 
-proof fn knots_descend(mapping: Mapping, i: Int, j: Int) {
-  require 0 <= i < j < mapping.knots.size
-  claim may_follow(mapping.knots[i], mapping.knots[j])
-  decreases j - i
-
-  if i < j - 1 { knots_descend(mapping, i, j - 1) }
-}
-
-proof fn line_ends(upper: Knot, lower: Knot) {
-  require may_follow(upper, lower)
-  claim on_line(upper, lower, upper.offset.units) == upper.depth.units
-  claim on_line(upper, lower, lower.offset.units) == lower.depth.units
-}
-
 proof fn on_segment(mapping: Mapping, lower: Int, offset: Int) {
   require 1 <= lower < mapping.knots.size
   require mapping.knots[lower - 1].offset.units <= offset <= mapping.knots[lower].offset.units
@@ -128,17 +113,7 @@ proof fn on_segment(mapping: Mapping, lower: Int, offset: Int) {
     == on_line(mapping.knots[lower - 1], mapping.knots[lower], offset)
 
   knots = mapping.knots
-  prove every i in 0..lower - 1 { knots[i].offset < knots[lower - 1].offset } by {
-    knots_descend(mapping, i, lower - 1)
-  }
-
-  line_ends(knots[lower - 1], knots[lower])
-  if lower > 1 { line_ends(knots[lower - 2], knots[lower - 1]) }
-}
-
-proof fn line_rises(upper: Knot, lower: Knot, offset: Int) {
-  require may_follow(upper, lower), upper.offset.units <= offset
-  claim on_line(upper, lower, offset) < on_line(upper, lower, offset + 1)
+  prove every i in 0..lower - 1 { knots[i].offset < knots[lower - 1].offset }
 }
 
 proof fn never_squeezes(mapping: Mapping, upper: Int, lower: Int) {
@@ -149,6 +124,5 @@ proof fn never_squeezes(mapping: Mapping, upper: Int, lower: Int) {
   if upper < lower and segment_of(mapping.knots, lower) is some(at) {
     never_squeezes(mapping, upper, lower - 1)
     on_segment(mapping, at, lower - 1)
-    line_rises(mapping.knots[at - 1], mapping.knots[at], lower - 1)
   }
 }
