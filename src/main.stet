@@ -18,7 +18,7 @@ claim before Store.save_catalog(_, later) {
     and (every at, version in earlier.versions { later.versions.get(at) == version })
 }
 
-// A store is only written by these, and a file is never removed.
+// Nothing else writes to a store, so no command can get around the claim above by accident.
 claim never uses files except [
   files.read,
   io.sync,
