@@ -135,6 +135,35 @@ test "a version keeps its mappings when ties are added" with scenarios {
   })
 }
 
+// Seals each core, given as its name, top and length. Its hole is its name's first letter.
+fn seal_cores(cores: [(Str, Str, Str)]) {
+  write_file("in.csv", "offset\n0.5\n")
+  for (name, top, length) in cores {
+    _ = output("seal {name} in.csv --hole {name[..1]} --top {top} --length {length}")
+  }
+}
+
+test "a tie doesn't lift a core into the one above it in its hole" with scenarios {
+  with_store([], () => {
+    seal_cores([("A1", "0", "9"), ("B1", "4", "9"), ("C1", "12", "9"), ("B2", "13.5", "9")])
+    for command in ["tie A1@8 B1@1", "tie C1@4 B2@2.5", "publish"] { _ = output(command) }
+    expect output("mappings")
+      == "core,offset,splice_depth\nA1,0,0\nA1,8,8\nA1,9,9\nB1,0,7\nB1,1,8\nB1,9,16\n"
+        + "C1,0,15\nC1,4,19\nC1,9,24\nB2,0,16.5\nB2,2.5,19\nB2,9,25.5\n"
+  })
+}
+
+test "a group is measured from the nearest placed core, past one that isn't placed yet"
+    with scenarios {
+  with_store([], () => {
+    seal_cores([("A1", "0", "10.5"), ("A2", "9.5", "1"), ("A3", "19", "9"), ("C1", "9", "9")])
+    for command in ["tie C1@8.5 A3@0.5", "publish"] { _ = output(command) }
+    expect output("mappings")
+      == "core,offset,splice_depth\nA1,0,0\nA1,10.5,10.5\nA2,0,10.5\nA2,1,11.5\n"
+        + "A3,0,19\nA3,0.5,19.5\nA3,9,28\nC1,0,11\nC1,8.5,19.5\nC1,9,20\n"
+  })
+}
+
 const spliced: List<Str> = [seal_a1, seal_b1, seal_a2, "tie A1@7 B1@2", "tie B1@8 A2@1", "publish"]
 
 fn located(rows: [Str]) -> Text {
