@@ -1,5 +1,5 @@
 import ./metres { show }
-import ./sites { Site, core, tie }
+import ./sites { Drilled, Hole, Length, Pick, Site, core, tie }
 
 fn aligned(cores: [Core], ties: [Tie]) -> List<Text> {
   align(cores, ties).map(mapping => {
@@ -50,4 +50,81 @@ test "no core is stretched if shifts are enough" (site: Site, shifts: [u8; 8]) {
   }
 
   for mapping in align(cores, ties) { expect mapping.bottom() - mapping.top() == mapping.length() }
+}
+
+// Cores in the order that they were drilled, with level ones in the order sealed.
+fn drilled_order(cores: [Core]) -> List<Int> {
+  List.filled_by(cores.size, id => id).sorted_by(id => (cores[id].top, id))
+}
+
+// Names each core's group by the position of its first core in `order`.
+fn groups_of(order: [Int], ties: [Tie]) -> List<Int> {
+  var group = List.filled_by(order.size, id => order.find(id) else panic("it has every core"))
+  for _ in ties {
+    for Tie { a, b, .. } in ties {
+      first = min(group[a.core], group[b.core])
+      group[a.core] = first
+      group[b.core] = first
+    }
+  }
+
+  group
+}
+
+// There are few ties, so that there are several groups.
+test "a group lies as high as it can, below the cores already placed in its holes" (
+  drilled: [Drilled; 8],
+  picks: [(Pick, Pick); 5],
+) {
+  site = Site { drilled: copy drilled[..], picks: picks[..each(2..=5)] }
+  (cores, ties) = (site.cores(), site.ties())
+  (mappings, order) = (align(cores, ties), drilled_order(cores))
+  group_of = groups_of(order, ties)
+  for group in Set.of(group_of) {
+    members = order.filter(id => group_of[id] == group)
+    var start: Metres = cores[members[0]].top, room_to_rise = List<Metres>()
+    for hole in Hole.all {
+      in_hole = order.filter(id => cores[id].hole == hole.name)
+      at = in_hole.find_where(id => group_of[id] == group) else continue
+      upper = in_hole[..at].last_where(id => group_of[id] < group) else continue
+      lower = in_hole[at]
+      distance = max(cores[lower].top - (cores[upper].top + cores[upper].length), 0)
+      limit = mappings[upper].bottom() + distance
+      room_to_rise.push(mappings[lower].top() - limit)
+      if lower == members[0] { start = limit }
+    }
+
+    highest = members.map(id => mappings[id].top()).min() else panic("a group has a core")
+    room_to_rise.push(highest - start)
+    expect room_to_rise.min() == Metres(0)
+  }
+}
+
+type Advance = Int where 0 <= it <= 6
+
+// How much deeper a core begins than the one before it, in the ground and by the driller's count.
+data Run { hole: Hole, length: Length, advance: Advance, drilled_advance: Advance, is_tied: Bool }
+
+// Each core may be tied to the one before it, so no groups interleave.
+test "correct ties never make a hole's cores overlap, however wrong the drilled depths are" (
+  runs: [Run; 24],
+) {
+  var cores = List<Core>(), ties = List<Tie>(), hole_bottoms = [0; 3], top = 0, drilled_top = 0
+  for id, run in runs {
+    step = max(run.advance, hole_bottoms[Int(run.hole)] - top)
+    top += step
+    drilled_top += run.drilled_advance
+    hole_bottoms[Int(run.hole)] = top + run.length
+    cores.push(core(run.hole.name, Distance(drilled_top), Distance(run.length)))
+    if run.is_tied and id > 0 and step <= runs[id - 1].length {
+      ties.push(tie(id - 1, Distance(step), id, 0))
+    }
+  }
+
+  mappings = align(cores, ties)
+  for lower, run in runs {
+    for upper in 0..lower {
+      if runs[upper].hole == run.hole { expect mappings[upper].bottom() <= mappings[lower].top() }
+    }
+  }
 }
