@@ -1,6 +1,8 @@
 # Notes
 
 ## Open questions
+- **Of two cores of one hole that have the same drilled top, which is above?** The one sealed first
+  is taken to be, as with level groups.
 - **May a tie put a later core of one hole above an earlier core of that hole?** The spec refuses
   only ties that reverse a core's layers or contradict earlier ties, so this one is accepted.
 - **Can a mistake be taken back?** The spec only appends ties, but then one mistyped tie would block
@@ -18,11 +20,13 @@
 5. A query gives me every spliced sample in its range, once, and no others.
 6. A published version always returns the same samples. If its files are damaged, I'm told so.
 7. A command that fails, crashes or runs beside another makes all of its change or none.
+8. In each hole, a group begins below the nearest core already placed above it, by at least the
+   drilled distance between them. README.md's "Where groups lie" has the terms.
 
 ## Other rules
-- A group of cores that ties connect begins where its shallowest-drilled core would. That's the
+- A group starts with its highest point where its shallowest-drilled core would begin. That's the
   drilled depth for a hole's first core. For a later one, it's the bottom of the core above it in
-  its hole, plus any gap that the drilling left. An untied core is a group of one.
+  its hole, plus any gap that the drilling left. From there it only moves down, to meet rule 8.
 - So no depth is negative, and an untied core that overlaps the one above it in its hole moves down.
 - If a loop of ties doesn't add up, one interval between neighboring tied points takes the whole
   difference. It isn't spread over the loop's other intervals. Depths round down to a micrometre.
@@ -31,7 +35,8 @@
   one sealed first. It uses an untied core rather than declare a gap.
 - A gap is where there's no core. A piece of a core that has no samples isn't one.
 - Repeating the same `init`, `seal`, `tie` or `retract` changes nothing and succeeds, and so does
-  `publish` if the cores and ties are the latest version's. Sealing again mends a core's files.
+  `publish` if the cores, ties and depths are the latest version's. Sealing again mends a core's
+  files.
 - A tie may be at a core's very bottom, but a sample may not. A point can't be tied to itself.
 - Samples may share an offset, and then keep their order.
 - A name of a core or a hole is ASCII letters, digits, `-`, `_` and `.`, and begins with a letter or

@@ -57,6 +57,20 @@ differ between cores.
 The exit code is 1 if a request is refused, 2 for a bad command line, and 3 if a file is damaged or
 can't be read or written. NOTES.md has the finer rules, such as how the splice picks a core.
 
+## Where groups lie
+
+A group is the cores that ties connect, and an untied core is a group of one. Groups are placed in
+order of their shallowest-drilled cores, with level ones in the order sealed. Each starts where that
+core would, and moves down, whole, just far enough to meet this in every hole:
+
+- Take the group's shallowest-drilled core in that hole, and the nearest core drilled above it there
+  whose group is already placed. If there's none, that hole asks nothing.
+- The lower core begins no higher than the upper one's spliced bottom, plus the drilled distance
+  between them. That's the lower's top, less the upper's top and length, and never below 0.
+
+The distance between groups is only an estimate, and groups that interleave may still overlap. A tie
+between two groups makes them one, and replaces the estimate.
+
 ## The files
 
     catalog            the cores, ties and versions. Replacing it is what commits a change.
@@ -87,6 +101,8 @@ Checked on every call:
 Only tested:
 - A tie is refused just when it reverses a core or contradicts others, against a slow model.
 - No core is stretched if shifts are enough, and the splice follows the ties.
+- Each group lies where "Where groups lie" says. On made-up sites whose ties are correct and whose
+  groups don't interleave, no two cores of one hole overlap.
 - Queries return the right samples, against a model and on a whole made-up site, and old versions'
   answers don't change.
 - A kill, a power cut, a failing disk or a second command leaves a change whole or absent.

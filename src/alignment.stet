@@ -8,7 +8,7 @@ import graph
 import ./catalog { Core }
 import ./mapping { Knot, Mapping }
 import ./metres { Distance, Metres }
-import ./ties { CoreId, Layer, Point, Points, Tie }
+import ./ties { Layer, Point, Points, Tie }
 
 data Interval { upper: Layer, lower: Layer, length: Distance }
 
@@ -72,30 +72,66 @@ fn Layers.of(points: Points, ties: [Tie]) -> Layers {
   Layers { of_point, intervals }
 }
 
+// A core, and the layers at its two ends.
+data Extent { core: Core, top: Layer, bottom: Layer }
+
 // A group is the cores that ties connect. Nothing relates one group to another but the drilling,
-// so each begins where its shallowest core does, given the core above that one in its hole.
+// so each starts where its shallowest core would, given the core above that one in its hole. Then
+// it moves down to clear the groups before it in its other holes.
 fn place_groups(cores: [Core], points: Points, layers: Layers) -> Map<Layer, Metres> {
   rough = layers.rough_depths()
-  var depths = Map<Layer, Metres>(), last_in_hole = Map<Text, CoreId>()
-  for id in List.filled_by(cores.size, id => CoreId(id)).sorted_by(id => cores[id].top) {
-    core = cores[id]
-    top_layer = layers.of_point[points.position(Point { core: id, offset: 0 })]
-    if not depths.has(top_layer) {
-      var start: Metres = core.top
-      if last_in_hole.get(core.hole) is some(above) {
-        bottom = points.position(Point { core: above, offset: cores[above].length })
-        start = depths[layers.of_point[bottom]] + coring_gap(cores[above], core)
-      }
+  var drilled = List.filled_by(cores.size, id => Extent {
+    core: cores[id],
+    top: layers.of_point[points.position(Point { core: id, offset: 0 })],
+    bottom: layers.of_point[points.position(Point { core: id, offset: cores[id].length })],
+  })
 
-      group = layers.place_group(top_layer, rough)
-      highest = group.values().min() else panic("a group has its first layer")
-      for layer, depth in group { depths[layer] = start + depth - highest }
-    }
+  drilled.sort_by(extent => extent.core.top)
 
-    last_in_hole[core.hole] = id
+  var beginning_at = List.filled(points.all.size, List<Size>())
+  for at, extent in drilled { beginning_at[extent.top].push(at) }
+
+  var depths = Map<Layer, Metres>()
+  for at, first in drilled {
+    if depths.has(first.top) { continue }
+
+    group = layers.place_group(first.top, rough)
+    members = group.keys().flat_map(layer => beginning_at[layer]).sorted()
+    highest = group.values().min() else panic("a group has its first layer")
+    start = least_depth(drilled, at, depths) else first.core.top
+    shift = clear_holes(drilled, members, group, depths, start - highest)
+    for layer, depth in group { depths[layer] = depth + shift }
   }
 
   depths
+}
+
+// Returns the least shift, of `start` or more, that puts a group's first core in each hole below
+// the cores that are placed. `members` are the group's positions in `drilled`, in order.
+fn clear_holes(
+  drilled: [Extent],
+  members: [Size],
+  group: Map<Layer, Metres>,
+  placed: Map<Layer, Metres>,
+  start: Metres,
+) -> Metres {
+  var shift = start, holes = Set<Text>()
+  for at in members {
+    is_first_in_hole = holes.add(drilled[at].core.hole)
+    if is_first_in_hole and least_depth(drilled, at, placed) is some(least) {
+      shift = max(shift, least - group[drilled[at].top])
+    }
+  }
+
+  shift
+}
+
+// Returns how high a core may begin, or none if no core above it in its hole is placed.
+fn least_depth(drilled: [Extent], at: Size, placed: Map<Layer, Metres>) -> Metres? {
+  core = drilled[at].core
+  above =
+    try drilled[..at].last_where(other => other.core.hole == core.hole and placed.has(other.bottom))
+  placed[above.bottom] + coring_gap(above.core, core)
 }
 
 // Cores swell once they're up, so one may be longer than the drill advanced. But two cores of one
