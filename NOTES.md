@@ -3,13 +3,6 @@
 ## Open questions
 - **Of two cores of one hole that have the same drilled top, which is above?** The one sealed first
   is taken to be, as with level groups.
-- **May a tie put a later core of one hole above an earlier core of that hole?** The spec refuses
-  only ties that reverse a core's layers or contradict earlier ties, so this one is accepted.
-- **Can a mistake be taken back?** The spec only appends ties, but then one mistyped tie would block
-  the right one for good. So a tie can be retracted: it stays on record, and later versions ignore
-  it. There's no such way out for a core that was sealed with the wrong file, top or length.
-- **May a core be squeezed?** The spec says "shift, stretch and splice", so it never is. Where two
-  cores disagree on the distance between two layers, the shorter stretch of sediment is lengthened.
 
 ## Rules that must always hold
 1. What I measured is never changed or lost once its core is sealed.
@@ -28,6 +21,11 @@
   drilled depth for a hole's first core. For a later one, it's the bottom of the core above it in
   its hole, plus any gap that the drilling left. From there it only moves down, to meet rule 8.
 - So no depth is negative, and an untied core that overlaps the one above it in its hole moves down.
+- A tie that itself overlaps or swaps two cores of one hole is accepted.
+- A retracted tie stays on record. A sealed core stays sealed, even with the wrong file, top or
+  length.
+- No core is squeezed. Where two cores disagree on the distance between two layers, the shorter
+  stretch of sediment is lengthened.
 - If a loop of ties doesn't add up, one interval between neighboring tied points takes the whole
   difference. It isn't spread over the loop's other intervals. Depths round down to a micrometre.
 - The splice stays in a core until a tie offers a way deeper than staying does, or the core ends.
