@@ -104,5 +104,6 @@ Only tested:
 - Each group lies where "Where groups lie" says. On made-up sites whose ties are correct and whose
   groups don't interleave, no two cores of one hole overlap.
 - Queries return the right samples, against a model and on a whole made-up site, and old versions'
-  answers don't change.
+  answers don't change, including those that an earlier release published. Publishing such a store
+  again makes a new version only if a depth changes.
 - A kill, a power cut, a failing disk or a second command leaves a change whole or absent.

@@ -420,3 +420,50 @@ test "a version that anyone has seen outlasts a power cut, though publish was ki
     expect run_command("s read") == seen
   })
 }
+
+// Stores that an earlier release wrote, each with one version. Don't make them again with this one.
+// Both have A1, B1, C1 and B2. In `overlapping`, version 1 has B2 begin above the bottom of B1.
+const old_stores = embed "old_stores/"
+
+fn with_old_store(store: Str, scene: fn()) {
+  with_machine(() => {
+    for (path, contents) in old_stores {
+      if path.strip_prefix("{store}/") is some(name) { write_file("s/{name}", contents) }
+    }
+
+    scene()
+  })
+}
+
+fn expect_overlapping_version() {
+  file = file_of("offset,density\n0.5,1.1\n8.5,1.2\n")
+  expect output("mappings --version 1")
+    == "core,offset,splice_depth\nA1,0,0\nA1,8,8\nA1,9,9\nB1,0,7\nB1,1,8\nB1,9,16\n"
+      + "C1,0,12\nC1,4,16\nC1,9,21\nB2,0,13.5\nB2,2.5,16\nB2,9,22.5\n"
+  expect output("locate --version 1") == located([
+    "piece,0,8,A1,0,8,{file},15,23",
+    "tie,8,16,B1,1,9,{file},23,31",
+    "piece,16,22.5,B2,2.5,9,{file},23,31",
+  ])
+  expect output("read --version 1")
+    == "splice_depth,splice_core,offset,density\n0.5,A1,0.5,1.1\n15.5,B1,8.5,1.2\n22,B2,8.5,1.2\n"
+}
+
+test "an earlier release's version keeps its answers, and new depths make a new one"
+    with scenarios {
+  with_old_store("overlapping", () => {
+    expect_overlapping_version()
+    expect output("publish") == "published version 2\n"
+    expect output("publish") == "published version 2\n"
+    expect output("mappings").ends_with("B2,0,16.5\nB2,2.5,19\nB2,9,25.5\n")
+    expect_overlapping_version()
+    expect output("verify") == "every file is intact\n"
+  })
+}
+
+test "an earlier release's store gets no new version if no depth changes" with scenarios {
+  with_old_store("clear", () => {
+    expect output("publish") == "published version 1\n"
+    expect output("versions") == "version,cores,ties\n1,4,3\n"
+  })
+}

@@ -1,0 +1,3 @@
+offset,density
+0.5,1.1
+8.5,1.2

@@ -1,0 +1,1 @@
+„¤Î·%ÖbFoffsetGdensity¡‡«µµ†ã\nIª¯¹%‚$ôa ¡
