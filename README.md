@@ -86,6 +86,9 @@ a one-metre query took under 10 ms, and reading all five million spliced samples
 
 Proved, for every input:
 - Of two offsets in a core, the upper one always gets the smaller depth.
+- A group is moved down just far enough that, in each hole, its first core begins below the nearest
+  placed core above it by at least the drilled distance. Finding the groups, their drilled order and
+  where they start, and carrying that move into the mappings, is only tested.
 - Each depth of a splice is in exactly one piece or one gap. A piece lies within its core, and no
   core reaches into a gap.
 - A query's pieces and gaps cover its range with no overlap, and agree with the splice.

@@ -86,7 +86,7 @@ fn place_groups(cores: [Core], points: Points, layers: Layers) -> Map<Layer, Met
     bottom: layers.of_point[points.position(Point { core: id, offset: cores[id].length })],
   })
 
-  drilled.sort_by(extent => extent.core.top)
+  drilled.sort_by(extent => extent.core.top)  // Level cores stay in the order sealed.
 
   var beginning_at = List.filled(points.all.size, List<Size>())
   for at, extent in drilled { beginning_at[extent.top].push(at) }
@@ -115,10 +115,28 @@ fn clear_holes(
   placed: Map<Layer, Metres>,
   start: Metres,
 ) -> Metres {
+  require every at in members { at < drilled.size and group.has(drilled[at].top) }
+  claim result >= start
+  claim every i, at in members {
+    if is_first_in_hole(drilled, members, i) and least_depth(drilled, at, placed) is some(least) {
+      group[drilled[at].top].units + result.units >= least.units
+    }
+  }
+
+  // It moves no further than some hole asks.
+  claim result == start or any i, at in members {
+    is_first_in_hole(drilled, members, i)
+      and least_depth(drilled, at, placed)?.units == group[drilled[at].top].units + result.units
+  }
+
   var shift = start, holes = Set<Text>()
-  for at in members {
-    is_first_in_hole = holes.add(drilled[at].core.hole)
-    if is_first_in_hole and least_depth(drilled, at, placed) is some(least) {
+  for done, at in members {
+    invariant every hole: Text {
+      holes.has(hole) == any i in 0..done { drilled[members[i]].core.hole == hole }
+    }
+
+    is_first = holes.add(drilled[at].core.hole)
+    if is_first and least_depth(drilled, at, placed) is some(least) {
       shift = max(shift, least - group[drilled[at].top])
     }
   }
@@ -126,12 +144,38 @@ fn clear_holes(
   shift
 }
 
+spec fn is_first_in_hole(drilled: [Extent], members: [Size], i: Int) -> Bool {
+  every other in members[..i] { drilled[other].core.hole != drilled[members[i]].core.hole }
+}
+
 // Returns how high a core may begin, or none if no core above it in its hole is placed.
 fn least_depth(drilled: [Extent], at: Size, placed: Map<Layer, Metres>) -> Metres? {
+  require at < drilled.size
+  claim (result is none) == every i in 0..at { not is_placed_in_hole(drilled, placed, i, at) }
+
+  // It's measured from the nearest such core.
+  claim every i in 0..at {
+    if is_placed_in_hole(drilled, placed, i, at)
+        and every j in i + 1..at { not is_placed_in_hole(drilled, placed, j, at) } {
+      (upper, lower) = (drilled[i].core, drilled[at].core)
+      distance = max(lower.top.units - upper.top.units - upper.length.units, 0)
+      result?.units == placed[drilled[i].bottom].units + distance
+    }
+  }
+
   core = drilled[at].core
   above =
     try drilled[..at].last_where(other => other.core.hole == core.hole and placed.has(other.bottom))
   placed[above.bottom] + coring_gap(above.core, core)
+}
+
+spec fn is_placed_in_hole(
+  drilled: [Extent],
+  placed: Map<Layer, Metres>,
+  other: Int,
+  at: Int,
+) -> Bool {
+  drilled[other].core.hole == drilled[at].core.hole and placed.has(drilled[other].bottom)
 }
 
 // Cores swell once they're up, so one may be longer than the drill advanced. But two cores of one
