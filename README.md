@@ -97,8 +97,8 @@ Proved, for every input:
 
 Checked on every call:
 - Tied points get the same depth, and each mapping covers its whole core, or nothing is published.
-- A change keeps every core, tie and version that the catalog had. It's proved that a changed
-  catalog is never saved without this check.
+- A change keeps every core, tie, retraction and version that the catalog had. It's proved that a
+  changed catalog is never saved without this check.
 - Whatever is read from the store matches its checksum.
 
 Only tested:

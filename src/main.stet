@@ -10,11 +10,12 @@ import ./queries
 import ./samples { InvalidFile }
 import ./store { Damaged, Store }
 
-// No command changes or drops a sealed core, a tie or a published version.
+// No command changes or drops a sealed core, a tie, a retraction or a published version.
 claim before Store.save_catalog(_, later) {
   last Store.catalog returned earlier
     and (every id, core in earlier.cores { later.cores.get(id) == core })
     and (every at, tie in earlier.ties { later.ties.get(at) == tie })
+    and (every at, number in earlier.retracted { later.retracted.get(at) == number })
     and (every at, version in earlier.versions { later.versions.get(at) == version })
 }
 
