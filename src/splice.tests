@@ -1,7 +1,8 @@
 import ./alignment { align }
 import ./catalog { Core }
 import ./metres { show }
-import ./sites { Site, core, tie }
+import ./models { Layout, Stretch }
+import ./sites { Drilled, Pick, Site, core, tie }
 
 // Shows each span's top and core, with = in front if a tie joins it on.
 fn spliced(cores: [Core], ties: [Tie]) -> Text {
@@ -53,5 +54,44 @@ test "the splice leaves a core only at its bottom or at a tie" (site: Site) {
     if above.core is some(id) {
       expect below.starts_at_tie or above.bottom == mappings[id].bottom()
     }
+  }
+}
+
+// Returns a site's layout, and its splice without the last gap.
+fn laid_out(site: Site) -> (Layout, List<Stretch>) {
+  ties = site.ties()
+  mappings = align(site.cores(), ties)
+  spans = Splice.derive(mappings, ties).spans
+  lines = mappings.map(mapping => mapping.knots.map(knot => (knot.offset.units, knot.depth.units)))
+  stretches = spans[..spans.size - 1].map(span => Stretch {
+    top: span.top.units,
+    bottom: span.bottom.units,
+    core: span.core,
+    starts_at_tie: span.starts_at_tie,
+  })
+
+  (Layout { lines, ties }, stretches)
+}
+
+test "the splice picks the cores that a slow model does" (
+  drilled: [Drilled; 8],
+  picks: [(Pick, Pick); 16],
+) {
+  site = Site { drilled: drilled[..each(3, 8)], picks: picks[..each(0, 2, 5, 16)] }
+  (layout, stretches) = laid_out(site)
+  expect stretches == layout.splice()
+}
+
+// A jump that no tie vouches for may skip sediment, or read it twice.
+test "the splice never jumps between cores where ties could have led it deeper" (
+  drilled: [Drilled; 8],
+  picks: [(Pick, Pick); 16],
+) {
+  (layout, stretches) = laid_out(Site { drilled: drilled[..], picks: picks[..each(5, 16)] })
+  for at, stretch in stretches {
+    core = stretch.core else continue
+    joined =
+      stretches[at + 1..].find_where(below => not below.starts_at_tie) else stretches.size - at - 1
+    expect stretches[at + joined].bottom == layout.reach(core, stretch.top)
   }
 }

@@ -1,0 +1,87 @@
+// Slow, plain versions of the rules in NOTES.md, for other modules' tests to compare against. They
+// mustn't call the code that they check.
+import ./ties { CoreId, Point, Tie }
+
+// A core's top, tied points and bottom, each as an offset and a depth in micrometres.
+pub type Line = List<(Int, Int)>
+
+// A piece, or a gap if it has no core. Its depths are in micrometres.
+pub data Stretch { top: Int, bottom: Int, core: CoreId?, starts_at_tie: Bool }
+
+// The cores of a version, laid out by depth.
+pub data Layout { lines: List<Line>, ties: List<Tie> }
+
+pub fn Layout.top(self, core: CoreId) -> Int { @lines[core][0].1 }
+pub fn Layout.bottom(self, core: CoreId) -> Int { @lines[core][@lines[core].size - 1].1 }
+
+pub fn Layout.depth(self, point: Point) -> Int {
+  @lines[point.core].first_where(knot => knot.0 == point.offset.units)?.1
+    else panic("a tied point is listed")
+}
+
+fn Layout.tied_points(self, core: CoreId) -> List<Point> {
+  @ties.flat_map(tie => [tie.a, tie.b]).filter(point => point.core == core)
+}
+
+// Where a reader can get to by crossing ties, and by going down cores if `may_descend`.
+fn Layout.explore(self, starts: [Point], may_descend: Bool) -> List<Point> {
+  var found = copy starts, next = 0
+  while found.get(next) is some(point) {
+    next += 1
+    for Tie { a, b, .. } in @ties {
+      for (from, to) in [(a, b), (b, a)] {
+        is_below = from.core == point.core and from.offset > point.offset
+        if from == point or (may_descend and is_below) { _ = found.push_unique(to) }
+      }
+    }
+  }
+
+  found
+}
+
+// How deep a reader can get who stays in this core past this depth.
+pub fn Layout.reach(self, core: CoreId, depth: Int) -> Int {
+  below = @tied_points(core).filter(point => @depth(point) > depth)
+  cores = @explore(below, may_descend: true).map(point => point.core) + [core]
+  cores.map(other => @bottom(other)).max() else panic("it has the core itself")
+}
+
+// The splice down to the deepest core's bottom, worked out afresh at every knot's depth.
+pub fn Layout.splice(self) -> List<Stretch> {
+  depths = Set.of(@lines.flat_map(line => line.map(knot => knot.1)) + [0]).keys().sorted()
+  var stretches = List<Stretch>(), current: CoreId? = none
+  for i in 1..depths.size {
+    (top, bottom) = (depths[i - 1], depths[i])
+    (core, starts_at_tie) = @choose(current, top)
+    if i > 1 and core == current {
+      stretches[stretches.size - 1].bottom = bottom
+    } else {
+      stretches.push(Stretch { top, bottom, core, starts_at_tie })
+    }
+
+    current = core
+  }
+
+  stretches
+}
+
+// Returns the core to read from this depth on, and whether a tie leads to it from `current`.
+fn Layout.choose(self, current: CoreId?, depth: Int) -> (CoreId?, Bool) {
+  ids = List.filled_by(@lines.size, id => CoreId(id))
+  var choices = ids.filter(id => @top(id) <= depth < @bottom(id)), is_tied_on = false
+  if current is some(core) {
+    layer = @explore(@tied_points(core).filter(point => @depth(point) == depth), may_descend: false)
+    tied_on = choices.filter(id => layer.any(point => point.core == id))
+    if depth < @bottom(core) and tied_on.all(id => @reach(id, depth) <= @reach(core, depth)) {
+      return (core, false)
+    }
+
+    is_tied_on = not tied_on.is_empty()
+    if is_tied_on { choices = tied_on }
+  }
+
+  with_ties = choices.filter(id => not @tied_points(id).is_empty())
+  if not with_ties.is_empty() { choices = with_ties }
+  deepest = choices.map(id => @reach(id, depth)).max()
+  (choices.first_where(id => @reach(id, depth) == deepest), is_tied_on)
+}
