@@ -2,6 +2,33 @@
 // mustn't call the code that they check.
 import ./ties { CoreId, Point, Tie }
 
+// Ties are consistent if every point can be given a rank, such that tied points share theirs and
+// ranks grow down each core. Ranks are raised until they settle, or are too many.
+pub fn is_consistent(ties: [Tie]) -> Bool {
+  var rank = Map<Point, Int>()
+  points = ties.flat_map(tie => [tie.a, tie.b])
+  for point in points { rank[point] = 0 }
+  loop {
+    before = rank.values()
+    for tie in ties {
+      shared = max(rank[tie.a], rank[tie.b])
+      rank[tie.a] = shared
+      rank[tie.b] = shared
+    }
+
+    for upper in points {
+      for lower in points {
+        if upper.core == lower.core and upper.offset < lower.offset {
+          rank[lower] = max(rank[lower], rank[upper] + 1)
+        }
+      }
+    }
+
+    if rank.values() == before { return true }
+    if rank.any((_, value) => value > rank.size) { return false }
+  }
+}
+
 // A core's top, tied points and bottom, each as an offset and a depth in micrometres.
 pub type Line = List<(Int, Int)>
 
@@ -19,7 +46,7 @@ pub fn Layout.depth(self, point: Point) -> Int {
     else panic("a tied point is listed")
 }
 
-fn Layout.tied_points(self, core: CoreId) -> List<Point> {
+pub fn Layout.tied_points(self, core: CoreId) -> List<Point> {
   @ties.flat_map(tie => [tie.a, tie.b]).filter(point => point.core == core)
 }
 

@@ -1,35 +1,10 @@
+import ./models { is_consistent }
+
 type SmallCore = Int where 0 <= it <= 3
 type SmallOffset = Int where 0 <= it <= 3
 data SmallPoint { core: SmallCore, offset: SmallOffset }
 
 fn SmallPoint.point(self) -> Point { Point { core: @core, offset: Distance(@offset) } }
-
-// The model: ties are consistent if every point can be given a rank, such that tied points share
-// theirs and ranks grow down each core. Ranks are raised until they settle, or are too many.
-fn is_consistent(ties: [Tie]) -> Bool {
-  var rank = Map<Point, Int>()
-  points = ties.flat_map(tie => [tie.a, tie.b])
-  for point in points { rank[point] = 0 }
-  loop {
-    before = rank.values()
-    for tie in ties {
-      shared = max(rank[tie.a], rank[tie.b])
-      rank[tie.a] = shared
-      rank[tie.b] = shared
-    }
-
-    for upper in points {
-      for lower in points {
-        if upper.core == lower.core and upper.offset < lower.offset {
-          rank[lower] = max(rank[lower], rank[upper] + 1)
-        }
-      }
-    }
-
-    if rank.values() == before { return true }
-    if rank.any((_, value) => value > rank.size) { return false }
-  }
-}
 
 test "a tie is refused just when no order of layers fits it" (pairs: [(SmallPoint, SmallPoint)]) {
   var accepted = List<Tie>()
