@@ -2,6 +2,8 @@
 import graph
 import ./metres { Distance }
 
+part proofs/ties
+
 // A core's position in the order that they were sealed.
 pub type CoreId = Size
 
@@ -11,22 +13,86 @@ pub Point is Ordered
 // Says that two points are the same layer.
 pub data Tie { number: Int, a: Point, b: Point }
 
+// Some points, each with its layer's rank, which grows with depth.
+pub spec data Ranked { point: Point, rank: Int }
+pub spec data Ranking { marks: List<Ranked> }
+
+// Each point has one rank, and the layers of each core are in their order.
+pub spec fn Ranking.keeps_order(self) -> Bool {
+  every upper in @marks {
+    upper.rank >= 0 and every lower in @marks {
+      if upper.point.core == lower.point.core {
+        (upper.point.offset < lower.point.offset) == (upper.rank < lower.rank)
+      }
+    }
+  }
+}
+
+pub spec fn Ranking.is_one_layer(self, a: Point, b: Point) -> Bool {
+  any first in @marks {
+    first.point == a and any second in @marks { second.point == b and second.rank == first.rank }
+  }
+}
+
+pub spec fn Ranking.fits(self, ties: [Tie]) -> Bool {
+  @keeps_order() and every tie in ties { @is_one_layer(tie.a, tie.b) }
+}
+
+// The rule for ties: there's some order of layers that meets them all, and reverses no core.
+pub spec fn ties_agree(ties: [Tie]) -> Bool {
+  any ranking: Ranking { ranking.fits(ties) }
+}
+
+// Whether they'd agree with one more tie, between these points.
+pub spec fn ties_allow(ties: [Tie], a: Point, b: Point) -> Bool {
+  any ranking: Ranking { ranking.fits(ties) and ranking.is_one_layer(a, b) }
+}
+
 // Why two points can't be tied: the ties with these numbers put one above the other. There are no
 // numbers if the order within one core is enough.
 pub data Conflict { upper: Point, lower: Point, tie_numbers: List<Int> }
 
 // The points that some ties name, in order of core and then of offset.
 pub type Points { pub readonly all: List<Point> }
+  claim every j in 0..@all.size {
+    every i in 0..j { @all[i] < @all[j] }
+  }
 
 pub fn Points.of(ties: [Tie], others: [Point] = []) -> Points {
+  claim result.covers(ties) and every point in others { result.all.has(point) }
+  claim result.all.size <= others.size + 2 * ties.size
+  claim every point in result.all {
+    others.has(point) or any tie in ties { point == tie.a or point == tie.b }
+  }
+
   var all = copy others
-  for tie in ties { all.extend([tie.a, tie.b]) }
+  for done, tie in ties {
+    invariant all.size == others.size + 2 * done
+    invariant every point in others { all.has(point) }
+    invariant every i in 0..done { all.has(ties[i].a) and all.has(ties[i].b) }
+    invariant every point in all {
+      others.has(point) or any other in ties { point == other.a or point == other.b }
+    }
+
+    all.extend([tie.a, tie.b])
+  }
+
   all.sort()
   all.dedup()
   Points { all }
 }
 
-pub fn Points.position(self, point: Point) -> Size { @all.partition_point(other => other < point) }
+pub spec fn Points.covers(self, ties: [Tie]) -> Bool {
+  every tie in ties { @all.has(tie.a) and @all.has(tie.b) }
+}
+
+pub fn Points.position(self, point: Point) -> Size {
+  claim every at, other in @all {
+    if other == point { result == at }
+  }
+
+  @all.partition_point(other => other < point)
+}
 
 // Returns the position of the next point down the same core.
 pub fn Points.below(self, at: Size) -> Size? {
@@ -44,36 +110,77 @@ pub fn Points.layers(self, ties: [Tie]) -> List<Layer> {
   List.filled_by(@all.size, at => tied.find(at))
 }
 
-// One point is above another if it can reach it by crossing ties and going down cores, with at
-// least one step down. `earlier` has to be consistent, so that no point is above itself.
+// One point is above another if it leads to it, by crossing ties and going down cores, and there's
+// no way back.
 pub fn find_conflict(earlier: [Tie], a: Point, b: Point) -> Conflict? {
+  claim if ties_agree(earlier) { (result is none) == ties_allow(earlier, a, b) }
+
   points = Points.of(earlier, [a, b])
-  var edges = List<(Int, Int)>()
-  for tie in earlier {
-    (from, to) = (points.position(tie.a), points.position(tie.b))
-    edges.extend([(from, to), (to, from)])
-  }
+  (at_a, at_b) = (points.position(a), points.position(b))
+  steps = points.steps(earlier)
+  ways = graph.Graph.from_edges(points.all.size, steps) else panic("steps join known points")
 
-  // Steps down a core are free, so that the explanation names as few ties as it can.
-  crossings = edges.size
-  for at in 0..points.all.size {
-    if points.below(at) is some(next) { edges.push((at, next)) }
-  }
+  // allow(slow-guard): the list that's checked has one item
+  (from_a, from_b) = (ways.reachable([at_a]), ways.reachable([at_b]))
+  prove is_search(steps, at_a, from_a)
+  prove is_search(steps, at_b, from_b)
+  proof searches_decide(points, earlier, steps, at_a, at_b, from_a, from_b)
 
-  costs = List.filled_by(edges.size, edge => if edge < crossings { u32(1) } else { 0 })
-  network = graph.Network.from_edges(points.all.size, edges) else panic("edges join known points")
-  for (upper, lower) in [(a, b), (b, a)] {
-    path =
-      network.shortest_path(points.position(upper), points.position(lower), costs) else continue
-    crossed = path.edges.filter(edge => edge < crossings)
-    if crossed.size < path.edges.size {
-      return Conflict {
-        upper,
-        lower,
-        tie_numbers: crossed.map(edge => earlier[edge / 2].number).sorted(),
+  a_leads_to_b = from_a.has(u32(at_b))
+  if a_leads_to_b == from_b.has(u32(at_a)) { return none }
+  (upper, lower) = if a_leads_to_b { (a, b) } else { (b, a) }
+  Conflict { upper, lower, tie_numbers: points.ties_between(earlier, steps, upper, lower) }
+}
+
+// Returns the steps from one position to another: both ways across each tie in turn, and then those
+// down the cores.
+fn Points.steps(self, ties: [Tie]) -> List<(Int, Int)> {
+  proved require @covers(ties)
+  claim @has_steps(ties, result)
+
+  var steps = List<(Int, Int)>()
+  for done, tie in ties {
+    invariant every step in steps { @are_tied(ties, step.0, step.1) }
+    invariant every from in 0..@all.size {
+      every to in 0..@all.size {
+        if any i in 0..done { ties[i].joins(@all[from], @all[to]) } { steps.has((from, to)) }
       }
     }
+
+    (from, to) = (@position(tie.a), @position(tie.b))
+    steps.extend([(from, to), (to, from)])
   }
 
-  none
+  for at in 0..@all.size {
+    invariant every step in steps { @is_step(ties, step.0, step.1) }
+    invariant every from in 0..@all.size {
+      every to in 0..@all.size {
+        if @are_tied(ties, from, to) { steps.has((from, to)) }
+      }
+    }
+
+    invariant every from in 0..at {
+      if @continues(from) { steps.has((from, from + 1)) }
+    }
+
+    if @below(at) is some(next) { steps.push((at, next)) }
+  }
+
+  steps
+}
+
+// Returns the numbers of the fewest ties that lead from one point to the other.
+fn Points.ties_between(
+  self,
+  ties: [Tie],
+  steps: [(Int, Int)],
+  upper: Point,
+  lower: Point,
+) -> List<Int> {
+  crossings = 2 * ties.size
+  costs = List.filled_by(steps.size, step => if step < crossings { u32(1) } else { 0 })
+  network = graph.Network.from_edges(@all.size, steps) else panic("steps join known points")
+  path = network.shortest_path(@position(upper), @position(lower), costs)
+    else panic("the upper point leads to the lower")
+  path.edges.filter(step => step < crossings).map(step => ties[step / 2].number).sorted()
 }
