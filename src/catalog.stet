@@ -3,7 +3,10 @@ import bytes { Bytes }
 import codec
 import sha256
 import ./metres { Distance, parse_distance, show }
-import ./ties { Conflict, CoreId, Point, Tie, find_conflict }
+import ./ties {
+  Conflict, CoreId, Point, Tie, find_conflict, fewer_ties_agree, no_ties_agree, one_more_agrees,
+  ties_agree, ties_allow, tie_is_allowed,
+}
 
 // A request that the rules don't allow. Nothing was changed.
 pub data Refused { reason: Text }
@@ -57,10 +60,38 @@ pub type Catalog {
   pub readonly retracted: List<Int> = [],  // the numbers of ties
   pub readonly versions: List<Version> = [],
 }
+  claim every method {
+    if (old self).is_sound() { @is_sound() }
+  }
 
 pub Catalog is Bytes { is_saved = true }
 
-pub fn Catalog.new() -> Catalog { Catalog {} }
+pub fn Catalog.new() -> Catalog {
+  claim result.is_sound()
+
+  proof no_ties_agree()
+  Catalog {}
+}
+
+// What's true of every catalog that commands can make. Testing it on each read would be slow.
+pub spec fn Catalog.is_sound(self) -> Bool {
+  ties_agree(@ties_in_force())
+    and are_inside(@ties, @cores)
+    and (every at, tie in @ties { tie.number == at + 1 })
+    and every number in @retracted { number <= @ties.size }
+}
+
+pub spec fn Catalog.ties_in_force(self) -> [Tie] {
+  @ties.filter(tie => not @retracted.has(tie.number))
+}
+
+pub spec fn is_inside(point: Point, cores: [Core]) -> Bool {
+  point.core < cores.size and point.offset <= cores[point.core].length
+}
+
+pub spec fn are_inside(ties: [Tie], cores: [Core]) -> Bool {
+  every tie in ties { is_inside(tie.a, cores) and is_inside(tie.b, cores) }
+}
 
 // Whether all that `earlier` records is still here, unchanged and in the same place.
 pub fn Catalog.extends(self, earlier: Catalog) -> Bool {
@@ -92,7 +123,15 @@ pub fn Catalog.named(self, point: Point) -> NamedPoint {
   NamedPoint { core: @cores[point.core].name, offset: point.offset }
 }
 
+// The point that a name stands for, if it's in a sealed core.
+pub spec fn Catalog.point_named(self, point: NamedPoint) -> Point? {
+  core = @cores.find_where(each => each.name == point.core) else return none
+  if point.offset <= @cores[core].length { Point { core, offset: point.offset } } else { none }
+}
+
 fn Catalog.resolve(self, point: NamedPoint) -> Point {
+  claim if @point_named(point) is some(found) { succeeds and result == found } else { fails }
+
   core = @find_core(point.core) else fail Refused { reason: "there's no core {point.core}" }
   length = @cores[core].length
   if point.offset > length {
@@ -103,24 +142,52 @@ fn Catalog.resolve(self, point: NamedPoint) -> Point {
 }
 
 pub fn Catalog.active_ties(self) -> List<Tie> {
+  claim result == @ties_in_force()
+
   retracted = Set.of(@retracted)
   @ties.filter(tie => not retracted.has(tie.number))
 }
 
 // Returns the tie's number. If the two points already have a tie, that's the one returned.
 pub fn Catalog.tie(edit self, first: NamedPoint, second: NamedPoint) -> Int {
+  claim if fails { identical(self, old self) }
+
+  // It's accepted just when it joins two real points, and agrees with the ties in force.
+  claim if (old self).is_sound() {
+    succeeds
+      == ((old self).point_named(first) is some(a)
+        and (old self).point_named(second) is some(b)
+        and a != b
+        and ties_allow((old self).ties_in_force(), a, b))
+  }
+
+  // It's then in force, and the others are as they were.
+  claim if (old self).is_sound() and succeeds {
+    @point_named(first) is some(a)
+      and @point_named(second) is some(b)
+      and any tie in @ties_in_force() { tie.number == result and tie.joins(a, b) }
+  }
+
+  claim @retracted == old @retracted
+  claim (old @ties).is_prefix_of(@ties) and @ties.size <= old @ties.size + 1
+
   (a, b) = (@resolve(first), @resolve(second))
   if a == b { fail Refused { reason: "a tie needs two different points" } }
 
   active = @active_ties()
   for tie in active {
-    if (tie.a, tie.b) == (a, b) or (tie.a, tie.b) == (b, a) { return tie.number }
+    if (tie.a, tie.b) == (a, b) or (tie.a, tie.b) == (b, a) {
+      proof tie_is_allowed(active, tie)
+      return tie.number
+    }
   }
 
   if find_conflict(active, a, b) is some(conflict) { fail Refused { reason: @explain(conflict) } }
 
   number = @ties.size + 1
   @ties.push(Tie { number, a, b })
+  prove if (old self).is_sound() { @ties_in_force() == active + [Tie { number, a, b }] }
+  proof one_more_agrees(active, Tie { number, a, b })
   number
 }
 
@@ -135,8 +202,17 @@ fn Catalog.explain(self, conflict: Conflict) -> Text {
 }
 
 pub fn Catalog.retract(edit self, number: Int) {
+  claim fails == not 1 <= number <= @ties.size
+  claim if fails { identical(self, old self) }
+  claim if succeeds {
+    every tie in @ties {
+      @ties_in_force().has(tie) == ((old self).ties_in_force().has(tie) and tie.number != number)
+    }
+  }
+
   if not 1 <= number <= @ties.size { fail Refused { reason: "there's no tie {number}" } }
   _ = @retracted.push_unique(number)
+  proof fewer_ties_agree((old self).ties_in_force(), @ties_in_force())
 }
 
 // Returns the version's number, which is the latest one's if nothing has changed since.

@@ -19,7 +19,12 @@ claim before Store.save_catalog(_, later) {
     and (every at, version in earlier.versions { later.versions.get(at) == version })
 }
 
-// Nothing else writes to a store, so no command can get around the claim above by accident.
+// Whatever the commands, the ties in force agree with each other, and lie in their cores.
+claim before Store.save_catalog(_, later) {
+  last Store.catalog returned earlier and if earlier.is_sound() { later.is_sound() }
+}
+
+// Nothing else writes to a store, so no command can get around the claims above by accident.
 claim never uses files except [
   files.read,
   io.sync,

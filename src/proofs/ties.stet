@@ -291,3 +291,39 @@ proof fn searches_decide(
     }
   }
 }
+
+pub proof fn no_ties_agree() {
+  claim ties_agree([])
+
+  prove Ranking { marks: [] }.fits([])
+}
+
+pub proof fn fewer_ties_agree(ties: [Tie], fewer: [Tie]) {
+  require every tie in fewer { ties.has(tie) }
+  claim if ties_agree(ties) { ties_agree(fewer) }
+
+  prove every ranking: Ranking {
+    if ranking.fits(ties) { ranking.fits(fewer) }
+  }
+}
+
+pub proof fn one_more_agrees(ties: [Tie], tie: Tie) {
+  claim ties_allow(ties, tie.a, tie.b) == ties_agree(ties + [tie])
+
+  prove every ranking: Ranking {
+    ranking.fits(ties + [tie]) == (ranking.fits(ties) and ranking.is_one_layer(tie.a, tie.b))
+  }
+}
+
+pub proof fn tie_is_allowed(ties: [Tie], tie: Tie) {
+  require ties.has(tie)
+  claim if ties_agree(ties) {
+    ties_allow(ties, tie.a, tie.b) and ties_allow(ties, tie.b, tie.a)
+  }
+
+  prove every ranking: Ranking {
+    if ranking.fits(ties) {
+      ranking.is_one_layer(tie.a, tie.b) and ranking.is_one_layer(tie.b, tie.a)
+    }
+  }
+}
