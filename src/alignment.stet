@@ -4,11 +4,12 @@
 // becomes an interval, which may be stretched but not squeezed. Layers are then placed one at a
 // time, each at exactly one interval's length from a layer that's already placed. So the only
 // intervals that stretch are those that close a loop of ties whose lengths don't add up.
-import graph
 import ./catalog { Core }
 import ./mapping { Knot, Mapping }
 import ./metres { Distance, Metres }
-import ./ties { Layer, Point, Points, Tie }
+import ./ties { Labels, Layer, Point, Points, Ranking, Tie, ranking_ranks_points, ties_agree }
+
+part proofs/layers
 
 data Interval { upper: Layer, lower: Layer, length: Distance }
 
@@ -16,6 +17,7 @@ type Layers {
   of_point: List<Layer>,
   intervals: List<List<Interval>>,  // those that begin or end at each layer
 }
+  claim are_listed_at_both_ends(@intervals)
 
 // The ties have to be consistent. The result has a mapping for each core, in the same order.
 pub fn align(cores: [Core], ties: [Tie]) -> List<Mapping> {
@@ -59,17 +61,41 @@ fn propose(cores: [Core], ties: [Tie]) -> List<Mapping> {
 }
 
 fn Layers.of(points: Points, ties: [Tie]) -> Layers {
+  proved require points.covers(ties)
+  claim result.is_made_of(points, ties)
+  claim if ties_agree(ties) { result.have_an_order() }
+
   of_point = points.layers(ties)
   var intervals = List.filled(points.all.size, List<Interval>())
   for at, point in points.all {
+    invariant intervals.size == points.all.size and are_listed_at_both_ends(intervals)
+    invariant has_intervals_up_to(intervals, points, of_point, at)
+
     next = points.below(at) else continue
     length = points.all[next].offset - point.offset
     interval = Interval { upper: of_point[at], lower: of_point[next], length }
-    intervals[interval.upper].push(interval)
-    intervals[interval.lower].push(interval)
+    prove is_interval_below(interval, points, of_point, at)
+    add_interval(edit intervals, interval)
   }
 
-  Layers { of_point, intervals }
+  layers = Layers { of_point, intervals }
+  proof agreeing_ties_order_layers(layers, points, ties)
+  layers
+}
+
+fn add_interval(edit intervals: List<List<Interval>>, interval: Interval) {
+  require interval.upper < intervals.size, interval.lower < intervals.size
+  claim intervals.size == old intervals.size
+  claim every layer in 0..intervals.size {
+    every other: Interval {
+      intervals[layer].has(other)
+        == ((old intervals)[layer].has(other)
+          or (other == interval and (layer == interval.upper or layer == interval.lower)))
+    }
+  }
+
+  intervals[interval.upper].push(interval)
+  intervals[interval.lower].push(interval)
 }
 
 // A core, and the layers at its two ends.
@@ -182,23 +208,70 @@ spec fn is_placed_in_hole(
 // hole can't hold the same sediment, so they don't overlap.
 fn coring_gap(above: Core, below: Core) -> Metres { max(below.top - above.top - above.length, 0) }
 
-// Returns depths that squeeze no interval, but may stretch some for no reason.
-fn Layers.rough_depths(self) -> List<Metres> {
-  downward = graph.Graph.filled_by(@intervals.size, (edit edges, layer) => {
-    for interval in @intervals[layer] {
-      if interval.upper == layer { edges.add(interval.lower) }
-    }
-  })
+type Visit = waiting | open | done
 
-  deepest_first = downward.reverse_toposort() catch _ { panic("the ties are consistent") }
-  var depths = List.filled(@intervals.size, Metres(0))
-  for layer in deepest_first.reversed() {
-    for interval in @intervals[layer] {
-      depths[interval.lower] = max(depths[interval.lower], depths[interval.upper] + interval.length)
+// Returns depths that squeeze no interval, but may stretch some for no reason. A layer gets its
+// depth after those just above it, which a depth-first search climbs to. The graph library's sort
+// would do, but it isn't proved to succeed where there's no cycle.
+fn Layers.rough_depths(self) -> List<Metres> {
+  claim @squeezes_none(result)
+  claim every depth in result { 0 <= depth.units <= @intervals.size * longest }
+
+  size = @intervals.size
+  var depths = List.filled(size, Metres(0)), visits = List.filled(size, Visit.waiting)
+  var passed = List.filled(size, Size(0))  // how many of each layer's intervals ask for no climb
+  var path = List<Layer>()
+  for first in 0..size {
+    invariant @has_rough_depths(visits, depths) and @has_passed(visits, passed)
+    invariant path.is_empty()
+      and every at, visit in visits { visit != :open and (at >= first or visit == :done) }
+
+    if visits[first] != :waiting { continue }
+    visits[first] = :open
+    path.push(first)
+    while path.last() is some(layer) {
+      invariant @has_rough_depths(visits, depths) and @has_passed(visits, passed)
+      invariant @is_climb(visits, path) and every at in 0..first + 1 { visits[at] != :waiting }
+      decreases (visits.count(visit => visit == :waiting), path.size)
+
+      rest = @intervals[layer][passed[layer]..]
+      if rest.find_where(each => each.lower == layer and visits[each.upper] != :done) is some(at) {
+        upper = rest[at].upper
+        prove @intervals[layer].has(rest[at])
+        proof climb_goes_on(self, visits, path, rest[at])
+        if visits[upper] == :open { panic("the ties are consistent") }
+        passed[layer] += at
+        visits[upper] = :open
+        path.push(upper)
+      } else {
+        prove every each in @intervals[layer] {
+          if each.lower == layer { visits[each.upper] == :done }
+        }
+
+        depth = @depth_below_all(layer, depths)
+        proof layer_is_done(self, visits, depths, layer, depth)
+        proof climb_returns(self, visits, path)
+        depths[layer] = depth
+        visits[layer] = :done
+        _ = path.pop()
+      }
     }
   }
 
   depths
+}
+
+// Returns the least depth for a layer that squeezes none of the intervals above it.
+fn Layers.depth_below_all(self, layer: Layer, depths: [Metres]) -> Metres {
+  require layer < @intervals.size, depths.size == @intervals.size
+  claim @is_below_all(layer, depths, result)
+
+  var depth: Metres = 0
+  for interval in @intervals[layer] {
+    if interval.lower == layer { depth = max(depth, depths[interval.upper] + interval.length) }
+  }
+
+  depth
 }
 
 // A depth for a layer that would leave one of its intervals unstretched. `room` is how far the

@@ -105,9 +105,55 @@ pub type Layer = Size
 
 // Returns each point's layer.
 pub fn Points.layers(self, ties: [Tie]) -> List<Layer> {
+  proved require @covers(ties)
+  claim @has_layers(ties, result)
+
   var tied = graph.UnionFind.new()
-  for tie in ties { _ = tied.union(@position(tie.a), @position(tie.b)) }
-  List.filled_by(@all.size, at => tied.find(at))
+  for done, tie in ties {
+    invariant every at in 0..@all.size { 0 <= tied.smallest_in_set(at) <= at }
+    invariant every i in 0..done {
+      tied.smallest_in_set(@position(ties[i].a)) == tied.smallest_in_set(@position(ties[i].b))
+    }
+
+    invariant every labels: Labels {
+      if @keeps_ties(ties, labels.of) {
+        every at in 0..@all.size { labels.of[tied.smallest_in_set(at)] == labels.of[at] }
+      }
+    }
+
+    prove @are_tied(ties, @position(tie.a), @position(tie.b))
+    _ = tied.union(@position(tie.a), @position(tie.b))
+  }
+
+  tied.labels(@all.size)
+}
+
+// A number for each of some points, layers or cores. Two of those are joined if they get the same
+// number from every labeling that doesn't split a direct link.
+pub spec data Labels { of: List<Int> }
+
+pub spec fn Points.keeps_ties(self, ties: [Tie], labels: [Int]) -> Bool {
+  labels.size == @all.size and every from in 0..@all.size {
+    every to in 0..@all.size {
+      if @are_tied(ties, from, to) { labels[from] == labels[to] }
+    }
+  }
+}
+
+// Whether points share a layer just when ties join them.
+pub spec fn Points.has_layers(self, ties: [Tie], layers: [Layer]) -> Bool {
+  layers.size == @all.size
+    and (every layer in layers { layer < @all.size })
+    and (every from in 0..@all.size {
+      every to in 0..@all.size {
+        if @are_tied(ties, from, to) { layers[from] == layers[to] }
+      }
+    })
+    and every labels: Labels {
+      if @keeps_ties(ties, labels.of) {
+        every at, layer in layers { labels.of[layer] == labels.of[at] }
+      }
+    }
 }
 
 // One point is above another if it leads to it, by crossing ties and going down cores, and there's

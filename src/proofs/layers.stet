@@ -1,0 +1,194 @@
+// Why ties that agree give layers that can be put in order, and rough depths that squeeze nothing.
+part of alignment
+
+// The longest interval, in micrometres.
+const longest = 100_000_000_000
+
+spec fn are_listed_at_both_ends(intervals: [List<Interval>]) -> Bool {
+  every layer, list in intervals {
+    every interval in list {
+      interval.upper < intervals.size
+        and interval.lower < intervals.size
+        and (layer == interval.upper or layer == interval.lower)
+        and intervals[interval.upper].has(interval)
+        and intervals[interval.lower].has(interval)
+    }
+  }
+}
+
+spec fn is_interval_below(interval: Interval, points: Points, of_point: [Layer], at: Int) -> Bool {
+  of_point.size == points.all.size
+    and points.continues(at)
+    and interval.upper == of_point[at]
+    and interval.lower == of_point[at + 1]
+    and interval.length.units == points.all[at + 1].offset.units - points.all[at].offset.units
+}
+
+// Whether the intervals are just those below the first `count` points.
+spec fn has_intervals_up_to(
+  intervals: [List<Interval>],
+  points: Points,
+  of_point: [Layer],
+  count: Int,
+) -> Bool {
+  of_point.size == points.all.size
+    and (every list in intervals {
+      every interval in list {
+        any at in 0..count { is_interval_below(interval, points, of_point, at) }
+      }
+    })
+    and every at in 0..count {
+      if points.continues(at) {
+        of_point[at] < intervals.size and any interval in intervals[of_point[at]] {
+          is_interval_below(interval, points, of_point, at)
+        }
+      }
+    }
+}
+
+spec fn Layers.is_made_of(self, points: Points, ties: [Tie]) -> Bool {
+  @intervals.size == points.all.size
+    and points.has_layers(ties, @of_point)
+    and has_intervals_up_to(@intervals, points, @of_point, points.all.size)
+}
+
+spec fn Layers.is_ordered_by(self, ranks: [Int]) -> Bool {
+  ranks.size == @intervals.size and every list in @intervals {
+    every interval in list { ranks[interval.upper] < ranks[interval.lower] }
+  }
+}
+
+spec fn Layers.have_an_order(self) -> Bool {
+  opaque
+  any ranks: Labels { @is_ordered_by(ranks.of) }
+}
+
+proof fn agreeing_ties_order_layers(layers: Layers, points: Points, ties: [Tie]) {
+  require layers.is_made_of(points, ties)
+  claim if ties_agree(ties) { layers.have_an_order() }
+
+  prove every ranking: Ranking {
+    if ranking.fits(ties) { layers.have_an_order() }
+  } by {
+    ranks = Labels { of: points.ranks_by(ranking) }
+    ranking_ranks_points(points, ties, ranking)
+    prove points.keeps_ties(ties, ranks.of)
+    prove every at, layer in layers.of_point { ranks.of[layer] == ranks.of[at] }
+    prove layers.is_ordered_by(ranks.of)
+  }
+}
+
+spec fn Layers.squeezes_none(self, depths: [Metres]) -> Bool {
+  depths.size == @intervals.size and every list in @intervals {
+    every interval in list {
+      depths[interval.upper].units + interval.length.units <= depths[interval.lower].units
+    }
+  }
+}
+
+spec fn Layers.is_below_all(self, layer: Layer, depths: [Metres], depth: Metres) -> Bool {
+  layer < @intervals.size
+    and depths.size == @intervals.size
+    and depth >= 0
+    and (every interval in @intervals[layer] {
+      if interval.lower == layer {
+        depths[interval.upper].units + interval.length.units <= depth.units
+      }
+    })
+    and (depth == 0 or any interval in @intervals[layer] {
+      depths[interval.upper].units + interval.length.units == depth.units
+    })
+}
+
+// Whether each layer that's done is far enough below those above it, which are done too.
+spec fn Layers.has_rough_depths(self, visits: [Visit], depths: [Metres]) -> Bool {
+  visits.size == @intervals.size
+    and depths.size == @intervals.size
+    and (every depth in depths {
+      0 <= depth.units <= visits.count(visit => visit == :done) * longest
+    })
+    and every list in @intervals {
+      every interval in list {
+        if visits[interval.lower] == :done {
+          visits[interval.upper] == :done
+            and depths[interval.upper].units + interval.length.units <= depths[interval.lower].units
+        }
+      }
+    }
+}
+
+spec fn Layers.has_passed(self, visits: [Visit], passed: [Size]) -> Bool {
+  visits.size == @intervals.size
+    and passed.size == @intervals.size
+    and every layer, list in @intervals {
+      passed[layer] <= list.size
+        and every i in 0..passed[layer] { list[i].lower != layer or visits[list[i].upper] == :done }
+    }
+}
+
+// Whether the path is just the open layers, each above those before it in any order of layers.
+spec fn Layers.is_climb(self, visits: [Visit], path: [Layer]) -> Bool {
+  visits.size == @intervals.size
+    and (every layer in path { layer < visits.size and visits[layer] == :open })
+    and (every layer, visit in visits {
+      if visit == :open { path.has(layer) }
+    })
+    and (every j in 0..path.size {
+      every i in 0..j { path[i] != path[j] }
+    })
+    and every ranks: Labels {
+      if @is_ordered_by(ranks.of) {
+        every j in 0..path.size {
+          every i in 0..j { ranks.of[path[j]] < ranks.of[path[i]] }
+        }
+      }
+    }
+}
+
+proof fn climb_goes_on(layers: Layers, visits: [Visit], path: [Layer], interval: Interval) {
+  require layers.is_climb(visits, path), path.size > 0, interval.lower == path[path.size - 1]
+  require layers.intervals[interval.lower].has(interval)
+  claim if visits[interval.upper] == :open { not layers.have_an_order() }
+  claim if visits[interval.upper] == :waiting {
+    layers.is_climb(visits.with_item_at(interval.upper, :open), path + [interval.upper])
+  }
+
+  prove every ranks: Labels {
+    if layers.is_ordered_by(ranks.of) {
+      every layer in path { ranks.of[interval.upper] < ranks.of[layer] }
+    }
+  }
+}
+
+proof fn climb_returns(layers: Layers, visits: [Visit], path: [Layer]) {
+  require layers.is_climb(visits, path), path.size > 0
+  claim layers.is_climb(visits.with_item_at(path[path.size - 1], :done), path[..path.size - 1])
+}
+
+proof fn layer_is_done(
+  layers: Layers,
+  visits: [Visit],
+  depths: [Metres],
+  layer: Layer,
+  depth: Metres,
+) {
+  require layers.has_rough_depths(visits, depths), layers.is_below_all(layer, depths, depth)
+  require visits[layer] == :open
+  require every interval in layers.intervals[layer] {
+    if interval.lower == layer { visits[interval.upper] == :done }
+  }
+
+  claim layers.has_rough_depths(
+    visits.with_item_at(layer, :done),
+    depths.with_item_at(layer, depth),
+  )
+}
+
+// Nothing calls this. It's here to be proved.
+pub fn agreeing_ties_get_rough_depths(ties: [Tie], ends: [Point]) -> List<Metres> {
+  proved require ties_agree(ties) and ends.size + 2 * ties.size <= 2_000_000
+  claim never panics
+  claim terminates
+
+  Layers.of(Points.of(ties, ends), ties).rough_depths()
+}
