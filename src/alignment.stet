@@ -9,7 +9,7 @@ import ./mapping { Knot, Mapping }
 import ./metres { Distance, Metres }
 import ./ties { Labels, Layer, Point, Points, Ranking, Tie, ranking_ranks_points, ties_agree }
 
-part proofs/layers
+part proofs/layers, proofs/groups
 
 data Interval { upper: Layer, lower: Layer, length: Distance }
 
@@ -105,6 +105,8 @@ data Extent { core: Core, top: Layer, bottom: Layer }
 // so each starts where its shallowest core would, given the core above that one in its hole. Then
 // it moves down to clear the groups before it in its other holes.
 fn place_groups(cores: [Core], points: Points, layers: Layers) -> Map<Layer, Metres> {
+  proved require every layer in layers.of_point { layer < layers.intervals.size }
+
   rough = layers.rough_depths()
   var drilled = List.filled_by(cores.size, id => Extent {
     core: cores[id],
@@ -283,19 +285,61 @@ Offer is Ordered
 // rigid body at their rough depths, which slides up, or else down, until an interval stops it.
 // Taking the offer with the least room is what keeps every other interval from being squeezed.
 fn Layers.place_group(self, first: Layer, rough: [Metres]) -> Map<Layer, Metres> {
+  proved require first < @intervals.size and @squeezes_none(rough)
+  claim @is_group(first, result)
+
   var depths = Map<Layer, Metres>(), offers = Heap<Offer>()
-  offers.push(Offer { is_upward: false, room: 0, layer: first, depth: 0 }, (a, b) => a < b)
+  opening = Offer { is_upward: false, room: rough[first], layer: first, depth: 0 }
+  offers.push(opening, (a, b) => a < b)
+  spec var slide = opening.slide()
+  spec var offered = offers.items()
   while offers.pop((a, b) => a < b) is some(taken) {
-    if depths.has(taken.layer) { continue }
-    depths[taken.layer] = taken.depth
-    for interval in @intervals[taken.layer] {
-      is_upward = interval.lower == taken.layer
-      layer = if is_upward { interval.upper } else { interval.lower }
-      depth = if is_upward { taken.depth - interval.length } else { taken.depth + interval.length }
-      room = if is_upward { depth - rough[layer] } else { rough[layer] - depth }
-      offers.push(Offer { is_upward, room, layer, depth }, (a, b) => a < b)
+    invariant is_heap(offers.items(), (a, b) => a < b) and offered == offers.items()
+    invariant @is_partly_placed(first, depths) and depths.size <= @intervals.size
+    invariant every offer in offered { @is_fair(offer, first, rough, slide, depths.size) }
+    invariant @has_every_offer(depths, offered)
+    invariant if depths.is_empty() { offered == [opening] } else { depths.get(first) == Metres(0) }
+    decreases (@intervals.size - depths.size, offers.size)
+
+    spec slide = taken.slide()
+    prove every offer in offered { @is_fair(offer, first, rough, slide, depths.size) }
+    prove every offer in offered { offer == taken or offers.items().has(offer) }
+    if not depths.has(taken.layer) {
+      spec (earlier, left) = (depths, offers.items())
+      depths[taken.layer] = taken.depth
+      @add_offers(edit offers, taken, rough)
+      proof pigeonhole_in_range(depths.keys(), layer => layer, 0, @intervals.size)
+      proof taking_squeezes_none(self, first, rough, earlier, depths, offered, taken)
+      proof new_offers_are_fair(self, first, rough, earlier.size, left, offers.items(), taken)
     }
+
+    spec offered = offers.items()
   }
 
   depths
+}
+
+// Adds an offer for the far end of each interval of the layer that was just placed.
+fn Layers.add_offers(self, edit offers: Heap<Offer>, taken: Offer, rough: [Metres]) {
+  proved require taken.layer < @intervals.size and rough.size == @intervals.size
+  proved require is_heap(offers.items(), (a, b) => a < b)
+  claim is_heap(offers.items(), (a, b) => a < b)
+  claim @are_offers_added(
+    (old offers).items(),
+    offers.items(),
+    taken,
+    rough,
+    @intervals[taken.layer].size,
+  )
+
+  for done, interval in @intervals[taken.layer] {
+    invariant is_heap(offers.items(), (a, b) => a < b)
+    invariant @are_offers_added((old offers).items(), offers.items(), taken, rough, done)
+
+    is_upward = interval.lower == taken.layer
+    layer = if is_upward { interval.upper } else { interval.lower }
+    depth = if is_upward { taken.depth - interval.length } else { taken.depth + interval.length }
+    room = if is_upward { depth - rough[layer] } else { rough[layer] - depth }
+    offers.push(Offer { is_upward, room, layer, depth }, (a, b) => a < b)
+  }
 }
