@@ -7,9 +7,11 @@
 import ./catalog { Core }
 import ./mapping { Knot, Mapping }
 import ./metres { Distance, Metres }
-import ./ties { Labels, Layer, Point, Points, Ranking, Tie, ranking_ranks_points, ties_agree }
+import ./ties {
+  CoreId, Labels, Layer, Point, Points, Ranking, Tie, ranking_ranks_points, ties_agree,
+}
 
-part proofs/layers, proofs/groups
+part proofs/layers, proofs/groups, proofs/holes
 
 data Interval { upper: Layer, lower: Layer, length: Distance }
 
@@ -50,7 +52,8 @@ fn propose(cores: [Core], ties: [Tie]) -> List<Mapping> {
 
   points = Points.of(ties, ends)
   layers = Layers.of(points, ties)
-  depths = place_groups(cores, points, layers)
+  drilled = drilled_extents(cores, points, layers)
+  depths = layers.place_groups(drilled)
 
   var knots = List.filled(cores.size, List<Knot>())
   for at, point in points.all {
@@ -99,39 +102,107 @@ fn add_interval(edit intervals: List<List<Interval>>, interval: Interval) {
 }
 
 // A core, and the layers at its two ends.
-data Extent { core: Core, top: Layer, bottom: Layer }
+data Extent { id: CoreId, core: Core, top: Layer, bottom: Layer }
 
-// A group is the cores that ties connect. Nothing relates one group to another but the drilling,
-// so each starts where its shallowest core would, given the core above that one in its hole. Then
-// it moves down to clear the groups before it in its other holes.
-fn place_groups(cores: [Core], points: Points, layers: Layers) -> Map<Layer, Metres> {
-  proved require every layer in layers.of_point { layer < layers.intervals.size }
+// Returns the cores in order of their drilled tops, with level ones in the order sealed.
+fn drilled_extents(cores: [Core], points: Points, layers: Layers) -> List<Extent> {
+  proved require has_ends(points, cores) and layers.of_point.size == points.all.size
+  claim are_extents(result, cores, points, layers)
 
-  rough = layers.rough_depths()
   var drilled = List.filled_by(cores.size, id => Extent {
+    id,
     core: cores[id],
     top: layers.of_point[points.position(Point { core: id, offset: 0 })],
     bottom: layers.of_point[points.position(Point { core: id, offset: cores[id].length })],
   })
 
-  drilled.sort_by(extent => extent.core.top)  // Level cores stay in the order sealed.
+  spec sealed = drilled
+  prove every extent in sealed { extent.is_right(cores, points, layers) }
+  drilled.sort_by(extent => extent.core.top)
+  prove every id in 0..cores.size { drilled.has(sealed[id]) }
+  drilled
+}
 
-  var beginning_at = List.filled(points.all.size, List<Size>())
-  for at, extent in drilled { beginning_at[extent.top].push(at) }
+// A group is the cores that ties connect. Nothing relates one group to another but the drilling,
+// so each starts where its shallowest core would, given the core above that one in its hole. Then
+// it moves down to clear the groups before it in its other holes.
+fn Layers.place_groups(self, drilled: [Extent]) -> Map<Layer, Metres> {
+  proved require every extent in drilled { extent.top < @intervals.size }
+  claim @has_placed(drilled, drilled.size, result)
 
+  rough = @rough_depths()
+  beginning_at = cores_by_top(drilled, @intervals.size)
   var depths = Map<Layer, Metres>()
   for at, first in drilled {
+    invariant @has_placed(drilled, at, depths)
+
+    proof turn_comes(self, drilled, at)
     if depths.has(first.top) { continue }
 
-    group = layers.place_group(first.top, rough)
-    members = group.keys().flat_map(layer => beginning_at[layer]).sorted()
-    highest = group.values().min() else panic("a group has its first layer")
-    start = least_depth(drilled, at, depths) else first.core.top
-    shift = clear_holes(drilled, members, group, depths, start - highest)
-    for layer, depth in group { depths[layer] = depth + shift }
+    group = @place_group(first.top, rough)
+    proof group_has_its_turn(self, drilled, at, group)
+    shift =
+      shift_for(drilled, at, members_of(group, beginning_at, proof_only(drilled)), group, depths)
+    spec earlier = depths
+    add_group(edit depths, group, shift)
+    proof pigeonhole_in_range(depths.keys(), layer => layer, 0, @intervals.size)
+    proof group_is_placed(self, drilled, at, earlier, group, shift, depths)
   }
 
   depths
+}
+
+// Returns, for each layer, the positions in `drilled` of the cores that begin there.
+fn cores_by_top(drilled: [Extent], layer_count: Size) -> List<List<Size>> {
+  proved require every extent in drilled { extent.top < layer_count }
+  claim result.size == layer_count and lists_tops(result, drilled, drilled.size)
+
+  var beginning_at = List.filled(layer_count, List<Size>())
+  for at, extent in drilled {
+    invariant beginning_at.size == layer_count and lists_tops(beginning_at, drilled, at)
+
+    beginning_at[extent.top].push(at)
+  }
+
+  beginning_at
+}
+
+// Returns the positions in `drilled` of a group's cores, in order.
+fn members_of(
+  group: Map<Layer, Metres>,
+  beginning_at: [List<Size>],
+  drilled: ProofOnly<[Extent]>,
+) -> List<Size> {
+  proved require lists_tops(beginning_at, drilled, drilled.size)
+  proved require every layer, _ in group { layer < beginning_at.size }
+  claim are_members(result, drilled, group)
+
+  group.keys().flat_map(layer => beginning_at[layer]).sorted()
+}
+
+// Returns what to add to the depths of the group whose first core is `drilled[at]`.
+fn shift_for(
+  drilled: [Extent],
+  at: Size,
+  members: [Size],
+  group: Map<Layer, Metres>,
+  placed: Map<Layer, Metres>,
+) -> Metres {
+  proved require at < drilled.size and are_members(members, drilled, group)
+  proved require group.get(drilled[at].top) == Metres(0)
+  proved require is_on_scale(placed) and is_near_first(group)
+  claim fits_scale(group, result, placed.size)
+
+  highest = group.values().min() else panic("a group has its first layer")
+  start = least_depth(drilled, at, placed) else drilled[at].core.top
+  clear_holes(drilled, members, group, placed, start - highest)
+}
+
+fn add_group(edit depths: Map<Layer, Metres>, group: Map<Layer, Metres>, shift: Metres) {
+  proved require every layer, _ in group { not depths.has(layer) }
+  claim is_added(old depths, group, shift, depths)
+
+  for layer, depth in group { depths[layer] = depth + shift }
 }
 
 // Returns the least shift, of `start` or more, that puts a group's first core in each hole below
@@ -146,15 +217,15 @@ fn clear_holes(
   require every at in members { at < drilled.size and group.has(drilled[at].top) }
   claim result >= start
   claim every i, at in members {
-    if is_first_in_hole(drilled, members, i) and least_depth(drilled, at, placed) is some(least) {
-      group[drilled[at].top].units + result.units >= least.units
+    if is_first_in_hole(drilled, members, i) and limit_of(drilled, at, placed) is some(least) {
+      group[drilled[at].top].units + result.units >= least
     }
   }
 
   // It moves no further than some hole asks.
   claim result == start or any i, at in members {
     is_first_in_hole(drilled, members, i)
-      and least_depth(drilled, at, placed)?.units == group[drilled[at].top].units + result.units
+      and limit_of(drilled, at, placed) == group[drilled[at].top].units + result.units
   }
 
   var shift = start, holes = Set<Text>()
@@ -179,6 +250,7 @@ spec fn is_first_in_hole(drilled: [Extent], members: [Size], i: Int) -> Bool {
 // Returns how high a core may begin, or none if no core above it in its hole is placed.
 fn least_depth(drilled: [Extent], at: Size, placed: Map<Layer, Metres>) -> Metres? {
   require at < drilled.size
+  claim result?.units == limit_of(drilled, at, placed)
   claim (result is none) == every i in 0..at { not is_placed_in_hole(drilled, placed, i, at) }
 
   // It's measured from the nearest such core.
@@ -195,6 +267,21 @@ fn least_depth(drilled: [Extent], at: Size, placed: Map<Layer, Metres>) -> Metre
   above =
     try drilled[..at].last_where(other => other.core.hole == core.hole and placed.has(other.bottom))
   placed[above.bottom] + coring_gap(above.core, core)
+}
+
+// What `least_depth` returns, in micrometres.
+spec fn limit_of(drilled: [Extent], at: Int, placed: Map<Layer, Metres>) -> Int? {
+  require 0 <= at < drilled.size
+
+  core = drilled[at].core
+  above = drilled[..at].last_where(
+    other => other.core.hole == core.hole and placed.has(other.bottom)
+  ) else return none
+  placed[above.bottom].units + drilled_distance(above.core, core)
+}
+
+spec fn drilled_distance(upper: Core, lower: Core) -> Int {
+  max(lower.top.units - upper.top.units - upper.length.units, 0)
 }
 
 spec fn is_placed_in_hole(
