@@ -4,14 +4,14 @@
 // becomes an interval, which may be stretched but not squeezed. Layers are then placed one at a
 // time, each at exactly one interval's length from a layer that's already placed. So the only
 // intervals that stretch are those that close a loop of ties whose lengths don't add up.
-import ./catalog { Core }
-import ./mapping { Knot, Mapping }
+import ./catalog { Core, are_inside, is_inside }
+import ./mapping { Knot, Mapping, follows, is_line, passes_through_knots }
 import ./metres { Distance, Metres }
 import ./ties {
   CoreId, Labels, Layer, Point, Points, Ranking, Tie, ranking_ranks_points, ties_agree,
 }
 
-part proofs/layers, proofs/groups, proofs/holes
+part proofs/layers, proofs/groups, proofs/holes, proofs/knots
 
 data Interval { upper: Layer, lower: Layer, length: Distance }
 
@@ -45,21 +45,67 @@ pub fn align(cores: [Core], ties: [Tie]) -> List<Mapping> {
 }
 
 fn propose(cores: [Core], ties: [Tie]) -> List<Mapping> {
+  claim result.size == cores.size
+  claim if are_inside(ties, cores) { meets_ties(result, cores, ties) }
+
+  points = knot_points(cores, ties)
+  layers = Layers.of(points, ties)
+  drilled = drilled_extents(cores, points, layers)
+  placed = layers.place_groups(drilled)
+  proof every_point_is_placed(cores, ties, points, layers, drilled, placed)
+
+  depths = layers.of_point.map(layer => placed[layer])
+  proof depths_follow(ties, points, layers, drilled, placed, depths)
+  mappings = mappings_through(points, depths, proof_only(cores), cores.size)
+  proof ties_are_met(cores, ties, points, depths, mappings)
+  mappings
+}
+
+// Returns each core's top, tied points and bottom.
+fn knot_points(cores: [Core], ties: [Tie]) -> Points {
+  claim result.covers(ties) and has_ends(result, cores)
+  claim result.all.size <= 2 * (cores.size + ties.size)
+  claim if are_inside(ties, cores) {
+    every point in result.all { is_inside(point, cores) }
+  }
+
   var ends = List<Point>()
   for id, core in cores {
+    invariant ends.size == 2 * id and every point in ends { is_inside(point, cores) }
+    invariant every done in 0..id {
+      ends[2 * done] == Point { core: done, offset: 0 }
+        and ends[2 * done + 1] == Point { core: done, offset: cores[done].length }
+    }
+
     ends.extend([Point { core: id, offset: 0 }, Point { core: id, offset: core.length }])
   }
 
-  points = Points.of(ties, ends)
-  layers = Layers.of(points, ties)
-  drilled = drilled_extents(cores, points, layers)
-  depths = layers.place_groups(drilled)
+  Points.of(ties, ends)
+}
 
-  var knots = List.filled(cores.size, List<Knot>())
+// Returns the mappings that put each point at its depth.
+fn mappings_through(
+  points: Points,
+  depths: [Metres],
+  cores: ProofOnly<[Core]>,
+  core_count: Size,
+) -> List<Mapping> {
+  proved require core_count == cores.size
+    and has_ends(points, cores)
+    and are_unsqueezed(points, depths)
+  claim result.size == core_count and pass_through(result, points, depths)
+
+  var knots = List.filled(core_count, List<Knot>())
   for at, point in points.all {
-    knots[point.core].push(Knot { offset: point.offset, depth: depths[layers.of_point[at]] })
+    invariant knots.size == core_count and has_knots_up_to(knots, points, depths, at)
+
+    knot = Knot { offset: point.offset, depth: depths[at] }
+    spec earlier = knots
+    knots[point.core].push(knot)
+    proof knot_is_added(points, depths, at, earlier, knot, knots)
   }
 
+  proof knots_make_lines(cores, points, depths, knots)
   knots.map(line => Mapping.through(line) else panic("no interval is squeezed"))
 }
 

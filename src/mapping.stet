@@ -17,9 +17,18 @@ fn may_follow(upper: Knot, lower: Knot) -> Bool {
     and lower.depth.units - upper.depth.units >= lower.offset.units - upper.offset.units
 }
 
+pub spec fn follows(upper: Knot, lower: Knot) -> Bool { may_follow(upper, lower) }
+
+pub spec fn is_line(knots: [Knot]) -> Bool {
+  knots.size >= 2
+    and knots[0].offset == 0
+    and every i in 1..knots.size { may_follow(knots[i - 1], knots[i]) }
+}
+
 // Returns none if the knots would reverse or squeeze any part of the core.
 pub fn Mapping.through(take knots: List<Knot>) -> Mapping? {
   claim if result is some(mapping) { mapping.knots == old knots }
+  claim (result is not none) == is_line(old knots)
 
   if knots.size < 2 or knots[0].offset != 0 { return none }
   if not every i in 1..knots.size { may_follow(knots[i - 1], knots[i]) } { return none }
@@ -66,6 +75,23 @@ pub fn Mapping.offset_at(self, depth: Depth) -> Distance {
   }
 
   Metres.units(low)
+}
+
+pub proof fn passes_through_knots(mapping: Mapping, at: Int) {
+  require 0 <= at < mapping.knots.size
+  claim mapping.knots[at].offset <= mapping.length()
+  claim mapping.depth_at(mapping.knots[at].offset) == mapping.knots[at].depth
+  claim if mapping.knots[at].offset == 0 { mapping.knots[at].depth == mapping.top() }
+  claim if mapping.knots[at].offset == mapping.length() {
+    mapping.knots[at].depth == mapping.bottom()
+  }
+
+  knots = mapping.knots
+  prove every j in 0..knots.size {
+    every i in 0..j { knots[i].offset < knots[j].offset }
+  }
+
+  on_segment(mapping, max(at, 1), knots[at].offset.units)
 }
 
 // The layers of a core stay in their order, and apart.

@@ -183,12 +183,3 @@ proof fn layer_is_done(
     depths.with_item_at(layer, depth),
   )
 }
-
-// Nothing calls this. It's here to be proved.
-pub fn agreeing_ties_get_rough_depths(ties: [Tie], ends: [Point]) -> List<Metres> {
-  proved require ties_agree(ties) and ends.size + 2 * ties.size <= 2_000_000
-  claim never panics
-  claim terminates
-
-  Layers.of(Points.of(ties, ends), ties).rough_depths()
-}
