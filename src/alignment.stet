@@ -4,11 +4,11 @@
 // becomes an interval, which may be stretched but not squeezed. Layers are then placed one at a
 // time, each at exactly one interval's length from a layer that's already placed. So the only
 // intervals that stretch are those that close a loop of ties whose lengths don't add up.
-import ./catalog { Core, are_inside, is_inside }
+import ./catalog { Core, Refused, are_inside, is_inside }
 import ./mapping { Knot, Mapping, follows, is_line, passes_through_knots }
-import ./metres { Distance, Metres }
+import ./metres { Distance, Metres, end_of_scale }
 import ./ties {
-  CoreId, Labels, Layer, Point, Points, Ranking, Tie, ranking_ranks_points, ties_agree,
+  CoreId, Labels, Layer, Point, Points, Ranking, Tie, max_points, ranking_ranks_points, ties_agree,
 }
 
 part proofs/layers, proofs/groups, proofs/holes, proofs/knots
@@ -21,32 +21,28 @@ type Layers {
 }
   claim are_listed_at_both_ends(@intervals)
 
-// The ties have to be consistent. The result has a mapping for each core, in the same order.
+// So many cores and ties fit on the scale of depths, even if every core is 100 km long. It's only
+// the limit of the proof, and a larger site isn't refused for it.
+pub const proved_site_size = 1_000_000
+
+// Returns a mapping for each core, in the same order.
 pub fn align(cores: [Core], ties: [Tie]) -> List<Mapping> {
-  claim result.size == cores.size
-  claim every id, core in cores { result[id].length() == core.length }
-  claim every tie in ties {
-    result[tie.a.core].depth_at(tie.a.offset) == result[tie.b.core].depth_at(tie.b.offset)
+  claim never panics
+  claim terminates
+  claim if ties_agree(ties)
+      and are_inside(ties, cores)
+      and cores.size + ties.size <= proved_site_size {
+    succeeds
   }
 
-  mappings = propose(cores, ties)
-  if mappings.size != cores.size { panic("each core has a mapping") }
-  for id, core in cores {
-    if mappings[id].length() != core.length { panic("a mapping covers its whole core") }
+  claim if succeeds {
+    meets_ties(result, cores, ties) and 2 * ties.size <= max_points
   }
 
-  for tie in ties {
-    if mappings[tie.a.core].depth_at(tie.a.offset) != mappings[tie.b.core].depth_at(tie.b.offset) {
-      panic("tied points have the same depth")
-    }
+  if 2 * (cores.size + ties.size) > max_points { fail too_large() }
+  if not ties.all(tie => has_point(cores, tie.a) and has_point(cores, tie.b)) {
+    fail Refused { reason: "a tie is outside its core" }
   }
-
-  mappings
-}
-
-fn propose(cores: [Core], ties: [Tie]) -> List<Mapping> {
-  claim result.size == cores.size
-  claim if are_inside(ties, cores) { meets_ties(result, cores, ties) }
 
   points = knot_points(cores, ties)
   layers = Layers.of(points, ties)
@@ -61,8 +57,34 @@ fn propose(cores: [Core], ties: [Tie]) -> List<Mapping> {
   mappings
 }
 
+// Whether each mapping covers its whole core, and tied points have the same depth.
+pub spec fn meets_ties(mappings: [Mapping], cores: [Core], ties: [Tie]) -> Bool {
+  mappings.size == cores.size
+    and (every id, core in cores { mappings[id].length() == core.length })
+    and are_inside(ties, cores)
+    and every tie in ties {
+      mappings[tie.a.core].depth_at(tie.a.offset) == mappings[tie.b.core].depth_at(tie.b.offset)
+    }
+}
+
+fn has_point(cores: [Core], point: Point) -> Bool {
+  cores.get(point.core) is some(core) and point.offset <= core.length
+}
+
+fn too_large() -> Refused {
+  Refused { reason: "the record is too large for the scale of depths" }
+}
+
+// Keeps a depth, or the distance between two, far enough from overflowing.
+fn on_scale(depth: Metres) -> Metres {
+  if not -end_of_scale <= depth <= end_of_scale { fail too_large() }
+  depth
+}
+
 // Returns each core's top, tied points and bottom.
 fn knot_points(cores: [Core], ties: [Tie]) -> Points {
+  claim never panics
+  claim terminates
   claim result.covers(ties) and has_ends(result, cores)
   claim result.all.size <= 2 * (cores.size + ties.size)
   claim if are_inside(ties, cores) {
@@ -93,6 +115,10 @@ fn mappings_through(
   proved require core_count == cores.size
     and has_ends(points, cores)
     and are_unsqueezed(points, depths)
+  proved require every point in points.all { point.core < core_count }
+  proved require every depth in depths { 0 <= depth <= end_of_scale }
+  claim never panics
+  claim terminates
   claim result.size == core_count and pass_through(result, points, depths)
 
   var knots = List.filled(core_count, List<Knot>())
@@ -110,7 +136,9 @@ fn mappings_through(
 }
 
 fn Layers.of(points: Points, ties: [Tie]) -> Layers {
-  proved require points.covers(ties)
+  proved require points.covers(ties) and points.all.size <= max_points
+  claim never panics
+  claim terminates
   claim result.is_made_of(points, ties)
   claim if ties_agree(ties) { result.have_an_order() }
 
@@ -153,6 +181,8 @@ data Extent { id: CoreId, core: Core, top: Layer, bottom: Layer }
 // Returns the cores in order of their drilled tops, with level ones in the order sealed.
 fn drilled_extents(cores: [Core], points: Points, layers: Layers) -> List<Extent> {
   proved require has_ends(points, cores) and layers.of_point.size == points.all.size
+  claim never panics
+  claim terminates
   claim are_extents(result, cores, points, layers)
 
   var drilled = List.filled_by(cores.size, id => Extent {
@@ -174,7 +204,10 @@ fn drilled_extents(cores: [Core], points: Points, layers: Layers) -> List<Extent
 // it moves down to clear the groups before it in its other holes.
 fn Layers.place_groups(self, drilled: [Extent]) -> Map<Layer, Metres> {
   proved require every extent in drilled { extent.top < @intervals.size }
-  claim @has_placed(drilled, drilled.size, result)
+  claim never panics
+  claim terminates
+  claim if @have_an_order() and @are_few() { succeeds }
+  claim if succeeds { @has_placed(drilled, drilled.size, result) }
 
   rough = @rough_depths()
   beginning_at = cores_by_top(drilled, @intervals.size)
@@ -190,8 +223,8 @@ fn Layers.place_groups(self, drilled: [Extent]) -> Map<Layer, Metres> {
     shift =
       shift_for(drilled, at, members_of(group, beginning_at, proof_only(drilled)), group, depths)
     spec earlier = depths
+    proof room_is_left(self, drilled, at, depths, group)
     add_group(edit depths, group, shift)
-    proof pigeonhole_in_range(depths.keys(), layer => layer, 0, @intervals.size)
     proof group_is_placed(self, drilled, at, earlier, group, shift, depths)
   }
 
@@ -201,6 +234,8 @@ fn Layers.place_groups(self, drilled: [Extent]) -> Map<Layer, Metres> {
 // Returns, for each layer, the positions in `drilled` of the cores that begin there.
 fn cores_by_top(drilled: [Extent], layer_count: Size) -> List<List<Size>> {
   proved require every extent in drilled { extent.top < layer_count }
+  claim never panics
+  claim terminates
   claim result.size == layer_count and lists_tops(result, drilled, drilled.size)
 
   var beginning_at = List.filled(layer_count, List<Size>())
@@ -221,6 +256,8 @@ fn members_of(
 ) -> List<Size> {
   proved require lists_tops(beginning_at, drilled, drilled.size)
   proved require every layer, _ in group { layer < beginning_at.size }
+  claim never panics
+  claim terminates
   claim are_members(result, drilled, group)
 
   group.keys().flat_map(layer => beginning_at[layer]).sorted()
@@ -237,7 +274,10 @@ fn shift_for(
   proved require at < drilled.size and are_members(members, drilled, group)
   proved require group.get(drilled[at].top) == Metres(0)
   proved require is_on_scale(placed) and is_near_first(group)
+  claim never panics
+  claim terminates
   claim fits_scale(group, result, placed.size)
+    and -3 * end_of_scale.units <= result.units <= 3 * end_of_scale.units
 
   highest = group.values().min() else panic("a group has its first layer")
   start = least_depth(drilled, at, placed) else drilled[at].core.top
@@ -246,9 +286,17 @@ fn shift_for(
 
 fn add_group(edit depths: Map<Layer, Metres>, group: Map<Layer, Metres>, shift: Metres) {
   proved require every layer, _ in group { not depths.has(layer) }
-  claim is_added(old depths, group, shift, depths)
+  proved require is_near_first(group)
+    and -3 * end_of_scale.units <= shift.units <= 3 * end_of_scale.units
+  claim never panics
+  claim terminates
+  claim succeeds == every _, depth in group {
+    -end_of_scale.units <= depth.units + shift.units <= end_of_scale.units
+  }
 
-  for layer, depth in group { depths[layer] = depth + shift }
+  claim if succeeds { is_added(old depths, group, shift, depths) }
+
+  for layer, depth in group { depths[layer] = on_scale(depth + shift) }
 }
 
 // Returns the least shift, of `start` or more, that puts a group's first core in each hole below
@@ -261,6 +309,9 @@ fn clear_holes(
   start: Metres,
 ) -> Metres {
   require every at in members { at < drilled.size and group.has(drilled[at].top) }
+  proved require is_on_scale(placed) and is_near_first(group)
+  claim never panics
+  claim terminates
   claim result >= start
   claim every i, at in members {
     if is_first_in_hole(drilled, members, i) and limit_of(drilled, at, placed) is some(least) {
@@ -296,6 +347,9 @@ spec fn is_first_in_hole(drilled: [Extent], members: [Size], i: Int) -> Bool {
 // Returns how high a core may begin, or none if no core above it in its hole is placed.
 fn least_depth(drilled: [Extent], at: Size, placed: Map<Layer, Metres>) -> Metres? {
   require at < drilled.size
+  proved require is_on_scale(placed)
+  claim never panics
+  claim terminates
   claim result?.units == limit_of(drilled, at, placed)
   claim (result is none) == every i in 0..at { not is_placed_in_hole(drilled, placed, i, at) }
 
@@ -349,8 +403,12 @@ type Visit = waiting | open | done
 // depth after those just above it, which a depth-first search climbs to. The graph library's sort
 // would do, but it isn't proved to succeed where there's no cycle.
 fn Layers.rough_depths(self) -> List<Metres> {
-  claim @squeezes_none(result)
-  claim every depth in result { 0 <= depth.units <= @intervals.size * longest }
+  claim never panics
+  claim terminates
+  claim if @have_an_order() and @are_few() { succeeds }
+  claim if succeeds {
+    @squeezes_none(result) and every depth in result { 0 <= depth <= end_of_scale }
+  }
 
   size = @intervals.size
   var depths = List.filled(size, Metres(0)), visits = List.filled(size, Visit.waiting)
@@ -374,7 +432,7 @@ fn Layers.rough_depths(self) -> List<Metres> {
         upper = rest[at].upper
         prove @intervals[layer].has(rest[at])
         proof climb_goes_on(self, visits, path, rest[at])
-        if visits[upper] == :open { panic("the ties are consistent") }
+        if visits[upper] == :open { fail Refused { reason: "the ties contradict each other" } }
         passed[layer] += at
         visits[upper] = :open
         path.push(upper)
@@ -386,7 +444,7 @@ fn Layers.rough_depths(self) -> List<Metres> {
         depth = @depth_below_all(layer, depths)
         proof layer_is_done(self, visits, depths, layer, depth)
         proof climb_returns(self, visits, path)
-        depths[layer] = depth
+        depths[layer] = on_scale(depth)
         visits[layer] = :done
         _ = path.pop()
       }
@@ -399,6 +457,9 @@ fn Layers.rough_depths(self) -> List<Metres> {
 // Returns the least depth for a layer that squeezes none of the intervals above it.
 fn Layers.depth_below_all(self, layer: Layer, depths: [Metres]) -> Metres {
   require layer < @intervals.size, depths.size == @intervals.size
+  proved require every depth in depths { depth <= end_of_scale }
+  claim never panics
+  claim terminates
   claim @is_below_all(layer, depths, result)
 
   var depth: Metres = 0
@@ -419,7 +480,11 @@ Offer is Ordered
 // Taking the offer with the least room is what keeps every other interval from being squeezed.
 fn Layers.place_group(self, first: Layer, rough: [Metres]) -> Map<Layer, Metres> {
   proved require first < @intervals.size and @squeezes_none(rough)
-  claim @is_group(first, result)
+  proved require every depth in rough { 0 <= depth <= end_of_scale }
+  claim never panics
+  claim terminates
+  claim if @are_few() { succeeds }
+  claim if succeeds { @is_group(first, result) }
 
   var depths = Map<Layer, Metres>(), offers = Heap<Offer>()
   opening = Offer { is_upward: false, room: rough[first], layer: first, depth: 0 }
@@ -439,7 +504,7 @@ fn Layers.place_group(self, first: Layer, rough: [Metres]) -> Map<Layer, Metres>
     prove every offer in offered { offer == taken or offers.items().has(offer) }
     if not depths.has(taken.layer) {
       spec (earlier, left) = (depths, offers.items())
-      depths[taken.layer] = taken.depth
+      depths[taken.layer] = on_scale(taken.depth)
       @add_offers(edit offers, taken, rough)
       proof pigeonhole_in_range(depths.keys(), layer => layer, 0, @intervals.size)
       proof taking_squeezes_none(self, first, rough, earlier, depths, offered, taken)
@@ -456,6 +521,10 @@ fn Layers.place_group(self, first: Layer, rough: [Metres]) -> Map<Layer, Metres>
 fn Layers.add_offers(self, edit offers: Heap<Offer>, taken: Offer, rough: [Metres]) {
   proved require taken.layer < @intervals.size and rough.size == @intervals.size
   proved require is_heap(offers.items(), (a, b) => a < b)
+  proved require -end_of_scale <= taken.depth <= end_of_scale
+  proved require every depth in rough { 0 <= depth <= end_of_scale }
+  claim never panics
+  claim terminates
   claim is_heap(offers.items(), (a, b) => a < b)
   claim @are_offers_added(
     (old offers).items(),

@@ -37,6 +37,25 @@ test "any ties that were accepted can be met" (site: Site) {
   }
 }
 
+test "ties that no command would accept are refused, and not met badly" {
+  cores = [core("A", 0, 9), core("B", 4, 9)]
+  for ties in [[tie(0, 5, 1, 2), tie(0, 7, 1, 1)], [tie(0, 5, 1, 2), tie(0, 5, 1, 3)]] {
+    expect align(cores, ties) fails Refused { reason: "the ties contradict each other" }
+  }
+
+  expect align(cores, [each(tie(0, 5, 2, 1), tie(0, 9.000001, 1, 1))]) fails Refused {
+    reason: "a tie is outside its core",
+  }
+}
+
+test "a long chain of the longest cores is aligned, whichever end was sealed first" {
+  cores = List.filled(2_000, core("A", 100_000, 100_000))
+  is_upward = each(false, true)
+  ids = List.filled_by(cores.size, at => if is_upward { cores.size - 1 - at } else { at })
+  mappings = align(cores, List.filled_by(ids.size - 1, at => tie(ids[at], 100_000, ids[at + 1], 0)))
+  for at, id in ids { expect mappings[id].top() == Metres(100_000 * (at + 1)) }
+}
+
 test "no core is stretched if shifts are enough" (site: Site, shifts: [u8; 8]) {
   cores = site.cores()
   if cores.is_empty() { return }

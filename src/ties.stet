@@ -103,9 +103,14 @@ pub fn Points.below(self, at: Size) -> Size? {
 // one of them.
 pub type Layer = Size
 
+pub const max_points = 1 << 32  // what a UnionFind can hold
+
 // Returns each point's layer.
 pub fn Points.layers(self, ties: [Tie]) -> List<Layer> {
+  require @all.size <= max_points
   proved require @covers(ties)
+  claim never panics
+  claim terminates
   claim @has_layers(ties, result)
 
   var tied = graph.UnionFind.new()

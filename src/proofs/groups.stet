@@ -25,6 +25,7 @@ spec fn is_unsqueezed(interval: Interval, depths: Map<Layer, Metres>) -> Bool {
 spec fn Layers.is_partly_placed(self, first: Layer, depths: Map<Layer, Metres>) -> Bool {
   every layer, depth in depths {
     @are_joined(first, layer)
+      and -end_of_scale <= depth <= end_of_scale
       and -depths.size * longest <= depth.units <= depths.size * longest
       and every interval in @intervals[layer] { is_unsqueezed(interval, depths) }
   }
@@ -124,7 +125,7 @@ proof fn taking_squeezes_none(
     layers.is_fair(offer, first, rough, taken.slide(), before.size)
   }
 
-  require after.size == before.size + 1
+  require after.size == before.size + 1, -end_of_scale <= taken.depth <= end_of_scale
   require every layer: Layer {
     after.get(layer) == if layer == taken.layer { taken.depth } else { before.get(layer) }
   }

@@ -70,11 +70,16 @@ spec fn Layers.turn_of(self, drilled: [Extent], layer: Int) -> Int {
 
 // Each layer adds at most three of the longest intervals to the depth of the record.
 spec fn is_on_scale(depths: Map<Layer, Metres>) -> Bool {
-  every _, depth in depths { 0 <= depth.units <= 3 * longest * depths.size }
+  every _, depth in depths {
+    0 <= depth.units <= 3 * longest * depths.size and depth <= end_of_scale
+  }
 }
 
 spec fn is_near_first(group: Map<Layer, Metres>) -> Bool {
-  every _, depth in group { -group.size * longest <= depth.units <= group.size * longest }
+  every _, depth in group {
+    -group.size * longest <= depth.units <= group.size * longest
+      and -end_of_scale <= depth <= end_of_scale
+  }
 }
 
 spec fn fits_scale(group: Map<Layer, Metres>, shift: Metres, placed: Int) -> Bool {
@@ -154,6 +159,20 @@ proof fn group_has_its_turn(layers: Layers, drilled: [Extent], at: Int, group: M
   }
 }
 
+proof fn room_is_left(
+  layers: Layers,
+  drilled: [Extent],
+  at: Int,
+  placed: Map<Layer, Metres>,
+  group: Map<Layer, Metres>,
+) {
+  require layers.has_placed(drilled, at, placed)
+  require every layer, _ in group { layer < layers.intervals.size and not placed.has(layer) }
+  claim placed.size + group.size <= layers.intervals.size
+
+  pigeonhole_in_range(placed.keys() + group.keys(), layer => layer, 0, layers.intervals.size)
+}
+
 proof fn group_is_placed(
   layers: Layers,
   drilled: [Extent],
@@ -173,6 +192,7 @@ proof fn group_is_placed(
   require fits_scale(group, shift, before.size),
     is_added(before, group, shift, after),
     after.size <= layers.intervals.size
+  require every _, depth in group { depth.units + shift.units <= end_of_scale.units }
   claim layers.has_placed(drilled, at + 1, after)
 
   prove every list in layers.intervals {

@@ -1,15 +1,6 @@
 // Why the placed layers give mappings that cover their cores and meet the ties.
 part of alignment
 
-spec fn meets_ties(mappings: [Mapping], cores: [Core], ties: [Tie]) -> Bool {
-  mappings.size == cores.size
-    and (every id, core in cores { mappings[id].length() == core.length })
-    and are_inside(ties, cores)
-    and every tie in ties {
-      mappings[tie.a.core].depth_at(tie.a.offset) == mappings[tie.b.core].depth_at(tie.b.offset)
-    }
-}
-
 // Whether the points of each sealed core are on the scale, and far enough apart.
 spec fn are_unsqueezed(points: Points, depths: [Metres]) -> Bool {
   depths.size == points.all.size and every at in 0..depths.size {
@@ -130,7 +121,7 @@ proof fn depths_follow(
     }
   }
 
-  claim every depth in depths { 0 <= depth.units <= 3 * longest * points.all.size }
+  claim every depth in depths { 0 <= depth <= end_of_scale }
 }
 
 proof fn knot_is_added(

@@ -4,6 +4,8 @@ part of alignment
 // The longest interval, in micrometres.
 const longest = 100_000_000_000
 
+spec fn Layers.are_few(self) -> Bool { @intervals.size <= 2 * proved_site_size }
+
 spec fn are_listed_at_both_ends(intervals: [List<Interval>]) -> Bool {
   every layer, list in intervals {
     every interval in list {
@@ -105,7 +107,7 @@ spec fn Layers.has_rough_depths(self, visits: [Visit], depths: [Metres]) -> Bool
   visits.size == @intervals.size
     and depths.size == @intervals.size
     and (every depth in depths {
-      0 <= depth.units <= visits.count(visit => visit == :done) * longest
+      0 <= depth.units <= visits.count(visit => visit == :done) * longest and depth <= end_of_scale
     })
     and every list in @intervals {
       every interval in list {
@@ -178,8 +180,7 @@ proof fn layer_is_done(
     if interval.lower == layer { visits[interval.upper] == :done }
   }
 
-  claim layers.has_rough_depths(
-    visits.with_item_at(layer, :done),
-    depths.with_item_at(layer, depth),
-  )
+  claim depth.units <= layers.intervals.size * longest
+  claim depth > end_of_scale
+    or layers.has_rough_depths(visits.with_item_at(layer, :done), depths.with_item_at(layer, depth))
 }
