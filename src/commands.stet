@@ -50,7 +50,7 @@ pub fn retract(store: Store, number: Int) -> Text {
 pub fn publish(store: Store) -> Text {
   number = store.change((edit catalog) => {
     columns = all_columns(store, catalog.cores)
-    manifest = Manifest.derive(catalog.cores, catalog.active_ties(), columns)
+    manifest = Manifest.derive(catalog, columns)
     saved = bytes.encode(manifest)
     store.put(:manifest, saved)
     catalog.publish(Version {

@@ -235,6 +235,14 @@ test "a retracted tie stays on record, and makes way for one that contradicts it
   })
 }
 
+test "a store with no cores can be published, and is all gap" with scenarios {
+  with_store(["publish"], () => {
+    expect output("locate") == located([])
+    expect output("locate --to 3") == located(["gap,0,3,,,,,,"])
+    expect output("read") == "splice_depth,splice_core,offset\n"
+  })
+}
+
 test "a reader that goes away ends the tool with 141" with scenarios {
   with_store(spliced, () => {
     process = scenarios.start_command("s read")

@@ -1,10 +1,10 @@
 // One published version. It holds all that a query needs, so that neither later changes to the
 // store nor later ways of aligning and splicing can change its answers.
 import bytes { Bytes }
-import ./alignment { align }
-import ./catalog { Core }
+import ./alignment { align, meets_ties, proved_site_size }
+import ./catalog { Catalog, Core }
 import ./mapping { Mapping }
-import ./splice { Splice }
+import ./splice { Splice, is_honest }
 import ./ties { Tie }
 
 pub type Manifest {
@@ -17,7 +17,23 @@ pub type Manifest {
 
 pub Manifest is Bytes { is_saved = true }
 
-pub fn Manifest.derive(cores: [Core], ties: [Tie], columns: [Text]) -> Manifest {
-  mappings = align(cores, ties)
-  Manifest { cores, ties, columns, splice: Splice.derive(mappings, ties), mappings }
+pub fn Manifest.derive(catalog: Catalog, columns: [Text]) -> Manifest {
+  // Whatever ties were accepted can be published.
+  claim never panics
+  claim terminates
+  claim if catalog.is_sound() and catalog.cores.size + catalog.ties.size <= proved_site_size {
+    succeeds
+  }
+
+  // The version has every core, and meets just the ties that are in force.
+  claim if succeeds {
+    result.cores == catalog.cores
+      and result.ties == catalog.ties_in_force()
+      and meets_ties(result.mappings, result.cores, result.ties)
+      and every span in result.splice.spans { is_honest(span, result.mappings) }
+  }
+
+  ties = catalog.active_ties()
+  mappings = align(catalog.cores, ties)
+  Manifest { cores: catalog.cores, ties, columns, splice: Splice.derive(mappings, ties), mappings }
 }

@@ -52,6 +52,8 @@ fn interpolate(upper: Knot, lower: Knot, offset: Distance) -> Depth {
 
 pub fn Mapping.depth_at(self, offset: Distance) -> Depth {
   require offset <= @length()
+  claim never panics
+  claim terminates
   claim result.units == depth_on(@knots, offset.units)
 
   lower = 1 + @knots[1..].partition_point(knot => knot.offset < offset)

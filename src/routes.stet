@@ -1,7 +1,7 @@
 // Says how deep the ties lead from each part of each core, so that the splice can follow them.
 import ./mapping { Mapping }
 import ./metres { Depth }
-import ./ties { CoreId, Layer, Points, Tie }
+import ./ties { CoreId, Layer, Point, Points, Tie, max_points }
 
 // A tied point. Its reach is the greatest depth that a reader can get to from its layer, by going
 // down cores and crossing ties.
@@ -11,7 +11,23 @@ type Route { junctions: List<Junction>, bottom: Depth }
 
 pub type Routes { by_core: List<Route> }
 
+pub spec fn Routes.core_count(self) -> Int { @by_core.size }
+
+spec fn is_mapped(point: Point, mappings: [Mapping]) -> Bool {
+  point.core < mappings.size and point.offset <= mappings[point.core].length()
+}
+
+pub spec fn can_route(mappings: [Mapping], ties: [Tie]) -> Bool {
+  2 * ties.size <= max_points
+    and every tie in ties { is_mapped(tie.a, mappings) and is_mapped(tie.b, mappings) }
+}
+
 pub fn Routes.of(mappings: [Mapping], ties: [Tie]) -> Routes {
+  proved require can_route(mappings, ties)
+  claim never panics
+  claim terminates
+  claim result.core_count() == mappings.size
+
   points = Points.of(ties)
   layers = points.layers(ties)
   depths = points.all.map(point => mappings[point.core].depth_at(point.offset))

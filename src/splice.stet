@@ -2,7 +2,7 @@
 import bytes { Bytes }
 import ./mapping { Mapping }
 import ./metres { Depth, end_of_scale }
-import ./routes { Routes }
+import ./routes { Routes, can_route }
 import ./ties { CoreId, Tie }
 
 // The depths from `top` up to, but not including, `bottom`. One with no core is a gap.
@@ -21,7 +21,7 @@ pub type Splice { pub readonly spans: List<Span> }
 pub Splice is Bytes
 
 // A piece lies within its core, and a gap has no sediment from any core.
-spec fn is_honest(span: Span, mappings: [Mapping]) -> Bool {
+pub spec fn is_honest(span: Span, mappings: [Mapping]) -> Bool {
   if span.core is some(id) {
     id < mappings.size and mappings[id].top() <= span.top and span.bottom <= mappings[id].bottom()
   } else {
@@ -30,11 +30,16 @@ spec fn is_honest(span: Span, mappings: [Mapping]) -> Bool {
 }
 
 pub fn Splice.derive(mappings: [Mapping], ties: [Tie]) -> Splice {
+  proved require can_route(mappings, ties)
+  claim never panics
+  claim terminates
   claim every span in result.spans { is_honest(span, mappings) }
 
   routes = Routes.of(mappings, ties)
   var spans: List<Span> = [next_span(mappings, routes, 0, none)]
   loop {
+    decreases end_of_scale.units - spans[spans.size - 1].bottom.units
+
     above = spans[spans.size - 1]
     if above.bottom == end_of_scale { return Splice { spans } }
     spans.push(next_span(mappings, routes, above.bottom, above.core))
@@ -43,10 +48,16 @@ pub fn Splice.derive(mappings: [Mapping], ties: [Tie]) -> Splice {
 
 fn next_span(mappings: [Mapping], routes: Routes, top: Depth, above: CoreId?) -> Span {
   require top < end_of_scale
+  proved require routes.core_count() == mappings.size
+    and if above is some(id) { id < mappings.size }
+  claim never panics
+  claim terminates
   claim result.top == top and is_honest(result, mappings)
 
   var candidates = List<Span>(), gap_bottom: Depth = end_of_scale
   for id, mapping in mappings {
+    invariant every piece in candidates { piece.core is some(core) and core < id }
+
     if mapping.top() > top {
       gap_bottom = min(gap_bottom, mapping.top())
     } else if mapping.bottom() > top {
