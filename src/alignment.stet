@@ -11,7 +11,7 @@ import ./ties {
   CoreId, Labels, Layer, Point, Points, Ranking, Tie, max_points, ranking_ranks_points, ties_agree,
 }
 
-part proofs/layers, proofs/groups, proofs/holes, proofs/knots
+part proofs/layers, proofs/groups, proofs/holes, proofs/knots, proofs/shifts
 
 data Interval { upper: Layer, lower: Layer, length: Distance }
 
@@ -47,6 +47,7 @@ pub fn align(cores: [Core], ties: [Tie]) -> List<Mapping> {
   points = knot_points(cores, ties)
   layers = Layers.of(points, ties)
   drilled = drilled_extents(cores, points, layers)
+  proof ends_are_joined(cores, ties, points, layers, drilled)
   placed = layers.place_groups(drilled)
   proof every_point_is_placed(cores, ties, points, layers, drilled, placed)
 
@@ -203,29 +204,32 @@ fn drilled_extents(cores: [Core], points: Points, layers: Layers) -> List<Extent
 // so each starts where its shallowest core would, given the core above that one in its hole. Then
 // it moves down to clear the groups before it in its other holes.
 fn Layers.place_groups(self, drilled: [Extent]) -> Map<Layer, Metres> {
-  proved require every extent in drilled { extent.top < @intervals.size }
+  proved require every extent in drilled { @are_joined(extent.top, extent.bottom) }
   claim never panics
   claim terminates
   claim if @have_an_order() and @are_few() { succeeds }
   claim if succeeds { @has_placed(drilled, drilled.size, result) }
+  claim if succeeds { @groups_lie_right(drilled, drilled.size, result) }
 
   rough = @rough_depths()
   beginning_at = cores_by_top(drilled, @intervals.size)
   var depths = Map<Layer, Metres>()
   for at, first in drilled {
-    invariant @has_placed(drilled, at, depths)
+    invariant @has_placed(drilled, at, depths) and @groups_lie_right(drilled, at, depths)
 
     proof turn_comes(self, drilled, at)
     if depths.has(first.top) { continue }
 
     group = @place_group(first.top, rough)
     proof group_has_its_turn(self, drilled, at, group)
-    shift =
-      shift_for(drilled, at, members_of(group, beginning_at, proof_only(drilled)), group, depths)
+    members = members_of(group, beginning_at, proof_only(drilled))
+    shift = shift_for(drilled, at, members, group, depths)
     spec earlier = depths
     proof room_is_left(self, drilled, at, depths, group)
     add_group(edit depths, group, shift)
     proof group_is_placed(self, drilled, at, earlier, group, shift, depths)
+    proof group_lies_right(self, drilled, at, members, earlier, group, shift, depths)
+    proof earlier_groups_stay(self, drilled, at, earlier, depths)
   }
 
   depths
@@ -276,6 +280,7 @@ fn shift_for(
   proved require is_on_scale(placed) and is_near_first(group)
   claim never panics
   claim terminates
+  claim is_least_shift(drilled, at, members, group, placed, result)
   claim fits_scale(group, result, placed.size)
     and -3 * end_of_scale.units <= result.units <= 3 * end_of_scale.units
 
