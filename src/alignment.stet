@@ -5,13 +5,19 @@
 // time, each at exactly one interval's length from a layer that's already placed. So the only
 // intervals that stretch are those that close a loop of ties whose lengths don't add up.
 import ./catalog { Core, Refused, are_inside, is_inside }
-import ./mapping { Knot, Mapping, follows, is_line, passes_through_knots }
+import ./mapping { Knot, Mapping, follows, is_line, keeps_order, passes_through_knots }
 import ./metres { Distance, Metres, end_of_scale }
 import ./ties {
   CoreId, Labels, Layer, Point, Points, Ranking, Tie, max_points, ranking_ranks_points, ties_agree,
 }
 
-part proofs/layers, proofs/groups, proofs/holes, proofs/knots, proofs/shifts
+part placement
+part proofs/layers
+part proofs/groups
+part proofs/holes
+part proofs/knots
+part proofs/shifts
+part proofs/placement
 
 data Interval { upper: Layer, lower: Layer, length: Distance }
 
@@ -39,6 +45,10 @@ pub fn align(cores: [Core], ties: [Tie]) -> List<Mapping> {
     meets_ties(result, cores, ties) and 2 * ties.size <= max_points
   }
 
+  claim if succeeds {
+    clears_holes(result, cores, ties) and is_highest(result, cores, ties)
+  }
+
   if 2 * (cores.size + ties.size) > max_points { fail too_large() }
   if not ties.all(tie => has_point(cores, tie.a) and has_point(cores, tie.b)) {
     fail Refused { reason: "a tie is outside its core" }
@@ -55,6 +65,17 @@ pub fn align(cores: [Core], ties: [Tie]) -> List<Mapping> {
   proof depths_follow(ties, points, layers, drilled, placed, depths)
   mappings = mappings_through(points, depths, proof_only(cores), cores.size)
   proof ties_are_met(cores, ties, points, depths, mappings)
+  proof placement_carries(Alignment {
+    cores,
+    ties,
+    points,
+    layers,
+    drilled,
+    placed,
+    depths,
+    mappings,
+  })
+
   mappings
 }
 
@@ -383,10 +404,6 @@ spec fn limit_of(drilled: [Extent], at: Int, placed: Map<Layer, Metres>) -> Int?
     other => other.core.hole == core.hole and placed.has(other.bottom)
   ) else return none
   placed[above.bottom].units + drilled_distance(above.core, core)
-}
-
-spec fn drilled_distance(upper: Core, lower: Core) -> Int {
-  max(lower.top.units - upper.top.units - upper.length.units, 0)
 }
 
 spec fn is_placed_in_hole(

@@ -30,12 +30,6 @@ spec fn are_extents(drilled: [Extent], cores: [Core], points: Points, layers: La
     }
 }
 
-spec fn is_drilled_before(cores: [Core], a: Int, b: Int) -> Bool {
-  0 <= a < cores.size
-    and 0 <= b < cores.size
-    and (cores[a].top < cores[b].top or (cores[a].top == cores[b].top and a < b))
-}
-
 spec fn lists_tops(beginning_at: [List<Size>], drilled: [Extent], count: Int) -> Bool {
   count <= drilled.size
     and (every layer, list in beginning_at {
