@@ -329,6 +329,11 @@ test "two changes at once act as if one ran after the other" with scenarios {
   )
 }
 
+test "a retraction that races a tie or a publish comes wholly before it or after" with scenarios {
+  rival = each("tie A1@9 B1@7", "tie B1@8 A1@9", "publish")
+  with_store(started, () => check_concurrent("s retract 1", "s {rival}", reads: reads))
+}
+
 test "whatever fails, a change is made in full or not at all" with scenarios {
   change = each(Change.all)
   with_store(started, () => check_all_or_nothing("s {change.command}", reads: reads))
