@@ -39,6 +39,7 @@
 - Samples may share an offset, and then keep their order.
 - A name of a core or a hole is ASCII letters, digits, `-`, `_` and `.`, and begins with a letter or
   a digit. Case matters. Tops, lengths and offsets are at most 100 km.
+- `publish` refuses a record that would be deeper than a billion kilometres.
 - A core's file can't have two columns of one name, or one named `splice_depth` or `splice_core`.
 - `read` prints every column of the version's cores, with empty cells where a core lacks one. If it
   meets damage it stops there, and the rows that it has printed are right.

@@ -84,29 +84,43 @@ a one-metre query took under 10 ms, and reading all five million spliced samples
 
 ## What's proved, checked and tested
 
+The proofs take the claims of Stet's own libraries as given.
+
 Proved, for every input:
+- A tie is accepted just when it joins two different points of sealed cores, and some order of
+  layers meets it and all the ties in force without reversing a core. A retracted tie doesn't count.
+  That `tie` always gives an answer, and which ties a refusal names, are only tested.
+- The ties in force agree with each other in a new store, and after any command if they did before.
+  That a catalog reads back as it was saved is only tested.
+- Ties that agree can always be published: deriving the mappings and the splice ends, doesn't panic
+  and isn't refused. The last is proved for up to a million cores and ties in all, and a larger site
+  isn't refused for that. Reading the cores' columns and saving the version are only tested.
+- A new version has every core, and just the ties in force. Tied points get the same depth, and each
+  mapping covers its whole core.
+- In its mappings, each group lies where "Where groups lie" says, and no deeper. src/placement.stet
+  has the exact rule.
 - Of two offsets in a core, the upper one always gets the smaller depth.
-- A group is moved down just far enough that, in each hole, its first core begins below the nearest
-  placed core above it by at least the drilled distance. Finding the groups, their drilled order and
-  where they start, and carrying that move into the mappings, is only tested.
 - Each depth of a splice is in exactly one piece or one gap. A piece lies within its core, and no
-  core reaches into a gap.
+  core reaches into a gap. Which core it is, where several would do, is only tested.
 - A query's pieces and gaps cover its range with no overlap, and agree with the splice.
 - Translating a depth back to an offset puts each of the core's samples on the right side of it.
   Finding those offsets' bytes, and printing them, is only tested.
 
 Checked on every call:
-- Tied points get the same depth, and each mapping covers its whole core, or nothing is published.
 - A change keeps every core, tie, retraction and version that the catalog had. It's proved that a
   changed catalog is never saved without this check.
 - Whatever is read from the store matches its checksum.
 
 Only tested:
-- A tie is refused just when it reverses a core or contradicts others, against a slow model.
-- No core is stretched if shifts are enough, and the splice follows the ties.
-- Each group lies where "Where groups lie" says. On made-up sites whose ties are correct and whose
-  groups don't interleave, no two cores of one hole overlap.
-- Queries return the right samples, against a model and on a whole made-up site, and old versions'
-  answers don't change, including those that an earlier release published. Publishing such a store
-  again makes a new version only if a depth changes.
+- The commands `tie`, `retract` and `publish` give a slow model's answers, and a refusal names just
+  enough of the ties in force to contradict the new one.
+- The splice picks its cores as NOTES.md says, against a slow model, and never jumps between cores
+  where ties could have led it deeper.
+- No core is stretched if shifts are enough. Which interval is stretched otherwise has only examples.
+- On made-up sites whose ties are correct and whose groups don't interleave, no two cores of one
+  hole overlap.
+- Queries return the right pieces, gaps and samples, against a model that takes only the mappings
+  from the store, and on a whole made-up site.
+- Old versions' answers don't change, including those that an earlier release published. Publishing
+  such a store again makes a new version only if a depth changes.
 - A kill, a power cut, a failing disk or a second command leaves a change whole or absent.

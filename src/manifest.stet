@@ -1,7 +1,7 @@
 // One published version. It holds all that a query needs, so that neither later changes to the
 // store nor later ways of aligning and splicing can change its answers.
 import bytes { Bytes }
-import ./alignment { align, clears_holes, meets_ties, proved_site_size }
+import ./alignment { align, clears_holes, is_highest, meets_ties, proved_site_size }
 import ./catalog { Catalog, Core }
 import ./mapping { Mapping }
 import ./splice { Splice, is_honest }
@@ -31,6 +31,7 @@ pub fn Manifest.derive(catalog: Catalog, columns: [Text]) -> Manifest {
       and result.ties == catalog.ties_in_force()
       and meets_ties(result.mappings, result.cores, result.ties)
       and clears_holes(result.mappings, result.cores, result.ties)
+      and is_highest(result.mappings, result.cores, result.ties)
       and every span in result.splice.spans { is_honest(span, result.mappings) }
   }
 
