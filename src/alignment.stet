@@ -322,7 +322,19 @@ fn add_group(edit depths: Map<Layer, Metres>, group: Map<Layer, Metres>, shift: 
 
   claim if succeeds { is_added(old depths, group, shift, depths) }
 
-  for layer, depth in group { depths[layer] = on_scale(depth + shift) }
+  for layer, depth in group {
+    // A fresh search doesn't always find these.
+    invariant depths.size + _rest.size() == old depths.size + group.size
+    invariant every other: Layer {
+      if group.get(other) is some(relative) and not _rest.has(other) {
+        depths.get(other)?.units == relative.units + shift.units
+      } else {
+        depths.get(other) == (old depths).get(other)
+      }
+    }
+
+    depths[layer] = on_scale(depth + shift)
+  }
 }
 
 // Returns the least shift, of `start` or more, that puts a group's first core in each hole below
