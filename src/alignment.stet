@@ -167,7 +167,6 @@ fn Layers.of(points: Points, ties: [Tie]) -> Layers {
   of_point = points.layers(ties)
   var intervals = List.filled(points.all.size, List<Interval>())
   for at, point in points.all {
-    invariant intervals.size == points.all.size and are_listed_at_both_ends(intervals)
     invariant has_intervals_up_to(intervals, points, of_point, at)
 
     next = points.below(at) else continue
@@ -214,10 +213,7 @@ fn drilled_extents(cores: [Core], points: Points, layers: Layers) -> List<Extent
     bottom: layers.of_point[points.position(Point { core: id, offset: cores[id].length })],
   })
 
-  spec sealed = drilled
-  prove every extent in sealed { extent.is_right(cores, points, layers) }
   drilled.sort_by(extent => extent.core.top)
-  prove every id in 0..cores.size { drilled.has(sealed[id]) }
   drilled
 }
 
@@ -264,11 +260,7 @@ fn cores_by_top(drilled: [Extent], layer_count: Size) -> List<List<Size>> {
   claim result.size == layer_count and lists_tops(result, drilled, drilled.size)
 
   var beginning_at = List.filled(layer_count, List<Size>())
-  for at, extent in drilled {
-    invariant beginning_at.size == layer_count and lists_tops(beginning_at, drilled, at)
-
-    beginning_at[extent.top].push(at)
-  }
+  for at, extent in drilled { beginning_at[extent.top].push(at) }
 
   beginning_at
 }
@@ -323,7 +315,7 @@ fn add_group(edit depths: Map<Layer, Metres>, group: Map<Layer, Metres>, shift: 
   claim if succeeds { is_added(old depths, group, shift, depths) }
 
   for layer, depth in group {
-    // A fresh search doesn't always find these.
+    // The layers that have been passed are added, and no others change.
     invariant depths.size + _rest.size() == old depths.size + group.size
     invariant every other: Layer {
       if group.get(other) is some(relative) and not _rest.has(other) {
@@ -464,20 +456,15 @@ fn Layers.rough_depths(self) -> List<Metres> {
       rest = @intervals[layer][passed[layer]..]
       if rest.find_where(each => each.lower == layer and visits[each.upper] != :done) is some(at) {
         upper = rest[at].upper
-        prove @intervals[layer].has(rest[at])
-        proof climb_goes_on(self, visits, path, rest[at])
+
+        // An open layer is on the path, so it would have to be above itself.
+        prove if visits[upper] == :open { not @have_an_order() }
         if visits[upper] == :open { fail Refused { reason: "the ties contradict each other" } }
         passed[layer] += at
         visits[upper] = :open
         path.push(upper)
       } else {
-        prove every each in @intervals[layer] {
-          if each.lower == layer { visits[each.upper] == :done }
-        }
-
         depth = @depth_below_all(layer, depths)
-        proof layer_is_done(self, visits, depths, layer, depth)
-        proof climb_returns(self, visits, path)
         depths[layer] = on_scale(depth)
         visits[layer] = :done
         _ = path.pop()
@@ -568,10 +555,7 @@ fn Layers.add_offers(self, edit offers: Heap<Offer>, taken: Offer, rough: [Metre
     @intervals[taken.layer].size,
   )
 
-  for done, interval in @intervals[taken.layer] {
-    invariant is_heap(offers.items(), (a, b) => a < b)
-    invariant @are_offers_added((old offers).items(), offers.items(), taken, rough, done)
-
+  for interval in @intervals[taken.layer] {
     is_upward = interval.lower == taken.layer
     layer = if is_upward { interval.upper } else { interval.lower }
     depth = if is_upward { taken.depth - interval.length } else { taken.depth + interval.length }

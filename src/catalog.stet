@@ -3,10 +3,7 @@ import bytes { Bytes }
 import codec
 import sha256
 import ./metres { Distance, parse_distance, show }
-import ./ties {
-  Conflict, CoreId, Point, Tie, find_conflict, fewer_ties_agree, no_ties_agree, one_more_agrees,
-  ties_agree, ties_allow, tie_is_allowed,
-}
+import ./ties { Conflict, CoreId, Point, Tie, find_conflict, no_ties_agree, ties_agree, ties_allow }
 
 // A request that the rules don't allow. Nothing was changed.
 pub data Refused { reason: Text }
@@ -176,10 +173,7 @@ pub fn Catalog.tie(edit self, first: NamedPoint, second: NamedPoint) -> Int {
 
   active = @active_ties()
   for tie in active {
-    if (tie.a, tie.b) == (a, b) or (tie.a, tie.b) == (b, a) {
-      proof tie_is_allowed(active, tie)
-      return tie.number
-    }
+    if (tie.a, tie.b) == (a, b) or (tie.a, tie.b) == (b, a) { return tie.number }
   }
 
   if find_conflict(active, a, b) is some(conflict) { fail Refused { reason: @explain(conflict) } }
@@ -187,7 +181,6 @@ pub fn Catalog.tie(edit self, first: NamedPoint, second: NamedPoint) -> Int {
   number = @ties.size + 1
   @ties.push(Tie { number, a, b })
   prove if (old self).is_sound() { @ties_in_force() == active + [Tie { number, a, b }] }
-  proof one_more_agrees(active, Tie { number, a, b })
   number
 }
 
@@ -212,7 +205,6 @@ pub fn Catalog.retract(edit self, number: Int) {
 
   if not 1 <= number <= @ties.size { fail Refused { reason: "there's no tie {number}" } }
   _ = @retracted.push_unique(number)
-  proof fewer_ties_agree((old self).ties_in_force(), @ties_in_force())
 }
 
 // Returns the version's number, which is the latest one's if nothing has changed since.

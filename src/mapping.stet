@@ -92,8 +92,6 @@ pub proof fn passes_through_knots(mapping: Mapping, at: Int) {
   prove every j in 0..knots.size {
     every i in 0..j { knots[i].offset < knots[j].offset }
   }
-
-  on_segment(mapping, max(at, 1), knots[at].offset.units)
 }
 
 // The layers of a core stay in their order, and apart.

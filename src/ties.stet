@@ -67,8 +67,6 @@ pub fn Points.of(ties: [Tie], others: [Point] = []) -> Points {
 
   var all = copy others
   for done, tie in ties {
-    invariant all.size == others.size + 2 * done
-    invariant every point in others { all.has(point) }
     invariant every i in 0..done { all.has(ties[i].a) and all.has(ties[i].b) }
     invariant every point in all {
       others.has(point) or any other in ties { point == other.a or point == other.b }
@@ -115,7 +113,6 @@ pub fn Points.layers(self, ties: [Tie]) -> List<Layer> {
 
   var tied = graph.UnionFind.new()
   for done, tie in ties {
-    invariant every at in 0..@all.size { 0 <= tied.smallest_in_set(at) <= at }
     invariant every i in 0..done {
       tied.smallest_in_set(@position(ties[i].a)) == tied.smallest_in_set(@position(ties[i].b))
     }
@@ -126,7 +123,6 @@ pub fn Points.layers(self, ties: [Tie]) -> List<Layer> {
       }
     }
 
-    prove @are_tied(ties, @position(tie.a), @position(tie.b))
     _ = tied.union(@position(tie.a), @position(tie.b))
   }
 
@@ -191,7 +187,6 @@ fn Points.steps(self, ties: [Tie]) -> List<(Int, Int)> {
 
   var steps = List<(Int, Int)>()
   for done, tie in ties {
-    invariant every step in steps { @are_tied(ties, step.0, step.1) }
     invariant every from in 0..@all.size {
       every to in 0..@all.size {
         if any i in 0..done { ties[i].joins(@all[from], @all[to]) } { steps.has((from, to)) }

@@ -132,21 +132,7 @@ proof fn taking_squeezes_none(
 
   claim layers.is_partly_placed(first, after)
 
-  prove every interval in layers.intervals[taken.layer] { is_unsqueezed(interval, after) } by {
-    other = if interval.lower == taken.layer { interval.upper } else { interval.lower }
-    prove layers.intervals[other].has(interval)
-    if before.get(other) is some(depth) {
-      prove any offer in offers { offer.crosses(interval, other, depth) }
-    }
-  }
-
-  prove every layer, _ in before {
-    every interval in layers.intervals[layer] { is_unsqueezed(interval, after) }
-  } by {
-    prove is_unsqueezed(interval, before)
-    prove layers.intervals[interval.upper].has(interval)
-      and layers.intervals[interval.lower].has(interval)
-  }
+  prove every interval in layers.intervals[taken.layer] { is_unsqueezed(interval, after) }
 }
 
 proof fn new_offers_are_fair(

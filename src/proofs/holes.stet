@@ -112,10 +112,6 @@ spec fn Layers.has_placed(self, drilled: [Extent], count: Int, depths: Map<Layer
 proof fn joined_layers_share_a_turn(layers: Layers, drilled: [Extent], a: Int, b: Int) {
   require layers.are_joined(a, b)
   claim layers.turn_of(drilled, a) == layers.turn_of(drilled, b)
-
-  prove every extent in drilled {
-    layers.are_joined(extent.top, a) == layers.are_joined(extent.top, b)
-  }
 }
 
 // A core's turn is its own position or an earlier one, and if it's earlier, no layer has this one.
@@ -124,11 +120,7 @@ proof fn turn_comes(layers: Layers, drilled: [Extent], at: Int) {
   claim layers.turn_of(drilled, drilled[at].top) <= at
   claim every layer in 0..layers.intervals.size {
     if layers.turn_of(drilled, layer) == at { layers.turn_of(drilled, drilled[at].top) == at }
-  } by {
-    joined_layers_share_a_turn(layers, drilled, drilled[at].top, layer)
   }
-
-  prove layers.are_joined(drilled[at].top, drilled[at].top)
 }
 
 proof fn group_has_its_turn(layers: Layers, drilled: [Extent], at: Int, group: Map<Layer, Metres>) {
@@ -138,19 +130,9 @@ proof fn group_has_its_turn(layers: Layers, drilled: [Extent], at: Int, group: M
     group.has(layer) == (layer < layers.intervals.size and layers.turn_of(drilled, layer) == at)
   }
 
-  (first, size) = (drilled[at].top, layers.intervals.size)
-  prove every layer, _ in group { layers.turn_of(drilled, layer) == at } by {
-    joined_layers_share_a_turn(layers, drilled, first, layer)
-  }
-
+  size = layers.intervals.size
   inside = Labels { of: range_list(0, size).map(layer => if group.has(layer) { 1 } else { 0 }) }
-  prove every layer in 0..size { (inside.of[layer] == 1) == group.has(layer) }
   prove layers.keeps_intervals(inside.of)
-  prove every layer in 0..size {
-    if layers.turn_of(drilled, layer) == at { group.has(layer) }
-  } by {
-    prove layers.are_joined(first, layer)
-  }
 }
 
 proof fn room_is_left(
@@ -191,10 +173,5 @@ proof fn group_is_placed(
 
   prove every list in layers.intervals {
     every interval in list { is_unsqueezed(interval, after) }
-  } by {
-    prove layers.intervals[interval.upper].has(interval)
-      and layers.intervals[interval.lower].has(interval)
-    prove group.has(interval.upper) == group.has(interval.lower)
-    prove is_unsqueezed(interval, before) and is_unsqueezed(interval, group)
   }
 }

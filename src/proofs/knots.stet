@@ -54,11 +54,7 @@ proof fn core_is_joined(ties: [Tie], points: Points, layers: Layers, upper: Int,
   claim layers.are_joined(layers.of_point[upper], layers.of_point[lower])
   decreases lower - upper
 
-  if upper < lower {
-    prove points.continues(lower - 1)
-    core_is_joined(ties, points, layers, upper, lower - 1)
-    prove layers.are_joined(layers.of_point[lower - 1], layers.of_point[lower])
-  }
+  if upper < lower { core_is_joined(ties, points, layers, upper, lower - 1) }
 }
 
 proof fn point_is_joined_to_top(
@@ -97,8 +93,6 @@ proof fn every_point_is_placed(
   } by {
     if drilled.find_where(extent => extent.id == point.core) is some(i) {
       point_is_joined_to_top(cores, ties, points, layers, drilled[i], at)
-      joined_layers_share_a_turn(layers, drilled, drilled[i].top, layers.of_point[at])
-      turn_comes(layers, drilled, i)
     }
   }
 }
@@ -136,10 +130,6 @@ proof fn knot_is_added(
   require has_knots_up_to(before, points, depths, at), points.all[at].core < before.size
   require after == before.with_item_at(points.all[at].core, before[points.all[at].core] + [knot])
   claim has_knots_up_to(after, points, depths, at + 1)
-
-  line = before[points.all[at].core]
-  prove line.is_empty() or points.continues(at - 1)
-  prove if line.last() is some(last) { follows(last, knot) }
 }
 
 proof fn knots_make_lines(cores: [Core], points: Points, depths: [Metres], knots: [List<Knot>]) {
@@ -147,9 +137,7 @@ proof fn knots_make_lines(cores: [Core], points: Points, depths: [Metres], knots
     knots.size == cores.size,
     has_knots_up_to(knots, points, depths, points.all.size)
   claim every id, line in knots { is_line(line) } by {
-    prove any knot in line { knot.offset == 0 }
     prove any knot in line { knot.offset == cores[id].length }
-    prove every i in 1..line.size { line[i].offset > 0 }
   }
 }
 

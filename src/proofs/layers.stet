@@ -146,41 +146,3 @@ spec fn Layers.is_climb(self, visits: [Visit], path: [Layer]) -> Bool {
       }
     }
 }
-
-proof fn climb_goes_on(layers: Layers, visits: [Visit], path: [Layer], interval: Interval) {
-  require layers.is_climb(visits, path), path.size > 0, interval.lower == path[path.size - 1]
-  require layers.intervals[interval.lower].has(interval)
-  claim if visits[interval.upper] == :open { not layers.have_an_order() }
-  claim if visits[interval.upper] == :waiting {
-    layers.is_climb(visits.with_item_at(interval.upper, :open), path + [interval.upper])
-  }
-
-  prove every ranks: Labels {
-    if layers.is_ordered_by(ranks.of) {
-      every layer in path { ranks.of[interval.upper] < ranks.of[layer] }
-    }
-  }
-}
-
-proof fn climb_returns(layers: Layers, visits: [Visit], path: [Layer]) {
-  require layers.is_climb(visits, path), path.size > 0
-  claim layers.is_climb(visits.with_item_at(path[path.size - 1], :done), path[..path.size - 1])
-}
-
-proof fn layer_is_done(
-  layers: Layers,
-  visits: [Visit],
-  depths: [Metres],
-  layer: Layer,
-  depth: Metres,
-) {
-  require layers.has_rough_depths(visits, depths), layers.is_below_all(layer, depths, depth)
-  require visits[layer] == :open
-  require every interval in layers.intervals[layer] {
-    if interval.lower == layer { visits[interval.upper] == :done }
-  }
-
-  claim depth.units <= layers.intervals.size * longest
-  claim depth > end_of_scale
-    or layers.has_rough_depths(visits.with_item_at(layer, :done), depths.with_item_at(layer, depth))
-}

@@ -67,11 +67,8 @@ proof fn joined_tops_share_a_group(site: Alignment, a: Extent, b: Extent) {
     }
   } by {
     by_point = Labels { of: points.all.map(point => labels.of.get(point.core) else 0) }
-    prove every at, point in points.all { by_point.of[at] == labels.of[point.core] }
     prove points.keeps_ties(site.ties, by_point.of)
-    prove every at, layer in layers.of_point { by_point.of[layer] == by_point.of[at] }
     prove layers.keeps_intervals(by_point.of)
-    prove by_point.of[a.top] == labels.of[a.id] and by_point.of[b.top] == labels.of[b.id]
   }
 }
 
@@ -125,9 +122,7 @@ proof fn turns_are_groups(site: Alignment) {
       and site.turn(site.turn(at)) == site.turn(at)
       and layers.are_joined(drilled[site.turn(at)].top, extent.top)
   } by {
-    turn_comes(layers, drilled, at)
     turn_names_a_joined_core(layers, drilled, extent.top)
-    joined_layers_share_a_turn(layers, drilled, drilled[site.turn(at)].top, extent.top)
   }
 
   prove every i, a in drilled {
@@ -136,10 +131,7 @@ proof fn turns_are_groups(site: Alignment) {
     }
   } by {
     if site.turn(i) == site.turn(j) { joined_tops_share_a_group(site, a, b) }
-    if share_a_group(cores, ties, a.id, b.id) {
-      a_group_joins_its_tops(site, a, b)
-      joined_layers_share_a_turn(layers, drilled, a.top, b.top)
-    }
+    if share_a_group(cores, ties, a.id, b.id) { a_group_joins_its_tops(site, a, b) }
   }
 }
 
@@ -152,7 +144,6 @@ proof fn turns_order_groups(site: Alignment, i: Int, j: Int) {
   (first_of_i, first_of_j) = (drilled[site.turn(i)].id, drilled[site.turn(j)].id)
   prove share_a_group(cores, ties, first_of_i, drilled[i].id)
     and share_a_group(cores, ties, first_of_j, drilled[j].id)
-  prove every id in 0..cores.size { drilled[site.position(id)].id == id }
 }
 
 proof fn firsts_agree(site: Alignment, at: Int) {
@@ -160,12 +151,6 @@ proof fn firsts_agree(site: Alignment, at: Int) {
   claim begins_group(site.cores, site.ties, site.drilled[at].id) == (site.turn(at) == at)
   claim begins_group_in_hole(site.cores, site.ties, site.drilled[at].id)
     == site.layers.leads_in_hole(site.drilled, at)
-
-  prove share_a_group(site.cores, site.ties, site.drilled[site.turn(at)].id, site.drilled[at].id)
-  prove every other in 0..at {
-    is_above_in_hole(site.cores, site.drilled[other].id, site.drilled[at].id)
-      == share_a_hole(site.drilled, other, at)
-  }
 }
 
 proof fn nearest_cores_agree(site: Alignment, at: Int) {
@@ -236,7 +221,6 @@ proof fn limits_carry(site: Alignment, at: Int) {
 
   if layers.core_above(drilled, at) is some(upper) {
     prove is_nearest_above(cores, ties, ids[drilled[upper].id], drilled[at].id)
-    prove found == drilled[upper].id
   }
 }
 
@@ -252,7 +236,6 @@ proof fn descriptions_agree(site: Alignment, at: Int) {
   }
 
   limits_carry(site, at)
-  ends_have_their_depths(site, site.drilled[at])
 }
 
 // Whether some core of this layer's group begins there or higher.
@@ -332,7 +315,6 @@ proof fn placement_carries(site: Alignment) {
   prove every at, extent in drilled {
     if begins_group(cores, ties, extent.id) { group_is_highest(mappings, cores, ties, extent.id) }
   } by {
-    prove site.agrees_on(at)
     group_carries(site, at)
   }
 }

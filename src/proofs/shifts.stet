@@ -122,8 +122,6 @@ proof fn ends_share_a_turn(layers: Layers, drilled: [Extent]) {
     extent.top < layers.intervals.size
       and extent.bottom < layers.intervals.size
       and layers.turn_of(drilled, extent.bottom) == layers.turn_of(drilled, extent.top)
-  } by {
-    joined_layers_share_a_turn(layers, drilled, extent.top, extent.bottom)
   }
 }
 
@@ -133,9 +131,6 @@ proof fn limits_agree(layers: Layers, drilled: [Extent], at: Int, placed: Map<La
   claim limit_of(drilled, at, placed) == layers.limit_at(drilled, at, placed)
 
   ends_share_a_turn(layers, drilled)
-  prove every other in 0..at {
-    is_placed_in_hole(drilled, placed, other, at) == layers.comes_first_in_hole(drilled, other, at)
-  }
 }
 
 // A core's limit depends only on the groups before its own.
@@ -187,7 +182,6 @@ proof fn group_lies_right(
     }
   } by {
     limits_agree(layers, drilled, at, before)
-    limit_stays(layers, drilled, at, before, after)
   }
 
   prove every i, at in members {
@@ -226,11 +220,5 @@ proof fn earlier_groups_stay(
     }
   } by {
     limit_stays(layers, drilled, at, before, after)
-  }
-
-  prove every turn in 0..count {
-    if layers.turn_at(drilled, turn) == turn { layers.lies_right(drilled, turn, after) }
-  } by {
-    prove layers.lies_right(drilled, turn, before)
   }
 }

@@ -81,28 +81,12 @@ proof fn rank_grows(marks: [Ranked], upper: Point, lower: Point) {
   if marks.size > 0 { rank_grows(marks[..marks.size - 1], upper, lower) }
 }
 
-proof fn rank_at_mark(marks: [Ranked], mark: Ranked) {
-  require mark.rank >= 0
-  require every other in marks {
-    if other.point.core == mark.point.core and other.point.offset <= mark.point.offset {
-      other.rank < mark.rank or (other.rank == mark.rank and other.point == mark.point)
-    }
-  }
-
-  claim rank_by(marks, mark.point) <= (mark.rank + 1) * rank_spacing
-  claim if marks.has(mark) { rank_by(marks, mark.point) == (mark.rank + 1) * rank_spacing }
-
-  if marks.size > 0 { rank_at_mark(marks[..marks.size - 1], mark) }
-}
-
 proof fn one_layer_has_one_rank(ranking: Ranking, a: Point, b: Point) {
   require ranking.keeps_order(), ranking.is_one_layer(a, b)
   claim rank_by(ranking.marks, a) == rank_by(ranking.marks, b)
 
   prove every mark in ranking.marks {
     rank_by(ranking.marks, mark.point) == (mark.rank + 1) * rank_spacing
-  } by {
-    rank_at_mark(ranking.marks, mark)
   }
 }
 
@@ -128,19 +112,6 @@ pub proof fn ranking_ranks_points(points: Points, ties: [Tie], ranking: Ranking)
   }
 }
 
-proof fn ranks_grow_down_a_core(points: Points, ties: [Tie], ranks: [Int], upper: Int, lower: Int) {
-  require points.are_ranked(ties, ranks), 0 <= upper < lower < points.all.size
-  require points.all[upper].core == points.all[lower].core
-  claim ranks[upper] < ranks[lower]
-  decreases lower - upper
-
-  prove points.continues(lower - 1)
-
-  if upper < lower - 1 {
-    ranks_grow_down_a_core(points, ties, ranks, upper, lower - 1)
-  }
-}
-
 proof fn level_ranks_allow(points: Points, ties: [Tie], ranks: [Int], a: Int, b: Int) {
   require points.covers(ties), points.are_ranked(ties, ranks)
   require 0 <= a < points.all.size, 0 <= b < points.all.size, ranks[a] == ranks[b]
@@ -157,19 +128,9 @@ proof fn level_ranks_allow(points: Points, ties: [Tie], ranks: [Int], a: Int, b:
     every upper in 0..lower {
       if points.all[upper].core == points.all[lower].core { ranks[upper] < ranks[lower] }
     }
-  } by {
-    ranks_grow_down_a_core(points, ties, ranks, upper, lower)
   }
 
   prove ranking.keeps_order()
-  prove every tie in ties { ranking.is_one_layer(tie.a, tie.b) } by {
-    if points.all.find(tie.a) is some(from) and points.all.find(tie.b) is some(to) {
-      prove points.are_tied(ties, from, to)
-      prove marks[from].rank == marks[to].rank
-    }
-  }
-
-  prove ranking.fits(ties) and ranking.is_one_layer(points.all[a], points.all[b])
 }
 
 // What `start` leads to has no lower rank, and if it has the same rank, it leads back.
@@ -196,8 +157,6 @@ proof fn search_descends(
   if found[..i].find_where(node => steps.has((Int(node), Int(found[i])))) is some(j) {
     search_descends(points, ties, steps, ranks, start, found, back, j)
     (from, to) = (Int(found[j]), Int(found[i]))
-    prove points.is_step(ties, from, to)
-    prove if points.are_tied(ties, from, to) { points.is_step(ties, to, from) }
     prove if points.are_tied(ties, from, to) { steps.has((to, from)) }
   }
 }
@@ -226,7 +185,6 @@ proof fn moving_down_allows(
   prove every at in 0..size {
     if points.continues(at) { moved[at] < moved[at + 1] }
   } by {
-    prove points.is_step(ties, at, at + 1)
     prove steps.has((at, at + 1))
   }
 
@@ -236,7 +194,6 @@ proof fn moving_down_allows(
     }
   } by {
     prove points.is_step(ties, from, to) and points.is_step(ties, to, from)
-    prove steps.has((from, to)) and steps.has((to, from))
   }
 
   level_ranks_allow(points, ties, moved, upper, lower)
@@ -298,32 +255,7 @@ pub proof fn no_ties_agree() {
   prove Ranking { marks: [] }.fits([])
 }
 
-pub proof fn fewer_ties_agree(ties: [Tie], fewer: [Tie]) {
-  require every tie in fewer { ties.has(tie) }
-  claim if ties_agree(ties) { ties_agree(fewer) }
-
-  prove every ranking: Ranking {
-    if ranking.fits(ties) { ranking.fits(fewer) }
-  }
-}
-
+// The two terms that the claims use for the rule mean the same.
 pub proof fn one_more_agrees(ties: [Tie], tie: Tie) {
   claim ties_allow(ties, tie.a, tie.b) == ties_agree(ties + [tie])
-
-  prove every ranking: Ranking {
-    ranking.fits(ties + [tie]) == (ranking.fits(ties) and ranking.is_one_layer(tie.a, tie.b))
-  }
-}
-
-pub proof fn tie_is_allowed(ties: [Tie], tie: Tie) {
-  require ties.has(tie)
-  claim if ties_agree(ties) {
-    ties_allow(ties, tie.a, tie.b) and ties_allow(ties, tie.b, tie.a)
-  }
-
-  prove every ranking: Ranking {
-    if ranking.fits(ties) {
-      ranking.is_one_layer(tie.a, tie.b) and ranking.is_one_layer(tie.b, tie.a)
-    }
-  }
 }
