@@ -288,6 +288,30 @@ test "damage is reported, and never changes a sample" (which: u8, at: u16, flip:
   })
 }
 
+// A sample every 10 cm for 9 m, in rows so long that the file has several blocks.
+fn long_file(filler: Str) -> Text {
+  rows = List.filled_by(90, at => "{show(Metres.units(at * 100_000))},{filler.repeat(700)}\n")
+  "offset,note\n" + rows.join("")
+}
+
+fn flip_byte(file: Str, position: Int) {
+  var contents = scenarios.read_file_bytes(file) else panic("the file is there")
+  contents[position] ^= 1
+  write_file(file, contents)
+}
+
+test "locate reports damage in the middle of a piece" with scenarios {
+  with_store([], () => {
+    file = "s/{file_of(long_file("a"))}"
+    write_file("a1.csv", long_file("a"))
+    for command in [seal_a1, "publish"] { _ = output(command) }
+    flip_byte(file, 30_000)
+
+    answer = run_command("s locate")
+    expect answer.exit_code == 3 and answer.stderr == damage_report(file)
+  })
+}
+
 test "sealing a core again mends its missing file" with scenarios {
   with_store(spliced, () => {
     intact = output("read")
