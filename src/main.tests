@@ -312,6 +312,50 @@ test "locate reports damage in the middle of a piece" with scenarios {
   })
 }
 
+// The samples that a query gives, which for `locate` are the bytes that its rows point to.
+fn samples_given(query: Str, stdout: Str) -> List<u8> {
+  if query.starts_with("read") { return copy stdout.bytes }
+  stdout.lines()[1..].flat_map(line => {
+    [_, _, _, _, _, _, file, start, end] = line.split(',').list() else panic("a row has nine cells")
+    contents = scenarios.read_file_bytes("s/{file}") else return []
+    copy contents[(start.to_int() else panic("a byte"))..(end.to_int() else panic("a byte"))]
+  })
+}
+
+type Reach = Int where 0 <= it <= 14
+
+test "a query of long files gives the sealed samples, or else reports the damage" (
+  a: Reach,
+  b: Reach,
+  places: [u8; 3],
+) with scenarios {
+  with_store([], () => {
+    (upper, lower) = (long_file("a"), long_file("b"))
+    write_file("a1.csv", upper)
+    write_file("b1.csv", lower)
+    for command in [seal_a1, seal_b1, "tie A1@7 B1@2", "publish"] { _ = output(command) }
+
+    query = "{each("read", "locate")} --from {min(a, b)} --to {max(a, b)}"
+    intact = samples_given(query, output(query))
+    for (contents, core) in [(upper, "A1"), (lower, "B1")] {
+      file = "s/{file_of(contents)}"
+      for place in places {
+        flip_byte(file, Int(place) * contents.size / 256)
+        answer = run_command("s {query}")
+        if answer.exit_code == 0 {
+          expect samples_given(query, answer.stdout) == intact
+        } else {
+          // Damage to a core that's outside the range doesn't stop a query.
+          expect if core == "A1" { min(a, b) < 7 } else { max(a, b) > 7 }
+          expect answer.exit_code == 3 and answer.stderr == damage_report(file)
+        }
+
+        write_file(file, contents)
+      }
+    }
+  })
+}
+
 test "sealing a core again mends its missing file" with scenarios {
   with_store(spliced, () => {
     intact = output("read")
