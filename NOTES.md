@@ -41,6 +41,7 @@
   a digit. Case matters. Tops, lengths and offsets are at most 100 km.
 - `publish` refuses a record that would be deeper than a billion kilometres.
 - A core's file can't have two columns of one name, or one named `splice_depth` or `splice_core`.
-- `read` prints every column of the version's cores, with empty cells where a core lacks one. If it
-  meets damage it stops there, and the rows that it has printed are right.
+- `read` prints every column of the version's cores, with empty cells where a core lacks one.
+- A query checks the samples that it prints or points to, and not the rest of their files, such as
+  the header. If it meets damage it stops there, and the rows that it has printed are right.
 - `init` refuses a folder that has other files, such as a store that has lost its catalog.

@@ -42,6 +42,10 @@ pub fn locate(
     if span.core is some(id) {
       core = manifest.cores[id]
       piece = find_piece(store, manifest, id, span)
+
+      // Another program will read these bytes, and has no checksum for them.
+      for block in piece.file.index.blocks_of(piece.bytes) { _ = piece.file.load(block) }
+
       cells.extend([core.name, show(piece.from_offset), show(piece.to_offset)])
       cells.extend([
         Kind.measurements.file_name(core.file),

@@ -154,6 +154,12 @@ fn Index.position<E>(self, offset: Distance, load: fn(Block) -> List<u8> fails E
   position
 }
 
+// Returns the blocks that hold a range's bytes.
+pub fn Index.blocks_of(self, range: ByteRange) -> [Block] {
+  rest = @blocks[@blocks.partition_point(block => block.bytes.end <= range.start)..]
+  rest[..rest.partition_point(block => block.bytes.start < range.end)]
+}
+
 // Passes on the offset and the cells of each sample in a range that `byte_range` returned.
 pub fn Index.each_sample<E>(
   self,
@@ -161,10 +167,8 @@ pub fn Index.each_sample<E>(
   load: fn(Block) -> List<u8> fails E,
   visit: fn(Distance, [Text]) fails E,
 ) {
-  first = @blocks.partition_point(block => block.bytes.end <= range.start)
-  for block in @blocks[first..] {
+  for block in @blocks_of(range) {
     ByteRange { start, end } = block.bytes
-    if start >= range.end { break }
     contents = load(block)
     wanted = contents[max(range.start, start) - start..min(range.end, end) - start]
     @each_sealed_row(wanted, (offset, cells, _) => visit(offset, cells))
