@@ -356,13 +356,23 @@ test "a query of long files gives the sealed samples, or else reports the damage
   })
 }
 
+fn lose(file: Str) {
+  scenarios.main_host().edit_disk(disk => _ = disk.files.swap_remove(file))
+}
+
+test "a store that has lost its catalog is damaged, and doesn't start again" with scenarios {
+  with_store(spliced, () => {
+    lose("s/catalog")
+    expect run_command("s verify")
+      == CommandResult { exit_code: 3, stderr: damage_report("catalog") }
+    expect_refusal("init", "a new store needs an empty folder")
+  })
+}
+
 test "sealing a core again mends its missing file" with scenarios {
   with_store(spliced, () => {
     intact = output("read")
-    for lost in [a1, a2] {
-      scenarios.main_host().edit_disk(disk => _ = disk.files.swap_remove("s/{file_of(lost)}"))
-    }
-
+    for contents in [a1, a2] { lose("s/{file_of(contents)}") }
     expect run_command("s read").stderr == damage_report(file_of(a1))
     expect run_command("s verify").stderr == damage_report(file_of(a1)) + damage_report(file_of(a2))
     for command in [seal_a1, seal_a2] { _ = output(command) }
