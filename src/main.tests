@@ -369,6 +369,25 @@ test "a store that has lost its catalog is damaged, and doesn't start again" wit
   })
 }
 
+const on_any_store: List<Str> = [
+  "verify", "read", "locate", "mappings", "cores", "ties", "versions", "publish", "tie A1@7 B1@2",
+]
+
+test "whichever file is lost, a command either answers as before or names it" with scenarios {
+  with_store(spliced, () => {
+    intact = on_any_store.map(command => run_command("s {command}"))
+    files = stored_files()
+    file = files[each(0..files.size)]
+    lose(file)
+    for at, command in on_any_store {
+      answer = run_command("s {command}")
+      if answer != intact[at] or command == "verify" {
+        expect answer.exit_code == 3 and answer.stderr == damage_report(file)
+      }
+    }
+  })
+}
+
 test "sealing a core again mends its missing file" with scenarios {
   with_store(spliced, () => {
     intact = output("read")
