@@ -44,4 +44,5 @@
 - `read` prints every column of the version's cores, with empty cells where a core lacks one.
 - A query checks the samples that it prints or points to, and not the rest of their files, such as
   the header. If it meets damage it stops there, and the rows that it has printed are right.
-- `init` refuses a folder that has other files, such as a store that has lost its catalog.
+- `init` refuses a folder that has other files, such as a store that has lost its catalog. To the
+  other commands, a folder with indexes/ or manifests/ but no catalog is a damaged store.

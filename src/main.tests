@@ -89,6 +89,8 @@ test "only init makes a store, and only in an empty folder" with scenarios {
     expect_refusal(seal_a1, "there's no store here. Make one with init")
     write_file("s/notes.txt", "mine")
     expect_refusal("init", "a new store needs an empty folder")
+    write_file("s/cores/mine.csv", a1)
+    expect_refusal("cores", "there's no store here. Make one with init")
   })
 }
 

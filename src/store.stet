@@ -44,11 +44,21 @@ pub fn Store.create(self) {
 
 // Needs no lock, since the catalog is replaced in one step, and what it mentions never changes.
 pub fn Store.catalog(self) -> Catalog {
-  saved = io.read(@catalog_path()) catch io.Error { reason: :missing, .. } { fail no_store() }
+  saved = io.read(@catalog_path()) catch io.Error { reason: :missing, .. } {
+    if @has_lost_catalog() { fail Damaged { file: "catalog" } }
+    fail no_store()
+  }
 
   // Its writer may not have synced it yet. Nobody may be shown what a power cut could take back.
   io.sync(@folder)
   decode_catalog(saved) else fail Damaged { file: "catalog" }
+}
+
+// These folders are made after the catalog, so looking at them first can't mistake a store that's
+// just being made. A folder named cores is no sign, since people keep their own.
+fn Store.has_lost_catalog(self) -> Bool {
+  [Kind.index, Kind.manifest].any(kind => io.exists("{@folder}/{kind.folder}"))
+    and not io.exists(@catalog_path())
 }
 
 // Every change goes through here. If `change` fails, the catalog stays as it was.
