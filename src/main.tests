@@ -390,6 +390,22 @@ test "whichever file is lost, a command either answers as before or names it" wi
   })
 }
 
+fn deny(file: Str) {
+  scenarios.main_host().edit_disk(disk => disk.denied.push(file))
+}
+
+fn denial_report(file: Str) -> Text { "splice: \"{file}\": access is denied\n" }
+
+test "verify goes on past a file that it can't read" with scenarios {
+  with_store(spliced, () => {
+    (unreadable, lost) = ("s/{file_of(a1)}", "s/{file_of(a2)}")
+    deny(unreadable)
+    lose(lost)
+    expect run_command("s verify")
+      == CommandResult { exit_code: 3, stderr: denial_report(unreadable) + damage_report(lost) }
+  })
+}
+
 test "sealing a core again mends its missing file" with scenarios {
   with_store(spliced, () => {
     intact = output("read")
