@@ -406,6 +406,33 @@ test "verify goes on past a file that it can't read" with scenarios {
   })
 }
 
+type Harm = spared | changed | lost | unreadable
+
+// The store has three cores, which have two files each, and two versions.
+test "verify names every harmed file, once, and no others" (harms: [Harm; 8]) with scenarios {
+  with_store(spliced + ["retract 1", "publish"], () => {
+    files = stored_files().filter(file => file != "s/catalog")
+    expect files.size == harms.size
+
+    var reports = ""
+    for at, file in files {
+      match harms[at] {
+        :spared => continue
+        :changed => flip_byte(file, 0)
+        :lost => lose(file)
+        :unreadable => deny(file)
+      }
+
+      reports += if harms[at] == :unreadable { denial_report(file) } else { damage_report(file) }
+    }
+
+    answer = run_command("s verify")
+    expect answer.stderr.lines().sorted() == reports.lines().sorted()
+    expect (answer.exit_code, answer.stdout[..])
+      == if reports.is_empty() { (0, "every file is intact\n") } else { (3, "") }
+  })
+}
+
 test "sealing a core again mends its missing file" with scenarios {
   with_store(spliced, () => {
     intact = output("read")
