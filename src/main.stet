@@ -111,9 +111,15 @@ fn run(store: Store, command: Command) -> u8 {
 }
 
 fn verify(store: Store) -> u8 {
-  damage = store.find_damage()
-  for damaged in damage { _ = report_damage(damaged) }
-  if not damage.is_empty() { return file_trouble }
+  faults = store.find_faults()
+  for fault in faults {
+    _ = match fault {
+      :damaged(e) => report_damage(e)
+      :unreadable(e) => report(file_trouble, "{e}")
+    }
+  }
+
+  if not faults.is_empty() { return file_trouble }
   Console.print("every file is intact")
   0
 }

@@ -130,17 +130,24 @@ pub fn Store.index(self, core: Core) -> Index {
   bytes.try_decode<Index>(@get(:index, core.index)) else fail damaged(:index, core.index)
 }
 
-// Reads every file that the catalog mentions, and returns those that aren't as they were saved.
-pub fn Store.find_damage(self) -> List<Damaged> {
+pub type Fault = damaged(Damaged) | unreadable(io.Error)
+
+// Tries every file that the catalog mentions, and returns those that don't read as they were saved.
+pub fn Store.find_faults(self) -> List<Fault> {
   catalog = @catalog()
-  var files = Set<(Kind, Digest)>(), found = List<Damaged>()
+  var files = Set<(Kind, Digest)>(), found = List<Fault>()
   for core in catalog.cores {
     files.extend([(:measurements, core.file), (:index, core.index)])
   }
 
   for version in catalog.versions { files.add((:manifest, version.manifest)) }
   for (kind, digest) in files {
-    _ = @get(kind, digest) catch Damaged(e) { found.push(e) }
+    _ = @get(kind, digest) catch failure {
+      found.push(match failure {
+        Damaged(e) => :damaged(e)
+        io.Error(e) => :unreadable(e)
+      })
+    }
   }
 
   found
