@@ -31,3 +31,8 @@ wait
 test "$("$PROGRAM" site ties | grep -c active)" = 1
 test "$(grep -c contradicts refusals)" = 7
 "$PROGRAM" site verify
+
+# Output that's lost to a full disk is a file that can't be written. So is a lost report of a gap.
+exit_code() { "$PROGRAM" site "$@" && echo 0 >&3 || echo $? >&3; }
+test "$(exit_code read --to 20 3>&1 > /dev/null 2> /dev/full)" = 3
+test "$(exit_code verify 3>&1 > /dev/full 2> /dev/null)" = 3
