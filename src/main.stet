@@ -81,6 +81,10 @@ const refused: u8 = 1
 const file_trouble: u8 = 3
 
 fn run(store: Store, command: Command) -> u8 {
+  // No answer is printed in a way that can't report a failed write.
+  claim never uses Stdout except [io.with_stdout]
+  claim io.print_error never called
+
   match command {
     :init => store.create()
     :seal(core, file, Seal { hole, top, length }) => {
