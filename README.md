@@ -55,7 +55,9 @@ which never decreases and is less than the core's length. The other columns can 
 differ between cores.
 
 The exit code is 1 if a request is refused, 2 for a bad command line, and 3 if a file is damaged or
-can't be read or written. NOTES.md has the finer rules, such as how the splice picks a core.
+can't be read or written. That includes the output and the report of gaps. A change is saved before
+it's announced, so repeat the command if you're unsure. NOTES.md has the finer rules, such as how the
+splice picks a core.
 
 ## Where groups lie
 

@@ -8,6 +8,7 @@ import ./listings
 import ./metres { Depth, Distance, show }
 import ./queries
 import ./samples { InvalidFile }
+import ./splice { Span }
 import ./store { Damaged, Store }
 
 // No command changes or drops a sealed core, a tie, a retraction or a published version.
@@ -89,20 +90,18 @@ fn run(store: Store, command: Command) -> u8 {
     :init => store.create()
     :seal(core, file, Seal { hole, top, length }) => {
       contents = io.reader_or_stdin(file.path()).read_all()
-      Console.print(commands.seal(store, core, hole, top, length, contents))
+      print_line(commands.seal(store, core, hole, top, length, contents))
     }
-    :tie(a, b) => Console.print(commands.tie(store, a, b))
-    :retract(number) => Console.print(commands.retract(store, number))
-    :publish => Console.print(commands.publish(store))
+    :tie(a, b) => print_line(commands.tie(store, a, b))
+    :retract(number) => print_line(commands.retract(store, number))
+    :publish => print_line(commands.publish(store))
     :locate(Query { version, from, to }) => {
       manifest = store.published(version)
       io.with_stdout(add => queries.locate(store, manifest, from, to, add))
     }
     :read(Query { version, from, to }) => {
       manifest = store.published(version)
-      io.with_stdout(add => queries.read_samples(store, manifest, from, to, add, gap => {
-        io.print_error("gap: no core covers {show(gap.top)} to {show(gap.bottom)} m")
-      }))
+      io.with_stdout(add => queries.read_samples(store, manifest, from, to, add, report_gap))
     }
     :cores => print(listings.cores(store.catalog()))
     :ties => print(listings.ties(store.catalog()))
@@ -124,11 +123,21 @@ fn verify(store: Store) -> u8 {
   }
 
   if not faults.is_empty() { return file_trouble }
-  Console.print("every file is intact")
+  print_line("every file is intact")
   0
 }
 
 fn print(table: Str) { io.with_stdout(add => add(table)) }
+
+fn print_line(line: Str) { print("{line}\n") }
+
+// A gap is part of the answer, so it mustn't be lost quietly, unless its reader has gone away.
+fn report_gap(gap: Span) {
+  line = "gap: no core covers {show(gap.top)} to {show(gap.bottom)} m\n"
+  if Stderr.write(line) is :failed(reason) and reason != :closed {
+    fail io.Error { path: "standard error", reason }
+  }
+}
 
 fn report(exit_code: u8, message: Str) -> u8 {
   io.report(exit_code, "splice: {system.unquoted_line(message)}")

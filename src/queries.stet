@@ -70,7 +70,7 @@ pub fn read_samples(
   from: Depth,
   to: Depth?,
   add: fn([u8]) fails io.Error,
-  on_gap: fn(Span),
+  on_gap: fn(Span) fails io.Error,
 ) {
   header = added_columns + manifest.columns
   place_of = Map.of_pairs(List.filled_by(header.size, at => (header[at], at)))
