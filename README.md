@@ -104,7 +104,8 @@ Proved, for every input:
 - Of two offsets in a core, the upper one always gets the smaller depth.
 - Each depth of a splice is in exactly one piece or one gap. A piece lies within its core, and no
   core reaches into a gap. Which core it is, where several would do, is only tested.
-- A query's pieces and gaps cover its range with no overlap, and agree with the splice.
+- A query's pieces and gaps cover its range with no overlap, and agree with the splice. The
+  bottom of the record, where it stops by default, is that of the deepest piece.
 - Translating a depth back to an offset puts each of the core's samples on the right side of it.
   Finding those offsets' bytes, and printing them, is only tested.
 

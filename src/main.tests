@@ -678,9 +678,15 @@ fn expected_places(layout: Layout, from: Int, to: Int) -> List<List<Text>> {
 }
 
 // Returns the `read` that it checked, and its answer.
-fn expect_queries(layout: Layout, from: Int, to: Int) -> (Text, CommandResult) {
-  options = "--version {rows_of("versions").size} --from {from} --to {to}"
-  places = expected_places(layout, from * 1_000_000, to * 1_000_000)
+fn expect_queries(layout: Layout, from: Int, to: Int?) -> (Text, CommandResult) {
+  var options = "--version {rows_of("versions").size} --from {from}"
+  var end = layout.splice().last()?.bottom else 0
+  if to is some(metres) {
+    options += " --to {metres}"
+    end = metres * 1_000_000
+  }
+
+  places = expected_places(layout, from * 1_000_000, end)
   expect rows_of("locate {options}").map(row => copy row[..4]) == places
 
   query = "s read {options}"
@@ -692,7 +698,7 @@ fn expect_queries(layout: Layout, from: Int, to: Int) -> (Text, CommandResult) {
 
   gaps = places.filter(place => place[0] == "gap")
   expect answer.exit_code == 0
-  expect samples == expected_samples(layout, from * 1_000_000, to * 1_000_000)
+  expect samples == expected_samples(layout, from * 1_000_000, end)
   expect answer.stderr == gaps.map(gap => "gap: no core covers {gap[1]} to {gap[2]} m\n").join("")
   (query, answer)
 }
@@ -704,7 +710,9 @@ test "queries match a model, and old versions never change" (steps: List<Step>) 
     for step in start + steps.first_items(12) + [:publish(0, 4)] {
       model.take_step(step)
       :publish(from, size) = step else continue
-      answers.push(expect_queries(model.layout(), from, from + 5 * size))
+      layout = model.layout()
+      answers.push(expect_queries(layout, from, from + 5 * size))
+      answers.push(expect_queries(layout, from, none))
     }
 
     model.expect_ties()
