@@ -26,11 +26,13 @@ claim before Store.save_catalog(_, later) {
 }
 
 // Nothing else writes to a store, so no command can get around the claims above by accident.
+// `save_new`, which makes the first catalog, can't replace one.
 claim never uses files except [
   files.read,
   io.sync,
   io.lock,
-  Store.create,
+  io.make_folders,
+  io.save_new,
   Store.put,
   Store.save_catalog,
 ]

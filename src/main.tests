@@ -371,6 +371,15 @@ test "a store that has lost its catalog is damaged, and doesn't start again" wit
   })
 }
 
+test "init leaves a damaged catalog as it is" with scenarios {
+  with_store(spliced, () => {
+    flip_byte("s/catalog", 60)
+    damaged = scenarios.read_file_bytes("s/catalog")
+    expect run_command("s init") == CommandResult { exit_code: 3, stderr: damage_report("catalog") }
+    expect scenarios.read_file_bytes("s/catalog") == damaged
+  })
+}
+
 const on_any_store: List<Str> = [
   "verify", "read", "locate", "mappings", "cores", "ties", "versions", "publish", "tie A1@7 B1@2",
 ]
