@@ -93,7 +93,11 @@ Proved, for every input:
   layers meets it and all the ties in force without reversing a core. A retracted tie doesn't count.
   That `tie` always gives an answer, and which ties a refusal names, are only tested.
 - The ties in force agree with each other in a new store, and after any command if they did before.
-  That a catalog reads back as it was saved is only tested.
+- A catalog, a version and an index each decode to just what was encoded. Writing and reading their
+  files is only tested.
+- In the catalog, a core with a new name is always added, and a name that's taken never gets a second
+  core. Publishing gives the new version the latest number, and a number finds just its own version.
+  That the commands pass these the right values is only tested.
 - Ties that agree can always be published: deriving the mappings and the splice ends, doesn't panic
   and isn't refused. The last is proved for up to a million cores and ties in all, and a larger site
   isn't refused for that. Reading the cores' columns and saving the version are only tested.

@@ -108,6 +108,14 @@ pub fn Catalog.find_core(self, name: Str) -> CoreId? {
 
 // Sealing the very same core again is allowed, so that an interrupted command can be repeated.
 pub fn Catalog.seal(edit self, take core: Core) {
+  claim if (old @cores).any(sealed => sealed.name == (old core).name) {
+    @cores == old @cores
+  } else {
+    succeeds and @cores == old @cores + [old core]
+  }
+
+  claim if succeeds { @cores.has(old core) }
+
   if @find_core(core.name) is some(sealed) {
     if @cores[sealed] == core { return }
     fail Refused { reason: "core {core.name} is already sealed, and can't be changed" }
@@ -209,12 +217,17 @@ pub fn Catalog.retract(edit self, number: Int) {
 
 // Returns the version's number, which is the latest one's if nothing has changed since.
 pub fn Catalog.publish(edit self, version: Version) -> Int {
+  claim result == @versions.size and @versions.last() == version
+
   if @versions.last() != version { @versions.push(version) }
   @versions.size
 }
 
 // Returns the latest version if there's no number.
 pub fn Catalog.version(self, number: Int?) -> Version {
+  claim succeeds == (1 <= (number else @versions.size) <= @versions.size)
+  claim if succeeds { result == @versions[(number else @versions.size) - 1] }
+
   if @versions.is_empty() { fail Refused { reason: "no version has been published yet" } }
 
   wanted = number else @versions.size

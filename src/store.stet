@@ -92,6 +92,16 @@ fn decode_catalog(saved: [u8]) -> Catalog? {
   bytes.try_decode<Catalog>(body)
 }
 
+// A catalog reads back as it was saved.
+claim every catalog: Catalog { decode_catalog(encode_catalog(catalog)) == catalog }
+
+// So do a version and a core's index.
+claim every manifest: Manifest {
+  bytes.try_decode<Manifest>(bytes.encode(manifest)) == manifest
+}
+
+claim every index: Index { bytes.try_decode<Index>(bytes.encode(index)) == index }
+
 // Returns a file's name relative to the store.
 pub fn Kind.file_name(self, digest: Digest) -> Text { "{@folder}/{digest.hex()}{@extension}" }
 
