@@ -71,6 +71,40 @@ test "no core is stretched if shifts are enough" (site: Site, shifts: [u8; 8]) {
   for mapping in align(cores, ties) { expect mapping.bottom() - mapping.top() == mapping.length() }
 }
 
+// A stretch is forced if ties and unstretched intervals alone fix the distance between its ends.
+// Otherwise some cores could have been shifted to lessen it, or a loop's difference was spread.
+test "an interval is stretched only to close a loop of ties and unstretched intervals" (
+  drilled: [Drilled; 5],
+  picks: [(Pick, Pick); 16],
+) {
+  site = Site { drilled: drilled[..each(2, 3, 5)], picks: picks[..each(4, 16)] }
+  ties = site.ties()
+  var rigid = ties.map(tie => (tie.a, tie.b)), stretched = List<(Point, Point)>()
+  for core, mapping in align(site.cores(), ties) {
+    for i in 1..mapping.knots.size {
+      (upper, lower) = (mapping.knots[i - 1], mapping.knots[i])
+      ends = (Point { core, offset: upper.offset }, Point { core, offset: lower.offset })
+      is_rigid = lower.depth - upper.depth == lower.offset - upper.offset
+      if is_rigid { rigid.push(ends) } else { stretched.push(ends) }
+    }
+  }
+
+  for (upper, lower) in stretched { expect linked_to(upper, rigid).has(lower) }
+}
+
+fn linked_to(start: Point, links: [(Point, Point)]) -> List<Point> {
+  var found: List<Point> = [start], next = 0
+  while found.get(next) is some(point) {
+    next += 1
+    for (a, b) in links {
+      if a == point { _ = found.push_unique(b) }
+      if b == point { _ = found.push_unique(a) }
+    }
+  }
+
+  found
+}
+
 // Cores in the order that they were drilled, with level ones in the order sealed.
 fn drilled_order(cores: [Core]) -> List<Int> {
   List.filled_by(cores.size, id => id).sorted_by(id => (cores[id].top, id))
