@@ -3,6 +3,10 @@
 ## Open questions
 - **Of two cores of one hole that have the same drilled top, which is above?** The one sealed first
   is taken to be, as with level groups.
+- **Should a stretch be spread over all the sediment between the two ties that disagree?** Today one
+  interval takes it all, however short. With A1@1 = B1@1 and A1@8 = B1@7.5, B1's 6.5 m stretch
+  evenly to 7. Tie B1@7.499 to a third core as well, and B1's last millimetre of them takes the
+  whole 0.5 m. Spreading it in proportion would change the depths of new versions only.
 
 ## Rules that must always hold
 1. What I measured is never changed or lost once its core is sealed.

@@ -47,8 +47,8 @@ decimal places, and tables are printed as CSV.
 
 `read`, `locate` and `mappings` use the latest version, or `--version N`. The first two cover the
 whole record, or `--from M --to M`. Every range, of depths, offsets or bytes, includes its start and
-not its end. In `locate`, a row's kind is `gap`, `tie` for a piece that a tie joins to the row above,
-or else `piece`.
+not its end. In `locate`, a row's kind is `gap`, `tie` for a piece that a tie joins to the row
+above, or else `piece`.
 
 A core's file is UTF-8 CSV with a header. Its `offset` column is the distance from the core's top,
 which never decreases and is less than the core's length. The other columns can be anything, and may
@@ -56,8 +56,8 @@ differ between cores.
 
 The exit code is 1 if a request is refused, 2 for a bad command line, and 3 if a file is damaged or
 can't be read or written. That includes the output and the report of gaps. A change is saved before
-it's announced, so repeat the command if you're unsure. NOTES.md has the finer rules, such as how the
-splice picks a core.
+it's announced, so repeat the command if you're unsure. NOTES.md has the finer rules, such as how
+the splice picks a core.
 
 ## Where groups lie
 
@@ -81,8 +81,8 @@ between two groups makes them one, and replaces the estimate.
     manifests/HASH     one version's mappings and splice
 
 Writers take turns by a lock, and readers never wait. A query reads only the blocks that it needs.
-`seal` and `verify` hold one core's file in memory. On a site of 1,500 cores and 6,000 ties, a tie or
-a one-metre query took under 10 ms, and reading all five million spliced samples took 2 s.
+`seal` and `verify` hold one core's file in memory. On a site of 1,500 cores and 6,000 ties, a tie
+or a one-metre query took under 10 ms, and reading all five million spliced samples took 2 s.
 
 ## What's proved, checked and tested
 
@@ -95,9 +95,9 @@ Proved, for every input:
 - The ties in force agree with each other in a new store, and after any command if they did before.
 - A catalog, a version and an index each decode to just what was encoded. Writing and reading their
   files is only tested.
-- In the catalog, a core with a new name is always added, and a name that's taken never gets a second
-  core. Publishing gives the new version the latest number, and a number finds just its own version.
-  That the commands pass these the right values is only tested.
+- In the catalog, a core with a new name is always added, and a name that's taken never gets a
+  second core. Publishing gives the new version the latest number, and a number finds just its own
+  version. That the commands pass these the right values is only tested.
 - Ties that agree can always be published: deriving the mappings and the splice ends, doesn't panic
   and isn't refused. The last is proved for up to a million cores and ties in all, and a larger site
   isn't refused for that. Reading the cores' columns and saving the version are only tested.
@@ -123,11 +123,14 @@ Only tested:
   enough of the ties in force to contradict the new one.
 - The splice picks its cores as NOTES.md says, against a slow model, and never jumps between cores
   where ties could have led it deeper.
-- No core is stretched if shifts are enough. Which interval is stretched otherwise has only examples.
+- No core is stretched if shifts are enough, and an interval is stretched only to close a loop of
+  ties and unstretched intervals. Which of a loop's intervals that is has only examples.
 - On made-up sites whose ties are correct and whose groups don't interleave, no two cores of one
   hole overlap.
 - Queries return the right pieces, gaps and samples, against a model that takes only the mappings
   from the store, and on a whole made-up site.
+- A query gives or points to the sealed samples, or else reports damage, and `verify` names every
+  file that's changed, lost or unreadable. Without a sound catalog, it can name only that.
 - Old versions' answers don't change, including those that an earlier release published. Publishing
   such a store again makes a new version only if a depth changes.
 - A kill, a power cut, a failing disk or a second command leaves a change whole or absent.
