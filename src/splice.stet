@@ -84,10 +84,6 @@ pub fn Splice.bottom(self) -> Depth {
   claim every span in @spans { span.core is none or span.bottom <= result }
   claim result == 0 or any span in @spans { span.core is not none and span.bottom == result }
 
-  prove every j in 0..@spans.size {
-    every i in 0..j { @spans[i].bottom < @spans[j].bottom }
-  }
-
   @spans.last_where(span => span.core is not none)?.bottom else 0
 }
 

@@ -205,6 +205,7 @@ fn Points.steps(self, ties: [Tie]) -> List<(Int, Int)> {
       }
     }
 
+    // Each point so far has its step down its core.
     invariant every from in 0..at {
       if @continues(from) { steps.has((from, from + 1)) }
     }

@@ -178,9 +178,6 @@ proof fn moving_down_allows(
   size = ranks.size
   drop = ranks[lower] - ranks[upper]
   moved = range_list(0, size).map(at => ranks[at] + if is_found(found, at) { drop } else { 0 })
-  prove every at in 0..size {
-    moved[at] == ranks[at] + if is_found(found, at) { drop } else { 0 }
-  }
 
   prove every at in 0..size {
     if points.continues(at) { moved[at] < moved[at + 1] }
@@ -192,8 +189,6 @@ proof fn moving_down_allows(
     every to in 0..size {
       if points.are_tied(ties, from, to) { moved[from] == moved[to] }
     }
-  } by {
-    prove points.is_step(ties, from, to) and points.is_step(ties, to, from)
   }
 
   level_ranks_allow(points, ties, moved, upper, lower)
