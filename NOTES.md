@@ -1,12 +1,7 @@
 # Notes
 
 ## Open questions
-- **Of two cores of one hole that have the same drilled top, which is above?** The one sealed first
-  is taken to be, as with level groups.
-- **Should a stretch be spread over all the sediment between the two ties that disagree?** Today one
-  interval takes it all, however short. With A1@1 = B1@1 and A1@8 = B1@7.5, B1's 6.5 m stretch
-  evenly to 7. Tie B1@7.499 to a third core as well, and B1's last millimetre of them takes the
-  whole 0.5 m. Spreading it in proportion would change the depths of new versions only.
+None.
 
 ## Rules that must always hold
 1. What I measured is never changed or lost once its core is sealed.
@@ -19,6 +14,9 @@
 7. A command that fails, crashes or runs beside another makes all of its change or none.
 8. In each hole, a group begins below the nearest core already placed above it, by at least the
    drilled distance between them. README.md's "Where groups lie" has the terms.
+9. In a new version, no interval's factor could be made smaller without raising one that's at least
+   as great, apart from rounding. README.md's "How cores stretch" has the terms.
+10. No core is squeezed, and ties that agree can always be published.
 
 ## Other rules
 - A group starts with its highest point where its shallowest-drilled core would begin. That's the
@@ -28,10 +26,12 @@
 - A tie that itself overlaps or swaps two cores of one hole is accepted.
 - A retracted tie stays on record. A sealed core stays sealed, even with the wrong file, top or
   length.
-- No core is squeezed. Where two cores disagree on the distance between two layers, the shorter
-  stretch of sediment is lengthened.
-- If a loop of ties doesn't add up, one interval between neighboring tied points takes the whole
-  difference. It isn't spread over the loop's other intervals. Depths round down to a micrometre.
+- Of two cores of one hole with the same drilled top, the one sealed first is above.
+- A group's shape doesn't depend on the order in which its cores were sealed or its ties were made.
+- A tie that joins two groups changes no distance within either, apart from rounding.
+- Depths round down to a micrometre, measured from their group's highest point. Rounding may leave
+  an interval up to 0.1 mm from its exact length. It never squeezes one, and doesn't stretch one
+  that's in no loop, or a group in which shifts are enough.
 - The splice stays in a core until a tie offers a way deeper than staying does, or the core ends.
   Where no tie leads on, it prefers a core that has ties, then the one that leads deepest, then the
   one sealed first. It uses an untied core rather than declare a gap.

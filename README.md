@@ -59,6 +59,23 @@ can't be read or written. That includes the output and the report of gaps. A cha
 it's announced, so repeat the command if you're unsure. NOTES.md has the finer rules, such as how
 the splice picks a core.
 
+## How cores stretch
+
+An interval is the sediment between two neighboring points of a core's mapping. Its factor is its
+spliced length divided by its own length, and is never below 1. Where a loop of ties and intervals
+doesn't add up, some have to stretch. Of all the mappings that meet the ties and squeeze nothing, a
+new version takes the one whose greatest factor is least. Among those, it takes the one whose second
+greatest factor is least, and so on.
+
+- In a single loop, every interval on the shorter side gets the same factor, even across several
+  cores. The longer side isn't stretched, and nor is an interval that's in no loop.
+- Where loops share intervals, the loop that needs the greatest factor is settled first, and the
+  others share out what's left.
+
+An even stretch is only an estimate, since ties don't say where between them the cores differ. And
+two ties picked very close together can still force a large factor: if they're 1 mm apart in one
+core and 2 cm apart in another, that millimetre gets a factor of 20.
+
 ## Where groups lie
 
 A group is the cores that ties connect, and an untied core is a group of one. Groups are placed in
