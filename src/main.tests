@@ -739,8 +739,10 @@ test "a version that anyone has seen outlasts a power cut, though publish was ki
   })
 }
 
-// Stores that an earlier release wrote, each with one version. Don't make them again with this one.
-// Both have A1, B1, C1 and B2. In `overlapping`, version 1 has B2 begin above the bottom of B1.
+// Stores that earlier releases wrote. Don't make them again with this one. `clear` and
+// `overlapping` have one version of A1, B1, C1 and B2, and in the second, B2 begins above the
+// bottom of B1. `uneven` has two versions, and in the later one a millimetre of B1 takes a loop's
+// whole stretch.
 const old_stores = embed "old_stores/"
 
 fn with_old_store(store: Str, scene: fn()) {
@@ -784,4 +786,23 @@ test "an earlier release's store gets no new version if no depth changes" with s
     expect output("publish") == "published version 1\n"
     expect output("versions") == "version,cores,ties\n1,4,3\n"
   })
+}
+
+fn expect_uneven_version() {
+  file = file_of("offset,density\n0.5,1.1\n4.25,1.2\n8.5,1.3\n")
+  expect output("mappings --version 2")
+    == "core,offset,splice_depth\nA1,0,0\nA1,1,1\nA1,8,8\nA1,9,9\n"
+      + "B1,0,0\nB1,1,1\nB1,7.499,7.499\nB1,7.5,8\nB1,9,9.5\nC1,0,6.499\nC1,1,7.499\nC1,9,15.499\n"
+  expect output("locate --version 2") == located([
+    "piece,0,1,A1,0,1,{file},15,23",
+    "tie,1,7.499,B1,1,7.499,{file},23,32",
+    "tie,7.499,15.499,C1,1,9,{file},23,40",
+  ])
+  expect output("read --version 2")
+    == "splice_depth,splice_core,offset,density\n"
+      + "0.5,A1,0.5,1.1\n4.25,B1,4.25,1.2\n10.749,C1,4.25,1.2\n14.999,C1,8.5,1.3\n"
+}
+
+test "a version whose stretch wasn't spread keeps its answers" with scenarios {
+  with_old_store("uneven", () => expect_uneven_version())
 }

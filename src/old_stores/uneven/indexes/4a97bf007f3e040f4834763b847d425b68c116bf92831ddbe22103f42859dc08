@@ -1,0 +1,2 @@
+„¤Î·%ÖbFoffsetGdensity¡‡«µµ†ãÒ
+ªÁhÎš1‚$ôa( ¡
