@@ -1,9 +1,8 @@
 // Derives each core's mapping from the ties.
 //
 // Tied points are merged into layers, and the sediment between two neighboring points of a core
-// becomes an interval, which may be stretched but not squeezed. Layers are then placed one at a
-// time, each at exactly one interval's length from a layer that's already placed. So the only
-// intervals that stretch are those that close a loop of ties whose lengths don't add up.
+// becomes an interval, which may be stretched but not squeezed. stretching.stet gives each group of
+// layers its shape, and the groups are then placed one at a time.
 import ./catalog { Core, Refused, are_inside, is_inside }
 import ./mapping { Knot, Mapping, follows, is_line, keeps_order, passes_through_knots }
 import ./metres { Distance, Metres, end_of_scale }
@@ -12,6 +11,7 @@ import ./ties {
 }
 
 part placement
+part stretching
 part proofs/layers
 part proofs/groups
 part proofs/holes
@@ -19,7 +19,7 @@ part proofs/knots
 part proofs/shifts
 part proofs/placement
 
-data Interval { upper: Layer, lower: Layer, length: Distance }
+data Interval { upper: Layer, lower: Layer, length: Distance } where length > 0
 
 type Layers {
   of_point: List<Layer>,
@@ -228,7 +228,7 @@ fn Layers.place_groups(self, drilled: [Extent]) -> Map<Layer, Metres> {
   claim if succeeds { @has_placed(drilled, drilled.size, result) }
   claim if succeeds { @groups_lie_right(drilled, drilled.size, result) }
 
-  rough = @rough_depths()
+  even = @even_depths(@rough_depths())
   beginning_at = cores_by_top(drilled, @intervals.size)
   var depths = Map<Layer, Metres>()
   for at, first in drilled {
@@ -237,7 +237,7 @@ fn Layers.place_groups(self, drilled: [Extent]) -> Map<Layer, Metres> {
     proof turn_comes(self, drilled, at)
     if depths.has(first.top) { continue }
 
-    group = @place_group(first.top, rough)
+    group = @group_of(first.top, even)
     proof group_has_its_turn(self, drilled, at, group)
     members = members_of(group, beginning_at, proof_only(drilled))
     shift = shift_for(drilled, at, members, group, depths)
@@ -425,9 +425,9 @@ fn coring_gap(above: Core, below: Core) -> Metres { max(below.top - above.top - 
 
 type Visit = waiting | open | done
 
-// Returns depths that squeeze no interval, but may stretch some for no reason. A layer gets its
-// depth after those just above it, which a depth-first search climbs to. The graph library's sort
-// would do, but it isn't proved to succeed where there's no cycle.
+// Returns the least depths that squeeze no interval, which stretch some for no reason. A layer gets
+// its depth after those just above it, which a depth-first search climbs to. The graph library's
+// sort would do, but it isn't proved to succeed where there's no cycle.
 fn Layers.rough_depths(self) -> List<Metres> {
   claim never panics
   claim terminates
@@ -491,75 +491,18 @@ fn Layers.depth_below_all(self, layer: Layer, depths: [Metres]) -> Metres {
   depth
 }
 
-// A depth for a layer that would leave one of its intervals unstretched. `room` is how far the
-// layers that aren't placed yet would have to move toward the others, from their rough depths.
-data Offer { is_upward: Bool, room: Metres, layer: Layer, depth: Metres }
-Offer is Ordered
-
-// Returns the depths of a group's layers, relative to `first`. Think of the unplaced layers as one
-// rigid body at their rough depths, which slides up, or else down, until an interval stops it.
-// Taking the offer with the least room is what keeps every other interval from being squeezed.
-fn Layers.place_group(self, first: Layer, rough: [Metres]) -> Map<Layer, Metres> {
-  proved require first < @intervals.size and @squeezes_none(rough)
-  proved require every depth in rough { 0 <= depth <= end_of_scale }
+// Returns the layers that intervals join to `first`, with their depths relative to it.
+fn Layers.group_of(self, first: Layer, depths: [Metres]) -> Map<Layer, Metres> {
   claim never panics
   claim terminates
-  claim if @are_few() { succeeds }
-  claim if succeeds { @is_group(first, result) }
+  claim @is_group(first, result)
 
-  var depths = Map<Layer, Metres>(), offers = Heap<Offer>()
-  opening = Offer { is_upward: false, room: rough[first], layer: first, depth: 0 }
-  offers.push(opening, (a, b) => a < b)
-  spec var slide = opening.slide()
-  spec var offered = offers.items()
-  while offers.pop((a, b) => a < b) is some(taken) {
-    invariant is_heap(offers.items(), (a, b) => a < b) and offered == offers.items()
-    invariant @is_partly_placed(first, depths) and depths.size <= @intervals.size
-    invariant every offer in offered { @is_fair(offer, first, rough, slide, depths.size) }
-    invariant @has_every_offer(depths, offered)
-    invariant if depths.is_empty() { offered == [opening] } else { depths.get(first) == Metres(0) }
-    decreases (@intervals.size - depths.size, offers.size)
-
-    spec slide = taken.slide()
-    prove every offer in offered { @is_fair(offer, first, rough, slide, depths.size) }
-    prove every offer in offered { offer == taken or offers.items().has(offer) }
-    if not depths.has(taken.layer) {
-      spec (earlier, left) = (depths, offers.items())
-      depths[taken.layer] = on_scale(taken.depth)
-      @add_offers(edit offers, taken, rough)
-      proof pigeonhole_in_range(depths.keys(), layer => layer, 0, @intervals.size)
-      proof taking_squeezes_none(self, first, rough, earlier, depths, offered, taken)
-      proof new_offers_are_fair(self, first, rough, earlier.size, left, offers.items(), taken)
-    }
-
-    spec offered = offers.items()
+  var group = Map<Layer, Metres>(), waiting: List<Layer> = [first]
+  while waiting.pop() is some(layer) {
+    if group.has(layer) { continue }
+    group[layer] = depths[layer] - depths[first]
+    for interval in @intervals[layer] { waiting.extend([interval.upper, interval.lower]) }
   }
 
-  depths
-}
-
-// Adds an offer for the far end of each interval of the layer that was just placed.
-fn Layers.add_offers(self, edit offers: Heap<Offer>, taken: Offer, rough: [Metres]) {
-  proved require taken.layer < @intervals.size and rough.size == @intervals.size
-  proved require is_heap(offers.items(), (a, b) => a < b)
-  proved require -end_of_scale <= taken.depth <= end_of_scale
-  proved require every depth in rough { 0 <= depth <= end_of_scale }
-  claim never panics
-  claim terminates
-  claim is_heap(offers.items(), (a, b) => a < b)
-  claim @are_offers_added(
-    (old offers).items(),
-    offers.items(),
-    taken,
-    rough,
-    @intervals[taken.layer].size,
-  )
-
-  for interval in @intervals[taken.layer] {
-    is_upward = interval.lower == taken.layer
-    layer = if is_upward { interval.upper } else { interval.lower }
-    depth = if is_upward { taken.depth - interval.length } else { taken.depth + interval.length }
-    room = if is_upward { depth - rough[layer] } else { rough[layer] - depth }
-    offers.push(Offer { is_upward, room, layer, depth }, (a, b) => a < b)
-  }
+  group
 }

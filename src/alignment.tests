@@ -29,6 +29,32 @@ test "of two cores that disagree, the shorter interval is stretched, and nothing
     == ["0>0 5>5 7>8 8>9 9>10", "0>4 1>5 4>8 9>13", "0>3 6>9 9>12"]
 }
 
+test "a loop's shorter side gets one factor, even across several cores" {
+  cores = [core("A", 0, 9), core("B", 0, 3), core("C", 2, 6)]
+  expect aligned(cores, [tie(0, 1, 1, 1), tie(1, 2, 2, 1), tie(2, 4, 0, 7)])
+    == ["0>0 1>1 7>7 9>9", "0>0 1>1 2>2.5 3>3.5", "0>1.5 1>2.5 4>7 6>9"]
+}
+
+test "the loop that needs the greatest factor is settled first, and another shares the rest" {
+  // B's 6 m have to match A's 8, and the first of them has to match C's 2.5.
+  cores = [core("A", 0, 8), core("B", 0, 6), core("C", 0, 2.5)]
+  expect aligned(cores, [tie(0, 0, 1, 0), tie(0, 8, 1, 6), tie(2, 0, 1, 0), tie(2, 2.5, 1, 1)])
+    == ["0>0 8>8", "0>0 1>2.5 6>8", "0>0 2.5>2.5"]
+
+  // If C is only 1.2 m long, A's loop comes first, and C stretches to match B.
+  expect aligned(cores[..2] + [core("C", 0, 1.2)], [
+    tie(0, 0, 1, 0),
+    tie(0, 8, 1, 6),
+    tie(2, 0, 1, 0),
+    tie(2, 1.2, 1, 1),
+  ]) == ["0>0 8>8", "0>0 1>1.333333 6>8", "0>0 1.2>1.333333"]
+}
+
+test "two ties picked very close together can force a large factor" {
+  expect aligned([core("A", 0, 9), core("B", 0, 9)], [tie(0, 1, 1, 1), tie(0, 1.02, 1, 1.001)])
+    == ["0>0 1>1 1.02>1.02 9>9", "0>0 1>1 1.001>1.02 9>9.019"]
+}
+
 test "any ties that were accepted can be met" (site: Site) {
   ties = site.ties()
   mappings = align(site.cores(), ties)
@@ -71,38 +97,65 @@ test "no core is stretched if shifts are enough" (site: Site, shifts: [u8; 8]) {
   for mapping in align(cores, ties) { expect mapping.bottom() - mapping.top() == mapping.length() }
 }
 
-// A stretch is forced if ties and unstretched intervals alone fix the distance between its ends.
-// Otherwise some cores could have been shifted to lessen it, or a loop's difference was spread.
-test "an interval is stretched only to close a loop of ties and unstretched intervals" (
-  drilled: [Drilled; 5],
-  picks: [(Pick, Pick); 16],
-) {
-  site = Site { drilled: drilled[..each(2, 3, 5)], picks: picks[..each(4, 16)] }
-  ties = site.ties()
-  var rigid = ties.map(tie => (tie.a, tie.b)), stretched = List<(Point, Point)>()
-  for core, mapping in align(site.cores(), ties) {
+// An interval of a mapping. Its lengths are in micrometres.
+data Spliced { upper: Point, lower: Point, own_length: Int, length: Int }
+
+fn spliced_intervals(cores: [Core], ties: [Tie]) -> List<Spliced> {
+  var intervals = List<Spliced>()
+  for core, mapping in align(cores, ties) {
     for i in 1..mapping.knots.size {
       (upper, lower) = (mapping.knots[i - 1], mapping.knots[i])
-      ends = (Point { core, offset: upper.offset }, Point { core, offset: lower.offset })
-      is_rigid = lower.depth - upper.depth == lower.offset - upper.offset
-      if is_rigid { rigid.push(ends) } else { stretched.push(ends) }
+      intervals.push(Spliced {
+        upper: Point { core, offset: upper.offset },
+        lower: Point { core, offset: lower.offset },
+        own_length: (lower.offset - upper.offset).units,
+        length: (lower.depth - upper.depth).units,
+      })
     }
   }
 
-  for (upper, lower) in stretched { expect linked_to(upper, rigid).has(lower) }
+  intervals
 }
 
-fn linked_to(start: Point, links: [(Point, Point)]) -> List<Point> {
+// Whether its factor is at least as great as the other's, but for a micrometre of rounding in each.
+fn Spliced.is_as_stretched_as(self, other: Spliced) -> Bool {
+  i128(@length + 1) * other.own_length >= i128(other.length - 1) * @own_length
+}
+
+// To shorten an interval, its lower end has to rise. That lifts the points tied to it, those above
+// it by an unstretched interval, and those below it by one whose factor mustn't grow. The stretch
+// is forced just if this comes round to lifting its upper end too.
+fn expect_forced_stretches(cores: [Core], ties: [Tie]) {
+  intervals = spliced_intervals(cores, ties)
+  for stretched in intervals.filter(each => each.length > each.own_length) {
+    var lifts = ties.flat_map(tie => [(tie.a, tie.b), (tie.b, tie.a)])
+    for other in intervals {
+      if other.length == other.own_length { lifts.push((other.lower, other.upper)) }
+      if other.is_as_stretched_as(stretched) { lifts.push((other.upper, other.lower)) }
+    }
+
+    expect lifted_by(stretched.lower, lifts).has(stretched.upper)
+  }
+}
+
+fn lifted_by(start: Point, lifts: [(Point, Point)]) -> List<Point> {
   var found: List<Point> = [start], next = 0
   while found.get(next) is some(point) {
     next += 1
-    for (a, b) in links {
-      if a == point { _ = found.push_unique(b) }
-      if b == point { _ = found.push_unique(a) }
+    for (from, to) in lifts {
+      if from == point { _ = found.push_unique(to) }
     }
   }
 
   found
+}
+
+test "no factor could be made smaller without raising one that's at least as great" (
+  drilled: [Drilled; 5],
+  picks: [(Pick, Pick); 16],
+) {
+  site = Site { drilled: drilled[..each(2, 3, 5)], picks: picks[..each(4, 16)] }
+  expect_forced_stretches(site.cores(), site.ties())
 }
 
 // Cores in the order that they were drilled, with level ones in the order sealed.

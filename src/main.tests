@@ -158,14 +158,58 @@ test "a tie doesn't lift a core into the one above it in its hole" with scenario
   })
 }
 
+const four_cores: List<(Str, Str, Str)> = [
+  ("A1", "0", "10.5"),
+  ("A2", "9.5", "1"),
+  ("A3", "19", "9"),
+  ("C1", "9", "9"),
+]
+
 test "a group is measured from the nearest placed core, past one that isn't placed yet"
     with scenarios {
   with_store([], () => {
-    seal_cores([("A1", "0", "10.5"), ("A2", "9.5", "1"), ("A3", "19", "9"), ("C1", "9", "9")])
+    seal_cores(four_cores)
     for command in ["tie C1@8.5 A3@0.5", "publish"] { _ = output(command) }
     expect output("mappings")
       == "core,offset,splice_depth\nA1,0,0\nA1,10.5,10.5\nA2,0,10.5\nA2,1,11.5\n"
         + "A3,0,19\nA3,0.5,19.5\nA3,9,28\nC1,0,11\nC1,8.5,19.5\nC1,9,20\n"
+  })
+}
+
+test "a tie to a third core leaves a stretched one where it was" with scenarios {
+  with_store([], () => {
+    seal_cores([("A1", "0", "9"), ("B1", "0", "9"), ("C1", "6", "9")])
+    for command in ["tie A1@1 B1@1", "tie A1@8 B1@7.5", "tie B1@7.499 C1@1", "publish"] {
+      _ = output(command)
+    }
+
+    expect output("mappings") == even_mappings
+  })
+}
+
+const even_mappings = """
+  core,offset,splice_depth
+  A1,0,0\nA1,1,1\nA1,8,8\nA1,9,9
+  B1,0,0\nB1,1,1\nB1,7.499,7.998923\nB1,7.5,8\nB1,9,9.5
+  C1,0,6.998923\nC1,1,7.998923\nC1,9,15.998923\n
+  """
+
+test "two loops that share an interval are settled in order of their factors" with scenarios {
+  with_store([], () => {
+    seal_cores(four_cores)
+    for command in ["tie C1@8.5 A3@0.5", "publish"] { _ = output(command) }
+    seal_cores([("B1", "13", "9"), ("D1", "16", "4")])
+    for tie in ["B1@1 C1@4.5", "B1@7 A3@1.5", "D1@0.5 C1@6.5", "D1@3.2 C1@8.5"] {
+      _ = output("tie {tie}")
+    }
+
+    expect output("publish") == "published version 2\n"
+    expect output("mappings")
+      == "core,offset,splice_depth\nA1,0,0\nA1,10.5,10.5\nA2,0,10.5\nA2,1,11.5\n"
+        + "A3,0,19\nA3,0.5,19.5\nA3,1.5,20.6\nA3,9,28.1\n"
+        + "C1,0,10.1\nC1,4.5,14.6\nC1,6.5,16.8\nC1,8.5,19.5\nC1,9,20\n"
+        + "B1,0,13.6\nB1,1,14.6\nB1,7,20.6\nB1,9,22.6\n"
+        + "D1,0,16.3\nD1,0.5,16.8\nD1,3.2,19.5\nD1,4,20.3\n"
   })
 }
 
@@ -803,6 +847,13 @@ fn expect_uneven_version() {
       + "0.5,A1,0.5,1.1\n4.25,B1,4.25,1.2\n10.749,C1,4.25,1.2\n14.999,C1,8.5,1.3\n"
 }
 
-test "a version whose stretch wasn't spread keeps its answers" with scenarios {
-  with_old_store("uneven", () => expect_uneven_version())
+test "a version whose stretch wasn't spread keeps its answers, and the next spreads it"
+    with scenarios {
+  with_old_store("uneven", () => {
+    expect_uneven_version()
+    expect output("publish") == "published version 3\n"
+    expect output("publish") == "published version 3\n"
+    expect output("mappings") == even_mappings
+    expect_uneven_version()
+  })
 }
