@@ -1,5 +1,5 @@
 import ./metres { show }
-import ./sites { Drilled, Hole, Length, Pick, Site, core, tie }
+import ./sites { Drilled, Hole, Length, Pick, Site, core, tangle, tie }
 
 fn aligned(cores: [Core], ties: [Tie]) -> List<Text> {
   align(cores, ties).map(mapping => {
@@ -80,6 +80,16 @@ test "a long chain of the longest cores is aligned, whichever end was sealed fir
   ids = List.filled_by(cores.size, at => if is_upward { cores.size - 1 - at } else { at })
   mappings = align(cores, List.filled_by(ids.size - 1, at => tie(ids[at], 100_000, ids[at + 1], 0)))
   for at, id in ids { expect mappings[id].top() == Metres(100_000 * (at + 1)) }
+}
+
+// Every core overlaps every other, so most events are out of date before their turn comes.
+test "1,500 cores with 6,000 tangled ties are aligned" {
+  set_time_limit(120s)
+  (cores, ties) = tangle(1_500, 6_000, [2_000_000], 1)
+  mappings = align(cores, ties)
+  for Tie { a, b, .. } in ties {
+    expect mappings[a.core].depth_at(a.offset) == mappings[b.core].depth_at(b.offset)
+  }
 }
 
 test "no core is stretched if shifts are enough" (site: Site, shifts: [u8; 8]) {

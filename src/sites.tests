@@ -1,6 +1,7 @@
-// Small made-up drill sites, for other modules' tests. Their numbers are few, so they often meet.
+// Made-up drill sites, for other modules' tests.
+import random
 import ./catalog { Core, Digest }
-import ./metres { Distance }
+import ./metres { Distance, Metres }
 import ./ties { Point, Tie, find_conflict }
 
 pub fn core(hole: Str, top: Distance, length: Distance) -> Core {
@@ -17,6 +18,8 @@ pub type Top = Int where 0 <= it <= 20
 pub type Length = Int where 1 <= it <= 9
 pub data Drilled { hole: Hole, top: Top, length: Length }
 pub data Pick { core: u8, offset: u8 }
+
+// A small site. Its numbers are few, so they often meet.
 pub data Site { drilled: List<Drilled>, picks: List<(Pick, Pick)> }
 
 pub fn Site.cores(self) -> List<Core> {
@@ -41,4 +44,26 @@ pub fn Site.ties(self) -> List<Tie> {
   }
 
   ties
+}
+
+// Ties between any two of some level cores, which agree but don't add up. Each is below the last in
+// both its cores, by up to one of `steps`, in micrometres.
+pub fn tangle(
+  core_count: Size,
+  tie_count: Size,
+  steps: [Int],
+  seed: Int,
+) -> (List<Core>, List<Tie>) {
+  var rng = random.new(seed), offsets = List.filled(core_count, Metres(0)), ties = List<Tie>()
+  for _ in 0..tie_count {
+    a = rng.below(core_count)
+    b = (a + 1 + rng.below(core_count - 1)) % core_count
+    for id in [a, b] {
+      offsets[id] += Metres.units(1 + rng.below(steps[rng.below(steps.size)]))
+    }
+
+    ties.push(tie(a, offsets[a], b, offsets[b]))
+  }
+
+  (offsets.map(offset => core("A", 0, offset + 1)), ties)
 }

@@ -45,13 +45,15 @@ type Forest {
 // Returns each layer's depth below the top of its group. `rough` has the least depths that squeeze
 // nothing, which are those for an allowance with no limit.
 fn Layers.even_depths(self, rough: [Metres]) -> List<Metres> {
-  var forest = Forest.of(self, rough), events = Heap<Event>()
-  forest.schedule_all(self, edit events)
+  var forest = Forest.of(self, rough), events = forest.all_events(self)
   while events.peek() is some(next) {
     event = copy next
     if forest.tight_at(event.link) == event.allowance {
       moved = forest.tighten(self, event)
       forest.schedule_around(self, moved, edit events)
+
+      // There are at most two links for each layer, so by now most events are out of date.
+      if events.size > 4 * rough.size { events = forest.all_events(self) }
     } else {
       _ = events.pop(is_sooner)  // It's been dealt with, or its layers have changed course.
     }
@@ -107,12 +109,15 @@ fn Forest.schedule(self, interval: Interval, edit events: Heap<Event>) {
   }
 }
 
-fn Forest.schedule_all(self, layers: Layers, edit events: Heap<Event>) {
+fn Forest.all_events(self, layers: Layers) -> Heap<Event> {
+  var events = Heap<Event>()
   for layer, list in layers.intervals {
     for interval in list {
       if interval.upper == layer { @schedule(interval, edit events) }
     }
   }
+
+  events
 }
 
 // The layers that moved did so together, so only their links to the others have changed.
