@@ -1,4 +1,5 @@
 import ./metres { show }
+import ./models { even_factors }
 import ./sites { Drilled, Hole, Length, Pick, Site, core, tangle, tie }
 
 fn aligned(cores: [Core], ties: [Tie]) -> List<Text> {
@@ -166,6 +167,33 @@ test "no factor could be made smaller without raising one that's at least as gre
 ) {
   site = Site { drilled: drilled[..each(2, 3, 5)], picks: picks[..each(4, 16)] }
   expect_forced_stretches(site.cores(), site.ties())
+}
+
+fn expect_model_lengths(cores: [Core], ties: [Tie]) {
+  intervals = spliced_intervals(cores, ties)
+  factors = even_factors(intervals.map(each => (each.upper, each.lower)), ties)
+  for at, interval in intervals {
+    // Rounding costs up to a micrometre, and the rest is for the model's floats.
+    expect (F64(interval.length) - factors[at] * F64(interval.own_length)).abs() < 1.001
+  }
+}
+
+test "intervals get a slow model's lengths" (drilled: [Drilled; 5], picks: [(Pick, Pick); 16]) {
+  site = Site { drilled: drilled[..each(2, 3, 5)], picks: picks[..each(4, 16)] }
+  expect_model_lengths(site.cores(), site.ties())
+}
+
+// How far apart a tangle's ties may be, in micrometres. The last mixes micrometres with kilometres.
+const spacings: List<List<Int>> = [[5], [2_000_000], [3, 2_000_000, 2_000_000_000]]
+
+test "a tangle gets the model's lengths, however far apart its ties are" (seed: u32) {
+  (cores, ties) = tangle(each(3, 6), 10, spacings[each(0..spacings.size)], seed)
+  expect_model_lengths(cores, ties)
+}
+
+test "every stretch is forced in a tangle that's too large for the model" (seed: u32) {
+  (cores, ties) = tangle(8, 30, spacings[each(0..spacings.size)], seed)
+  expect_forced_stretches(cores, ties)
 }
 
 // Cores in the order that they were drilled, with level ones in the order sealed.

@@ -29,6 +29,76 @@ pub fn is_consistent(ties: [Tie]) -> Bool {
   }
 }
 
+// A way from one point to another: across a tie, or along the interval at this position in a list.
+type Way = tie | down(Int) | up(Int)
+data Leg { from: Point, to: Point, way: Way }
+
+// Returns the exact factor of each interval, which is given as its upper and lower points. It goes
+// through every loop, and settles the one that needs the greatest factor, until none needs any.
+pub fn even_factors(intervals: [(Point, Point)], ties: [Tie]) -> List<F64> {
+  lengths = intervals.map(((upper, lower)) => F64((lower.offset - upper.offset).units))
+  loops = all_loops(intervals, ties)
+  var factors = List<F64?>.filled(intervals.size, none)
+  loop {
+    neediest = loops.max_by(ways => needed_factor(ways, lengths, factors)) else break
+    factor = needed_factor(neediest, lengths, factors)
+    if factor <= 1.0 { break }
+    for way in neediest {
+      match way {
+        :tie => {}
+        :down(at) => factors[at] = factors[at] else factor
+        :up(at) => factors[at] = factors[at] else 1.0
+      }
+    }
+  }
+
+  factors.map(factor => factor else 1.0)
+}
+
+// The factor for a loop's unsettled intervals on its way down, if those on its way up keep their
+// lengths. It's 1 if there are none.
+fn needed_factor(ways: [Way], lengths: [F64], factors: [F64?]) -> F64 {
+  var to_cover = 0.0, unsettled = 0.0
+  for way in ways {
+    match way {
+      :tie => {}
+      :up(at) => to_cover += lengths[at] * (factors[at] else 1.0)
+      :down(at) if factors[at] is some(factor) => to_cover -= lengths[at] * factor
+      :down(at) => unsettled += lengths[at]
+    }
+  }
+
+  if unsettled > 0.0 { to_cover / unsettled } else { 1.0 }
+}
+
+// Returns each loop that passes no point twice, both ways round.
+fn all_loops(intervals: [(Point, Point)], ties: [Tie]) -> List<List<Way>> {
+  var legs = Set<Leg>(), loops = List<List<Way>>()
+  for Tie { a, b, .. } in ties {
+    legs.extend([Leg { from: a, to: b, way: :tie }, Leg { from: b, to: a, way: :tie }])
+  }
+
+  for at, (upper, lower) in intervals {
+    legs.extend([
+      Leg { from: upper, to: lower, way: :down(at) },
+      Leg { from: lower, to: upper, way: :up(at) },
+    ])
+  }
+
+  // A loop is found from its least point.
+  var paths: List<List<Leg>> = legs.filter(leg => leg.from < leg.to).map(leg => [leg])
+  while paths.pop() is some(path) {
+    (start, end) = (path[0].from, path[path.size - 1].to)
+    for leg in legs {
+      if leg.from != end or leg.to < start or path.any(other => other.to == leg.to) { continue }
+      longer = path + [leg]
+      if leg.to == start { loops.push(longer.map(each => each.way)) } else { paths.push(longer) }
+    }
+  }
+
+  loops
+}
+
 // A core's top, tied points and bottom, each as an offset and a depth in micrometres.
 pub type Line = List<(Int, Int)>
 
