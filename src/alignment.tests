@@ -1,3 +1,4 @@
+import random
 import ./metres { show }
 import ./models { even_factors }
 import ./sites { Drilled, Hole, Length, Pick, Site, core, tangle, tie }
@@ -194,6 +195,65 @@ test "a tangle gets the model's lengths, however far apart its ties are" (seed: 
 test "every stretch is forced in a tangle that's too large for the model" (seed: u32) {
   (cores, ties) = tangle(8, 30, spacings[each(0..spacings.size)], seed)
   expect_forced_stretches(cores, ties)
+}
+
+fn with_points(ties: [Tie], move: fn(Point) -> Point) -> List<Tie> {
+  ties.map(tie => Tie { ..tie, a: move(tie.a), b: move(tie.b) })
+}
+
+test "rounding stretches nothing in a tangle whose loops all add up" (seed: u32) {
+  (cores, ties) = tangle(8, 30, spacings[each(0..spacings.size)], seed)
+
+  // Measure each core again, as it is once it's stretched.
+  first = align(cores, ties)
+  long_cores = first.map(mapping => core("A", 0, mapping.bottom() - mapping.top()))
+  long_ties = with_points(ties, point => {
+    Point { ..point, offset: first[point.core].depth_at(point.offset) - first[point.core].top() }
+  })
+
+  for interval in spliced_intervals(long_cores, long_ties) {
+    expect interval.length == interval.own_length
+  }
+}
+
+fn shape_of(mapping: Mapping) -> List<Metres> {
+  mapping.knots.map(knot => knot.depth - mapping.top())
+}
+
+test "the order of the cores and ties doesn't change a shape by a micrometre" (seed: u32) {
+  (cores, ties) = tangle(each(4, 20), 60, spacings[each(0..spacings.size)], seed)
+  var rng = random.new(seed), order = List.filled_by(cores.size, id => CoreId(id))
+  rng.shuffle(edit order)
+  var shuffled = with_points(ties, point => {
+    Point { ..point, core: order.find(point.core) else panic("it has every core") }
+  })
+
+  rng.shuffle(edit shuffled)
+  mappings = align(cores, ties)
+  expect align(order.map(id => cores[id]), shuffled).map(mapping => shape_of(mapping))
+    == order.map(id => shape_of(mappings[id]))
+}
+
+test "a tie between two groups changes no distance within either, but for rounding" (
+  seed: u32,
+  ends: [u8; 2],
+) {
+  spacing = spacings[each(0..spacings.size)]
+  ((left, left_ties), (right, right_ties)) =
+    (tangle(3, 12, spacing, seed), tangle(3, 12, spacing, Int(seed) + 1))
+  cores = left + right
+  ties = left_ties + with_points(right_ties, point => Point { ..point, core: point.core + 3 })
+
+  // Each end is somewhere above its core's last metre, which has no ties.
+  offsets = [0, 1].map(i => Metres.units((cores[3 * i].length - 1).units * ends[i] / 255))
+  (apart, joined) = (align(cores, ties), align(cores, ties + [tie(0, offsets[0], 3, offsets[1])]))
+  for group_ties in [ties[..12], ties[12..]] {
+    moves = group_ties.flat_map(tie => [tie.a.core, tie.b.core]).flat_map(id => {
+      apart[id].knots.map(knot => (joined[id].depth_at(knot.offset) - knot.depth).units)
+    })
+
+    for move in moves { expect moves.all(other => other - move <= 1) }
+  }
 }
 
 // Cores in the order that they were drilled, with level ones in the order sealed.
