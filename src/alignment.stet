@@ -13,6 +13,7 @@ import ./ties {
 part placement
 part stretching
 part proofs/layers
+part proofs/stretching
 part proofs/groups
 part proofs/holes
 part proofs/knots
@@ -432,9 +433,7 @@ fn Layers.rough_depths(self) -> List<Metres> {
   claim never panics
   claim terminates
   claim if @have_an_order() and @are_few() { succeeds }
-  claim if succeeds {
-    @squeezes_none(result) and every depth in result { 0 <= depth <= end_of_scale }
-  }
+  claim if succeeds { @fit(result) and @are_least(result) }
 
   size = @intervals.size
   var depths = List.filled(size, Metres(0)), visits = List.filled(size, Visit.waiting)
@@ -493,16 +492,22 @@ fn Layers.depth_below_all(self, layer: Layer, depths: [Metres]) -> Metres {
 
 // Returns the layers that intervals join to `first`, with their depths relative to it.
 fn Layers.group_of(self, first: Layer, depths: [Metres]) -> Map<Layer, Metres> {
+  proved require first < @intervals.size and @fit(depths) and @are_compact(depths)
   claim never panics
   claim terminates
   claim @is_group(first, result)
 
   var group = Map<Layer, Metres>(), waiting: List<Layer> = [first]
   while waiting.pop() is some(layer) {
+    invariant @is_part_of_group(first, depths, group, waiting) and group.size <= @intervals.size
+    decreases (@intervals.size - group.size, waiting.size)
+
     if group.has(layer) { continue }
     group[layer] = depths[layer] - depths[first]
-    for interval in @intervals[layer] { waiting.extend([interval.upper, interval.lower]) }
+    proof pigeonhole_in_range(group.keys(), each => each, 0, @intervals.size)
+    waiting.append(@intervals[layer].flat_map(interval => [interval.upper, interval.lower]))
   }
 
+  proof group_is_whole(self, first, depths, group)
   group
 }

@@ -32,7 +32,7 @@ fn Link.to(self) -> Layer {
 data Descent { end: Fine, rate: Rate }
 
 // The allowance at which a link becomes tight.
-data Event { allowance: Fine, link: Link }
+data Event { allowance: i128, link: Link }
 
 fn is_sooner(a: Event, b: Event) -> Bool { a.allowance > b.allowance }
 
@@ -40,17 +40,32 @@ type Forest {
   descents: List<Descent>,       // one for each layer
   holders: List<Link?>,          // the link that each layer hangs by, unless it's at depth 0
   settled: Map<Interval, Fine>,  // the length that each settled interval may gain
+  ranks: ProofOnly<Labels>,      // numbers that grow from each layer to those that hang from it
 }
 
 // Returns each layer's depth below the top of its group. `rough` has the least depths that squeeze
 // nothing, which are those for an allowance with no limit.
 fn Layers.even_depths(self, rough: [Metres]) -> List<Metres> {
+  proved require @fit(rough) and @are_least(rough)
+  claim never panics
+  claim terminates
+  claim if @are_few() { succeeds }
+  claim if succeeds { @fit(result) and @are_compact(result) }
+
   var forest = Forest.of(self, rough), events = forest.all_events(self)
+  spec var allowance = no_limit()
   while events.peek() is some(next) {
+    invariant forest.is_sound(self, allowance) and forest.has_events(self, events.items())
+    decreases (forest.unsettled(self), headroom(forest.descents), events.size)
+
     event = copy next
+    spec (earlier, scheduled) = (forest, events.items())
     if forest.tight_at(event.link) == event.allowance {
+      proof allowance_shrinks(forest, self, allowance, scheduled, event)
+      spec allowance = event.allowance
       moved = forest.tighten(self, event)
       forest.schedule_around(self, moved, edit events)
+      proof events_keep_up(earlier, forest, self, moved, scheduled, events.items())
 
       // There are at most two links for each layer, so by now most events are out of date.
       if events.size > 4 * rough.size { events = forest.all_events(self) }
@@ -59,7 +74,9 @@ fn Layers.even_depths(self, rough: [Metres]) -> List<Metres> {
     }
   }
 
-  forest.descents.map(descent => rounded(descent.end))
+  depths = forest.descents.map(descent => rounded(descent.end))
+  proof ends_fit(forest, self, allowance, depths)
+  depths
 }
 
 // Rounds down, but first adds more than any error, so that a depth that's a whole micrometre stays
@@ -67,14 +84,32 @@ fn Layers.even_depths(self, rough: [Metres]) -> List<Metres> {
 fn rounded(depth: Fine) -> Metres { Metres.units(Int((depth + 1_000_000_000_000_000) / parts)) }
 
 fn Forest.of(layers: Layers, rough: [Metres]) -> Forest {
+  proved require layers.fit(rough) and layers.are_least(rough)
+  claim never panics
+  claim terminates
+  claim result.is_sound(layers, no_limit())
+
   Forest {
     descents: rough.map(depth => Descent { end: depth.units * parts, rate: 0 }),
     holders: List.filled_by(rough.size, layer => layers.push_onto(layer, rough)),
     settled: Map(),
+    ranks: proof_only(Labels { of: rough.map(depth => depth.units) }),
   }
 }
 
 fn Layers.push_onto(self, layer: Layer, depths: [Metres]) -> Link? {
+  proved require layer < @intervals.size and @fit(depths) and @are_least(depths)
+  claim never panics
+  claim terminates
+  claim if result is some(link) {
+    @has(link.interval)
+      and not link.is_pull
+      and link.interval.lower == layer
+      and depths[link.interval.upper].units + link.interval.length.units == depths[layer].units
+  } else {
+    depths[layer] == 0
+  }
+
   interval = try @intervals[layer].first_where(
     each => each.lower == layer and depths[each.upper] + each.length == depths[layer]
   )
@@ -85,6 +120,10 @@ fn Layers.push_onto(self, layer: Layer, depths: [Metres]) -> Link? {
 data Slack { rate: Int, shortfall: i128 }
 
 fn Forest.slack(self, link: Link) -> Slack {
+  require link.interval.upper < @descents.size, link.interval.lower < @descents.size
+  claim never panics
+  claim result.rate == @rate_of(link) and result.shortfall == @shortfall_of(link)
+
   (from, to) = (@descents[link.from()], @descents[link.to()])
   (rate, shortfall, length) = (from.rate - to.rate, from.end - to.end, link.interval.length.units)
   if not link.is_pull {
@@ -98,11 +137,26 @@ fn Forest.slack(self, link: Link) -> Slack {
 
 // Returns the least allowance that a link can bear, or none if it can bear them all.
 fn Forest.tight_at(self, link: Link) -> i128? {
+  require link.interval.upper < @descents.size, link.interval.lower < @descents.size
+  claim never panics
+  claim if result is some(allowance) {
+    allowance > 0 and allowance == @due(link)
+  } else {
+    @due(link) == 0
+  }
+
   Slack { rate, shortfall } = @slack(link)
   if rate > 0 and shortfall > 0 { (shortfall + rate - 1) / rate } else { none }
 }
 
-fn Forest.schedule(self, interval: Interval, edit events: Heap<Event>) {
+fn Forest.schedule(self, layers: ProofOnly<Layers>, interval: Interval, edit events: Heap<Event>) {
+  proved require @descents.size == layers.intervals.size and layers.has(interval)
+  proved require layers.is_queue(events.items())
+  claim never panics
+  claim terminates
+  claim layers.is_queue(events.items()) and @is_scheduled(interval, events.items())
+  claim every event in (old events).items() { events.items().has(event) }
+
   for is_pull in [false, true] {
     link = Link { interval, is_pull }
     if @tight_at(link) is some(allowance) { events.push(Event { allowance, link }, is_sooner) }
@@ -110,10 +164,23 @@ fn Forest.schedule(self, interval: Interval, edit events: Heap<Event>) {
 }
 
 fn Forest.all_events(self, layers: Layers) -> Heap<Event> {
+  proved require @descents.size == layers.intervals.size
+  claim never panics
+  claim terminates
+  claim @has_events(layers, result.items())
+
   var events = Heap<Event>()
   for layer, list in layers.intervals {
-    for interval in list {
-      if interval.upper == layer { @schedule(interval, edit events) }
+    invariant layers.is_queue(events.items()) and @is_scheduled_up_to(layers, layer, events.items())
+
+    for at, interval in list {
+      invariant layers.is_queue(events.items())
+        and @is_scheduled_up_to(layers, layer, events.items())
+      invariant every i in 0..at {
+        list[i].upper != layer or @is_scheduled(list[i], events.items())
+      }
+
+      if interval.upper == layer { @schedule(proof_only(layers), interval, edit events) }
     }
   }
 
@@ -122,10 +189,23 @@ fn Forest.all_events(self, layers: Layers) -> Heap<Event> {
 
 // The layers that moved did so together, so only their links to the others have changed.
 fn Forest.schedule_around(self, layers: Layers, moved: Set<Layer>, edit events: Heap<Event>) {
+  proved require @descents.size == layers.intervals.size and layers.is_queue(events.items())
+  proved require every layer in moved { layer < layers.intervals.size }
+  claim never panics
+  claim terminates
+  claim layers.is_queue(events.items())
+  claim every event in (old events).items() { events.items().has(event) }
+  claim every layer in moved {
+    every interval in layers.intervals[layer] {
+      (moved.has(interval.upper) and moved.has(interval.lower))
+        or @is_scheduled(interval, events.items())
+    }
+  }
+
   for layer in moved {
     for interval in layers.intervals[layer] {
       other = if interval.upper == layer { interval.lower } else { interval.upper }
-      if not moved.has(other) { @schedule(interval, edit events) }
+      if not moved.has(other) { @schedule(proof_only(layers), interval, edit events) }
     }
   }
 }
@@ -133,27 +213,59 @@ fn Forest.schedule_around(self, layers: Layers, moved: Set<Layer>, edit events: 
 // Deals with a link that's become tight, and returns the layers that now sink at a new rate. A
 // loop's pulls are settled one at a time, since the link stays tight until they all are.
 fn Forest.tighten(edit self, layers: Layers, event: Event) -> Set<Layer> {
+  proved require @is_sound(layers, event.allowance) and @is_due(layers, event)
+  claim never panics
+  claim terminates
+  claim if layers.are_few() { succeeds }
+  claim if succeeds { @has_advanced(old self, layers, event.allowance, result) }
+
   Event { allowance, link } = event
-  if @pull_in_loop(link) is some(pull) {
+  spec earlier = self
+  if @pull_in_loop(proof_only(layers), link) is some(pull) {
     length = pull.interval.length.units
     moved = if pull == link { Set<Layer>() } else { @subtree(layers, pull.to()) }
+    proof settling_fits(self, layers, event, pull, moved)
     change_rates(edit @descents, moved, -length, allowance)
     @settled[pull.interval] = allowance * length
+    proof settling_advances(earlier, self, layers, event, pull, moved)
     moved
   } else {
     moved = @subtree(layers, link.to())
+    proof hanging_fits(self, layers, event, moved)
     change_rates(edit @descents, moved, @slack(link).rate, allowance)
     @holders[link.to()] = link
+    @ranks = proof_only(@ranks_below(link.from(), moved))
+    proof hanging_advances(earlier, self, layers, event, moved)
     moved
   }
 }
 
 // If this link closes a loop with the tree, returns a pull in that loop which isn't settled yet.
-fn Forest.pull_in_loop(self, link: Link) -> Link? {
+fn Forest.pull_in_loop(self, layers: ProofOnly<Layers>, link: Link) -> Link? {
+  proved require @is_forest(layers) and layers.has(link.interval) and @rate_of(link) > 0
+  claim never panics
+  claim terminates
+  claim if result is some(pull) {
+    @can_settle(layers, link, pull)
+  } else {
+    not @hangs_from(link.from(), link.to())
+  }
+
   var layer = link.from(), pull: Link? = none
   while layer != link.to() {
+    invariant layer < @descents.size
+    invariant @hangs_from(layer, link.to()) == @hangs_from(link.from(), link.to())
+    invariant if pull is some(found) {
+      @can_settle(layers, link, found)
+    } else {
+      @descents[layer].rate == @descents[link.from()].rate
+    }
+
+    decreases @ranks.of[layer]
+
     // No layer sinks more slowly than one that it hangs from.
     rate = @descents[layer].rate
+    proof hanging_grows(self, layers, layer, link.to())
     if rate < @descents[link.to()].rate { return none }
 
     holder = try @holders[layer]
@@ -166,24 +278,69 @@ fn Forest.pull_in_loop(self, link: Link) -> Link? {
 
 // Returns a layer and all that hang from it.
 fn Forest.subtree(self, layers: Layers, root: Layer) -> Set<Layer> {
+  proved require @is_forest(layers) and root < layers.intervals.size
+  claim never panics
+  claim terminates
+  claim @is_subtree(root, result)
+
   var found = Set<Layer>(), waiting: List<Layer> = [root]
-  _ = found.add(root)
   while waiting.pop() is some(layer) {
-    for interval in layers.intervals[layer] {
-      link = Link { interval, is_pull: interval.lower == layer }
-      if @holders[link.to()] == link and found.add(link.to()) { waiting.push(link.to()) }
-    }
+    invariant @is_part_of_subtree(root, found, waiting) and found.size <= layers.intervals.size
+    decreases (layers.intervals.size - found.size, waiting.size)
+
+    if not found.add(layer) { continue }
+    proof pigeonhole_in_range(found.keys(), each => each, 0, layers.intervals.size)
+    waiting.append(@held_by(layers, layer))
   }
 
   found
 }
 
+fn Forest.held_by(self, layers: Layers, layer: Layer) -> List<Layer> {
+  proved require @is_forest(layers) and layer < layers.intervals.size
+  claim never panics
+  claim terminates
+  claim every other: Layer {
+    result.has(other)
+      == (other < @holders.size and @holders[other] is some(link) and link.from() == layer)
+  }
+
+  layers.intervals[layer].filter_map(interval => {
+    link = Link { interval, is_pull: interval.lower == layer }
+    if @holders[link.to()] == link { link.to() } else { none }
+  })
+}
+
 // Has some layers sink faster or more slowly, from where they are at this allowance.
-fn change_rates(edit descents: List<Descent>, moved: Set<Layer>, change: Int, allowance: Fine) {
+fn change_rates(edit descents: List<Descent>, moved: Set<Layer>, change: Int, allowance: i128) {
+  proved require is_small_change(change, allowance)
+  proved require every layer in moved { layer < descents.size }
+  claim never panics
+  claim terminates
+  claim if stay_on_scale(old descents, moved, change, allowance * change) { succeeds }
+  claim if succeeds {
+    are_changed(old descents, descents, moved, change, allowance * change)
+  }
+
+  claim if succeeds {
+    headroom(descents) == headroom(old descents) - moved.size * change
+  }
+
+  end_change = allowance * change
   for layer in moved {
+    invariant descents.size == old descents.size and every other in 0..descents.size {
+      is_changed(
+        (old descents)[other],
+        descents[other],
+        moved.has(other) and not _rest.has(other),
+        change,
+        end_change,
+      )
+    }
+
     Descent { end, rate } = descents[layer]
     descents[layer] = Descent {
-      end: Fine.of(end + allowance * change) else fail too_large(),
+      end: Fine.of(end + end_change) else fail too_large(),
       rate: Rate.of(rate + change) else fail too_large(),
     }
   }

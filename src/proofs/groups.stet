@@ -1,4 +1,4 @@
-// Why placing a group reaches all of its layers and no others, and squeezes no interval.
+// Why a group has all of its layers and no others, and squeezes no interval.
 part of alignment
 
 spec fn Layers.keeps_intervals(self, labels: [Int]) -> Bool {
@@ -40,4 +40,58 @@ spec fn Layers.is_group(self, first: Layer, depths: Map<Layer, Metres>) -> Bool 
         depths.has(interval.upper) and depths.has(interval.lower)
       }
     }
+}
+
+// Some layers, such as a group's.
+spec data Region { layers: List<Int> }
+
+// Whether no interval leads out of a region.
+spec fn Layers.encloses(self, region: Region) -> Bool {
+  every layer in region.layers {
+    0 <= layer < @intervals.size and every interval in @intervals[layer] {
+      region.layers.has(interval.upper) and region.layers.has(interval.lower)
+    }
+  }
+}
+
+// Whether each layer adds at most the longest interval to the depth of its group.
+spec fn Layers.are_compact(self, depths: [Metres]) -> Bool {
+  opaque
+
+  depths.size == @intervals.size and every region: Region {
+    if @encloses(region) {
+      every layer in region.layers { depths[layer].units <= region.layers.size * longest }
+    }
+  }
+}
+
+// Whether `group` has layers that are joined to `first`, and `waiting` has their other neighbors.
+spec fn Layers.is_part_of_group(
+  self,
+  first: Layer,
+  depths: [Metres],
+  group: Map<Layer, Metres>,
+  waiting: [Layer],
+) -> Bool {
+  depths.size == @intervals.size
+    and (group.has(first) or waiting.has(first))
+    and (every layer in waiting { @are_joined(first, layer) })
+    and every layer, depth in group {
+      @are_joined(first, layer)
+        and depth.units == depths[layer].units - depths[first].units
+        and every interval in @intervals[layer] {
+          (group.has(interval.upper) or waiting.has(interval.upper))
+            and (group.has(interval.lower) or waiting.has(interval.lower))
+        }
+    }
+}
+
+proof fn group_is_whole(layers: Layers, first: Layer, depths: [Metres], group: Map<Layer, Metres>) {
+  require layers.fit(depths), layers.are_compact(depths), group.size <= layers.intervals.size
+  require layers.is_part_of_group(first, depths, group, [])
+  claim layers.is_group(first, group)
+
+  region = Region { layers: group.keys() }
+  prove layers.encloses(region)
+  prove every layer, _ in group { depths[layer].units <= group.size * longest }
 }

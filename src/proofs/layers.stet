@@ -1,8 +1,8 @@
 // Why ties that agree give layers that can be put in order, and rough depths that squeeze nothing.
 part of alignment
 
-// The longest interval, in micrometres.
-const longest = 100_000_000_000
+// The longest interval, in micrometres, and one more for rounding.
+const longest = 100_000_000_001
 
 spec fn Layers.are_few(self) -> Bool { @intervals.size <= 2 * proved_site_size }
 
@@ -88,6 +88,20 @@ spec fn Layers.squeezes_none(self, depths: [Metres]) -> Bool {
   }
 }
 
+spec fn Layers.fit(self, depths: [Metres]) -> Bool {
+  @squeezes_none(depths) and every depth in depths { 0 <= depth <= end_of_scale }
+}
+
+// Whether each layer is at 0, or at the end of an unstretched interval.
+spec fn Layers.are_least(self, depths: [Metres]) -> Bool {
+  depths.size == @intervals.size and every layer, list in @intervals {
+    depths[layer] == 0 or any interval in list {
+      interval.lower == layer
+        and depths[interval.upper].units + interval.length.units == depths[layer].units
+    }
+  }
+}
+
 spec fn Layers.is_below_all(self, layer: Layer, depths: [Metres], depth: Metres) -> Bool {
   layer < @intervals.size
     and depths.size == @intervals.size
@@ -98,14 +112,16 @@ spec fn Layers.is_below_all(self, layer: Layer, depths: [Metres], depth: Metres)
       }
     })
     and (depth == 0 or any interval in @intervals[layer] {
-      depths[interval.upper].units + interval.length.units == depth.units
+      interval.lower == layer
+        and depths[interval.upper].units + interval.length.units == depth.units
     })
 }
 
 // Whether each layer that's done is far enough below those above it, which are done too.
 spec fn Layers.has_rough_depths(self, visits: [Visit], depths: [Metres]) -> Bool {
   visits.size == @intervals.size
-    and depths.size == @intervals.size
+    and @are_least(depths)
+    and (every layer, visit in visits { visit == :done or depths[layer] == 0 })
     and (every depth in depths {
       0 <= depth.units <= visits.count(visit => visit == :done) * longest and depth <= end_of_scale
     })
