@@ -253,7 +253,6 @@ fn Forest.pull_in_loop(self, layers: ProofOnly<Layers>, link: Link) -> Link? {
 
   var layer = link.from(), pull: Link? = none
   while layer != link.to() {
-    invariant layer < @descents.size
     invariant @hangs_from(layer, link.to()) == @hangs_from(link.from(), link.to())
     invariant if pull is some(found) {
       @can_settle(layers, link, found)

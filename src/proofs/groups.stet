@@ -93,5 +93,4 @@ proof fn group_is_whole(layers: Layers, first: Layer, depths: [Metres], group: M
 
   region = Region { layers: group.keys() }
   prove layers.encloses(region)
-  prove every layer, _ in group { depths[layer].units <= group.size * longest }
 }

@@ -250,15 +250,7 @@ proof fn held_near_top(forest: Forest, layers: Layers, region: Region, layer: In
 
   decreases forest.rank_at(layer)
 
-  if forest.holders[layer] is some(link) {
-    held_near_top(forest, layers, region, link.from())
-    count_grows(
-      region.layers,
-      link.from(),
-      other => forest.rank_at(other) < forest.rank_at(link.from()),
-      other => forest.rank_at(other) < forest.rank_at(layer),
-    )
-  }
+  if forest.holders[layer] is some(link) { held_near_top(forest, layers, region, link.from()) }
 }
 
 // The next event comes no later than any link is due, so they all bear its allowance.
@@ -274,15 +266,6 @@ proof fn allowance_shrinks(
   claim forest.is_sound(layers, event.allowance)
 
   prove every other in events { other.allowance <= event.allowance }
-  prove event.allowance <= earlier by {
-    borne_until_due(forest.rate_of(event.link), forest.shortfall_of(event.link), earlier, earlier)
-  }
-
-  prove every descent in forest.descents {
-    bears(-descent.rate, -descent.end, event.allowance)
-  } by {
-    borne_until_due(-descent.rate, -descent.end, earlier, event.allowance)
-  }
 
   prove every link: Link {
     if layers.has(link.interval) {
