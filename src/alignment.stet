@@ -3,6 +3,7 @@
 // Tied points are merged into layers, and the sediment between two neighboring points of a core
 // becomes an interval, which may be stretched but not squeezed. stretching.stet gives each group of
 // layers its shape, and the groups are then placed one at a time.
+import bitset { BitSet }
 import ./catalog { Core, Refused, are_inside, is_inside }
 import ./mapping { Knot, Mapping, follows, is_line, keeps_order, passes_through_knots }
 import ./metres { Distance, Metres, end_of_scale }

@@ -84,6 +84,14 @@ test "a long chain of the longest cores is aligned, whichever end was sealed fir
   for at, id in ids { expect mappings[id].top() == Metres(100_000 * (at + 1)) }
 }
 
+test "one loop through 1,500 cores gives them all one factor" {
+  // Each metre between the ties has to become 4/3 m, to match the last core.
+  cores = List.filled(1_500, core("A", 0, 3)) + [core("B", 0, 2_000)]
+  chain = List.filled_by(1_499, id => tie(id, 2, id + 1, 1))
+  mappings = align(cores, chain + [tie(0, 1, 1_500, 0), tie(1_499, 2, 1_500, 2_000)])
+  for id in 0..1_500 { expect mappings[id].top().units == id * 4_000_000 / 3 }
+}
+
 // Every core overlaps every other, so most events are out of date before their turn comes.
 test "1,500 cores with 6,000 tangled ties are aligned" {
   set_time_limit(120s)

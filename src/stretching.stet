@@ -188,22 +188,32 @@ fn Forest.all_events(self, layers: Layers) -> Heap<Event> {
 }
 
 // The layers that moved did so together, so only their links to the others have changed.
-fn Forest.schedule_around(self, layers: Layers, moved: Set<Layer>, edit events: Heap<Event>) {
+fn Forest.schedule_around(self, layers: Layers, moved: BitSet, edit events: Heap<Event>) {
   proved require @descents.size == layers.intervals.size and layers.is_queue(events.items())
-  proved require every layer in moved { layer < layers.intervals.size }
+  proved require are_below(moved, layers.intervals.size)
   claim never panics
   claim terminates
   claim layers.is_queue(events.items())
   claim every event in (old events).items() { events.items().has(event) }
-  claim every layer in moved {
-    every interval in layers.intervals[layer] {
-      (moved.has(interval.upper) and moved.has(interval.lower))
-        or @is_scheduled(interval, events.items())
-    }
+  claim every layer in 0..layers.intervals.size {
+    not moved.has(layer)
+      or @is_scheduled_around(layers, moved, layer, layers.intervals[layer].size, events.items())
   }
 
-  for layer in moved {
-    for interval in layers.intervals[layer] {
+  listed = moved.list()
+  for done, layer in listed {
+    invariant layers.is_queue(events.items())
+      and every event in (old events).items() { events.items().has(event) }
+    invariant every other in listed[..done] {
+      @is_scheduled_around(layers, moved, other, layers.intervals[other].size, events.items())
+    }
+
+    spec earlier = events.items()
+    for at, interval in layers.intervals[layer] {
+      invariant layers.is_queue(events.items())
+        and every event in earlier { events.items().has(event) }
+      invariant @is_scheduled_around(layers, moved, layer, at, events.items())
+
       other = if interval.upper == layer { interval.lower } else { interval.upper }
       if not moved.has(other) { @schedule(proof_only(layers), interval, edit events) }
     }
@@ -212,7 +222,7 @@ fn Forest.schedule_around(self, layers: Layers, moved: Set<Layer>, edit events: 
 
 // Deals with a link that's become tight, and returns the layers that now sink at a new rate. A
 // loop's pulls are settled one at a time, since the link stays tight until they all are.
-fn Forest.tighten(edit self, layers: Layers, event: Event) -> Set<Layer> {
+fn Forest.tighten(edit self, layers: Layers, event: Event) -> BitSet {
   proved require @is_sound(layers, event.allowance) and @is_due(layers, event)
   claim never panics
   claim terminates
@@ -223,7 +233,7 @@ fn Forest.tighten(edit self, layers: Layers, event: Event) -> Set<Layer> {
   spec earlier = self
   if @pull_in_loop(proof_only(layers), link) is some(pull) {
     length = pull.interval.length.units
-    moved = if pull == link { Set<Layer>() } else { @subtree(layers, pull.to()) }
+    moved = if pull == link { BitSet.new() } else { @subtree(layers, pull.to()) }
     proof settling_fits(self, layers, event, pull, moved)
     change_rates(edit @descents, moved, -length, allowance)
     @settled[pull.interval] = allowance * length
@@ -276,44 +286,50 @@ fn Forest.pull_in_loop(self, layers: ProofOnly<Layers>, link: Link) -> Link? {
 }
 
 // Returns a layer and all that hang from it.
-fn Forest.subtree(self, layers: Layers, root: Layer) -> Set<Layer> {
+fn Forest.subtree(self, layers: Layers, root: Layer) -> BitSet {
   proved require @is_forest(layers) and root < layers.intervals.size
   claim never panics
   claim terminates
   claim @is_subtree(root, result)
 
-  var found = Set<Layer>(), waiting: List<Layer> = [root]
+  var found = BitSet.new(), waiting: List<Layer> = [root]
   while waiting.pop() is some(layer) {
-    invariant @is_part_of_subtree(root, found, waiting) and found.size <= layers.intervals.size
-    decreases (layers.intervals.size - found.size, waiting.size)
+    invariant @is_part_of_subtree(root, found, waiting)
+    decreases (missing(found, layers.intervals.size), waiting.size)
 
+    spec earlier = found
     if not found.add(layer) { continue }
-    proof pigeonhole_in_range(found.keys(), each => each, 0, layers.intervals.size)
-    waiting.append(@held_by(layers, layer))
+    proof fewer_are_missing(earlier, found, layer, layers.intervals.size)
+    @add_held(layers, layer, edit waiting)
   }
 
   found
 }
 
-fn Forest.held_by(self, layers: Layers, layer: Layer) -> List<Layer> {
+// Adds the layers that hang directly from this one.
+fn Forest.add_held(self, layers: Layers, layer: Layer, edit list: List<Layer>) {
   proved require @is_forest(layers) and layer < layers.intervals.size
   claim never panics
   claim terminates
   claim every other: Layer {
-    result.has(other)
-      == (other < @holders.size and @holders[other] is some(link) and link.from() == layer)
+    list.has(other) == ((old list).has(other) or @is_held_by(other, layer, layers.intervals[layer]))
   }
 
-  layers.intervals[layer].filter_map(interval => {
+  for done, interval in layers.intervals[layer] {
+    invariant every other: Layer {
+      list.has(other)
+        == ((old list).has(other) or @is_held_by(other, layer, layers.intervals[layer][..done]))
+    }
+
     link = Link { interval, is_pull: interval.lower == layer }
-    if @holders[link.to()] == link { link.to() } else { none }
-  })
+    if @holders[link.to()] == link { list.push(link.to()) }
+  }
 }
 
 // Has some layers sink faster or more slowly, from where they are at this allowance.
-fn change_rates(edit descents: List<Descent>, moved: Set<Layer>, change: Int, allowance: i128) {
+fn change_rates(edit descents: List<Descent>, moved: BitSet, change: Int, allowance: i128) {
   proved require is_small_change(change, allowance)
-  proved require every layer in moved { layer < descents.size }
+  proved require are_below(moved, descents.size)
   claim never panics
   claim terminates
   claim if stay_on_scale(old descents, moved, change, allowance * change) { succeeds }
@@ -321,17 +337,18 @@ fn change_rates(edit descents: List<Descent>, moved: Set<Layer>, change: Int, al
     are_changed(old descents, descents, moved, change, allowance * change)
   }
 
-  claim if succeeds {
-    headroom(descents) == headroom(old descents) - moved.size * change
+  claim if succeeds and change > 0 and any layer: Layer { moved.has(layer) } {
+    headroom(descents) < headroom(old descents)
   }
 
-  end_change = allowance * change
-  for layer in moved {
+  (layers, end_change) = (moved.list(), allowance * change)
+  for done, layer in layers {
+    invariant headroom(descents) == headroom(old descents) - done * change
     invariant descents.size == old descents.size and every other in 0..descents.size {
       is_changed(
         (old descents)[other],
         descents[other],
-        moved.has(other) and not _rest.has(other),
+        layers[..done].has(other),
         change,
         end_change,
       )

@@ -8,6 +8,17 @@ spec fn Layers.has(self, interval: Interval) -> Bool {
     and @intervals[interval.upper].has(interval)
 }
 
+spec fn is_in(set: BitSet, layer: Int) -> Bool { 0 <= layer <= 1 << 56 and set.has(layer) }
+
+spec fn are_below(set: BitSet, count: Int) -> Bool {
+  every layer: Layer { layer < count or not set.has(layer) }
+}
+
+// How many of the first `count` layers a set lacks.
+spec fn missing(set: BitSet, count: Int) -> Int {
+  range_list(0, count).count(layer => not is_in(set, layer))
+}
+
 // An allowance that even the shortest interval can't use up.
 spec fn no_limit() -> Int { end_of_scale.units * parts }
 
@@ -102,6 +113,23 @@ spec fn Forest.is_scheduled_up_to(self, layers: Layers, count: Int, events: [Eve
   }
 }
 
+// Whether those of a layer's first `count` intervals that lead out of `moved` are scheduled.
+spec fn Forest.is_scheduled_around(
+  self,
+  layers: Layers,
+  moved: BitSet,
+  layer: Int,
+  count: Int,
+  events: [Event],
+) -> Bool {
+  0 <= layer < layers.intervals.size
+    and count <= layers.intervals[layer].size
+    and every at in 0..count {
+      interval = layers.intervals[layer][at]
+      (moved.has(interval.upper) and moved.has(interval.lower)) or @is_scheduled(interval, events)
+    }
+}
+
 spec fn Forest.has_events(self, layers: Layers, events: [Event]) -> Bool {
   layers.is_queue(events) and every link: Link {
     if layers.has(link.interval) { @has_event(link, events) }
@@ -128,10 +156,10 @@ spec fn Forest.has_advanced(
   before: Forest,
   layers: Layers,
   allowance: Int,
-  moved: Set<Layer>,
+  moved: BitSet,
 ) -> Bool {
   @is_sound(layers, allowance)
-    and (every layer in moved { layer < layers.intervals.size })
+    and are_below(moved, layers.intervals.size)
     and (@unsettled(layers) < before.unsettled(layers)
       or (@unsettled(layers) == before.unsettled(layers)
         and headroom(@descents) < headroom(before.descents)))
@@ -153,7 +181,15 @@ spec fn Forest.hangs_from(self, layer: Int, root: Int) -> Bool {
       and @hangs_from(link.from(), root))
 }
 
-spec fn Forest.is_part_of_subtree(self, root: Layer, found: Set<Layer>, waiting: [Layer]) -> Bool {
+// Whether a layer hangs directly from another, by one of these intervals.
+spec fn Forest.is_held_by(self, layer: Layer, holder: Layer, intervals: [Interval]) -> Bool {
+  layer < @holders.size
+    and @holders[layer] is some(link)
+    and link.from() == holder
+    and intervals.has(link.interval)
+}
+
+spec fn Forest.is_part_of_subtree(self, root: Layer, found: BitSet, waiting: [Layer]) -> Bool {
   (found.has(root) or waiting.has(root))
     and (every layer: Layer {
       if found.has(layer) or waiting.has(layer) {
@@ -167,7 +203,7 @@ spec fn Forest.is_part_of_subtree(self, root: Layer, found: Set<Layer>, waiting:
     }
 }
 
-spec fn Forest.is_subtree(self, root: Layer, found: Set<Layer>) -> Bool {
+spec fn Forest.is_subtree(self, root: Layer, found: BitSet) -> Bool {
   @is_part_of_subtree(root, found, [])
 }
 
@@ -181,14 +217,14 @@ spec fn Forest.can_settle(self, layers: Layers, link: Link, pull: Link) -> Bool 
     }
 }
 
-spec fn Forest.ranks_below(self, holder: Layer, moved: Set<Layer>) -> Labels {
+spec fn Forest.ranks_below(self, holder: Layer, moved: BitSet) -> Labels {
   claim result.of.size == @ranks.of.size and every layer in 0..@ranks.of.size {
-    result.of[layer] == @rank_at(layer) + if moved.has(layer) { @rank_at(holder) + 1 } else { 0 }
+    result.of[layer] == @rank_at(layer) + if is_in(moved, layer) { @rank_at(holder) + 1 } else { 0 }
   }
 
   Labels {
     of: range_list(0, @ranks.of.size)
-      .map(layer => @rank_at(layer) + if moved.has(layer) { @rank_at(holder) + 1 } else { 0 }),
+      .map(layer => @rank_at(layer) + if is_in(moved, layer) { @rank_at(holder) + 1 } else { 0 }),
   }
 }
 
@@ -197,18 +233,18 @@ spec fn is_small_change(change: Int, allowance: Int) -> Bool {
     and -2 * no_limit() <= allowance * change <= 2 * no_limit()
 }
 
-spec fn stay_on_scale(descents: [Descent], moved: Set<Layer>, rate: Int, end: Int) -> Bool {
-  every layer in moved {
-    layer < descents.size
-      and 0 <= descents[layer].rate + rate <= end_of_scale.units
-      and 0 <= descents[layer].end + end <= no_limit()
+spec fn stay_on_scale(descents: [Descent], moved: BitSet, rate: Int, end: Int) -> Bool {
+  every layer, descent in descents {
+    if moved.has(layer) {
+      0 <= descent.rate + rate <= end_of_scale.units and 0 <= descent.end + end <= no_limit()
+    }
   }
 }
 
 spec fn are_changed(
   before: [Descent],
   after: [Descent],
-  moved: Set<Layer>,
+  moved: BitSet,
   rate: Int,
   end: Int,
 ) -> Bool {
@@ -239,6 +275,21 @@ proof fn hanging_grows(forest: Forest, layers: Layers, layer: Int, root: Int) {
 proof fn count_grows<T: Exact>(items: [T], item: T, f: fn(T) -> Bool, g: fn(T) -> Bool) {
   require items.has(item), not f(item), g(item), every other in items { g(other) or not f(other) }
   claim items.count(f) < items.count(g)
+}
+
+proof fn fewer_are_missing(before: BitSet, after: BitSet, added: Layer, count: Int) {
+  require added < count, not before.has(added)
+  require every layer: Layer { after.has(layer) == (layer == added or before.has(layer)) }
+  claim missing(after, count) < missing(before, count)
+
+  prove range_list(0, count)[added] == added
+
+  count_grows(
+    range_list(0, count),
+    added,
+    layer => not is_in(after, layer),
+    layer => not is_in(before, layer),
+  )
 }
 
 // A layer is at most one interval below its holder, which has a lower rank in the same region.
@@ -286,7 +337,7 @@ proof fn events_keep_up(
   before: Forest,
   after: Forest,
   layers: Layers,
-  moved: Set<Layer>,
+  moved: BitSet,
   earlier: [Event],
   events: [Event],
 ) {
@@ -299,44 +350,32 @@ proof fn events_keep_up(
   }
 
   require every event in earlier { events.has(event) }
-  require every layer in moved {
-    layer < layers.intervals.size and every interval in layers.intervals[layer] {
-      (moved.has(interval.upper) and moved.has(interval.lower))
-        or after.is_scheduled(interval, events)
-    }
+  require every layer in 0..layers.intervals.size {
+    not moved.has(layer)
+      or after.is_scheduled_around(layers, moved, layer, layers.intervals[layer].size, events)
   }
 
   claim after.has_events(layers, events)
 }
 
-spec fn Forest.is_settling(
-  self,
-  layers: Layers,
-  event: Event,
-  pull: Link,
-  moved: Set<Layer>,
-) -> Bool {
+spec fn Forest.is_settling(self, layers: Layers, event: Event, pull: Link, moved: BitSet) -> Bool {
   @is_sound(layers, event.allowance)
     and @is_due(layers, event)
     and @can_settle(layers, event.link, pull)
-    and if pull == event.link { moved.size == 0 } else { @is_subtree(pull.to(), moved) }
+    and if pull == event.link { are_below(moved, 0) } else { @is_subtree(pull.to(), moved) }
 }
 
-proof fn settling_fits(
-  forest: Forest,
-  layers: Layers,
-  event: Event,
-  pull: Link,
-  moved: Set<Layer>,
-) {
+proof fn settling_fits(forest: Forest, layers: Layers, event: Event, pull: Link, moved: BitSet) {
   require forest.is_settling(layers, event, pull, moved)
 
   spec length = pull.interval.length.units
   claim 0 <= event.allowance * length <= no_limit()
   claim stay_on_scale(forest.descents, moved, -length, -event.allowance * length)
 
-  prove every layer in moved {
-    forest.rate_at(layer) >= length and forest.end_at(layer) >= event.allowance * length
+  prove every layer: Layer {
+    if moved.has(layer) {
+      forest.rate_at(layer) >= length and forest.end_at(layer) >= event.allowance * length
+    }
   } by {
     hanging_grows(forest, layers, layer, pull.to())
     prove forest.rate_at(layer) >= length
@@ -357,7 +396,7 @@ proof fn settling_advances(
   layers: Layers,
   event: Event,
   pull: Link,
-  moved: Set<Layer>,
+  moved: BitSet,
 ) {
   require before.is_settling(layers, event, pull, moved)
 
@@ -397,14 +436,14 @@ proof fn settling_advances(
   )
 }
 
-spec fn Forest.is_hanging(self, layers: Layers, event: Event, moved: Set<Layer>) -> Bool {
+spec fn Forest.is_hanging(self, layers: Layers, event: Event, moved: BitSet) -> Bool {
   @is_sound(layers, event.allowance)
     and @is_due(layers, event)
     and @is_subtree(event.link.to(), moved)
     and not moved.has(event.link.from())
 }
 
-proof fn hanging_fits(forest: Forest, layers: Layers, event: Event, moved: Set<Layer>) {
+proof fn hanging_fits(forest: Forest, layers: Layers, event: Event, moved: BitSet) {
   require forest.is_hanging(layers, event, moved)
 
   spec rate = forest.rate_of(event.link)
@@ -429,14 +468,14 @@ proof fn hanging_advances(
   after: Forest,
   layers: Layers,
   event: Event,
-  moved: Set<Layer>,
+  moved: BitSet,
 ) {
   require before.is_hanging(layers, event, moved)
 
   spec rate = before.rate_of(event.link)
 
   require are_changed(before.descents, after.descents, moved, rate, event.allowance * rate)
-  require headroom(after.descents) == headroom(before.descents) - moved.size * rate
+  require headroom(after.descents) < headroom(before.descents)
   require after.holders == before.holders.with_item_at(event.link.to(), event.link)
   require after.ranks == before.ranks_below(event.link.from(), moved),
     identical(after.settled, before.settled)
