@@ -100,6 +100,8 @@ between two groups makes them one, and replaces the estimate.
 Writers take turns by a lock, and readers never wait. A query reads only the blocks that it needs.
 `seal` and `verify` hold one core's file in memory. On a site of 1,500 cores and 6,000 ties, a tie
 or a one-metre query took under 10 ms, and reading all five million spliced samples took 2 s.
+With three holes whose loops don't add up, `publish` took 0.1 s. The slowest sites of that size that
+were tried, with every core overlapping or one loop through them all, took about 2 s.
 
 ## What's proved, checked and tested
 
@@ -122,7 +124,8 @@ Proved, for every input:
   mapping covers its whole core.
 - In its mappings, each group lies where "Where groups lie" says, and no deeper. src/placement.stet
   has the exact rule.
-- Of two offsets in a core, the upper one always gets the smaller depth.
+- Of two offsets in a core, the upper one always gets the smaller depth, and no core is squeezed.
+  How far each interval is stretched is only tested.
 - Each depth of a splice is in exactly one piece or one gap. A piece lies within its core, and no
   core reaches into a gap. Which core it is, where several would do, is only tested.
 - A query's pieces and gaps cover its range with no overlap, and agree with the splice. The
@@ -140,8 +143,11 @@ Only tested:
   enough of the ties in force to contradict the new one.
 - The splice picks its cores as NOTES.md says, against a slow model, and never jumps between cores
   where ties could have led it deeper.
-- No core is stretched if shifts are enough, and an interval is stretched only to close a loop of
-  ties and unstretched intervals. Which of a loop's intervals that is has only examples.
+- Each interval is within a micrometre of the length that a slow model gives it, and no factor could
+  be made smaller without raising one that's at least as great, apart from rounding. No core is
+  stretched if shifts are enough, and nor is an interval that's in no loop.
+- The order of the cores and ties doesn't change a group's shape at all. A tie between two groups
+  changes the distance between two mapped points of either by at most a micrometre of rounding.
 - On made-up sites whose ties are correct and whose groups don't interleave, no two cores of one
   hole overlap.
 - Queries return the right pieces, gaps and samples, against a model that takes only the mappings
