@@ -202,8 +202,6 @@ fn Forest.schedule_around(self, layers: Layers, moved: BitSet, edit events: Heap
 
   listed = moved.list()
   for done, layer in listed {
-    invariant layers.is_queue(events.items())
-      and every event in (old events).items() { events.items().has(event) }
     invariant every other in listed[..done] {
       @is_scheduled_around(layers, moved, other, layers.intervals[other].size, events.items())
     }

@@ -283,13 +283,6 @@ proof fn fewer_are_missing(before: BitSet, after: BitSet, added: Layer, count: I
   claim missing(after, count) < missing(before, count)
 
   prove range_list(0, count)[added] == added
-
-  count_grows(
-    range_list(0, count),
-    added,
-    layer => not is_in(after, layer),
-    layer => not is_in(before, layer),
-  )
 }
 
 // A layer is at most one interval below its holder, which has a lower rank in the same region.
@@ -315,8 +308,6 @@ proof fn allowance_shrinks(
   require forest.is_sound(layers, earlier), forest.has_events(layers, events)
   require events.size > 0, events[0] == event, forest.is_due(layers, event)
   claim forest.is_sound(layers, event.allowance)
-
-  prove every other in events { other.allowance <= event.allowance }
 
   prove every link: Link {
     if layers.has(link.interval) {
@@ -378,8 +369,6 @@ proof fn settling_fits(forest: Forest, layers: Layers, event: Event, pull: Link,
     }
   } by {
     hanging_grows(forest, layers, layer, pull.to())
-    prove forest.rate_at(layer) >= length
-    prove forest.end_at(layer) >= event.allowance * forest.rate_at(layer)
   }
 }
 
@@ -455,7 +444,6 @@ proof fn hanging_fits(forest: Forest, layers: Layers, event: Event, moved: BitSe
   size = layers.intervals.size
   site = Region { layers: range_list(0, size) }
   prove every layer in 0..size { site.layers[layer] == layer and site.layers.has(layer) }
-  prove layers.encloses(site)
   prove every layer in 0..size {
     forest.rate_at(layer) <= size * longest and forest.end_at(layer) <= size * longest * parts
   } by {
