@@ -8,7 +8,7 @@ None.
 2. The layers of a core stay in their order, and two points that I tied get the same depth.
 3. My tie is refused if it reverses a core's layers or contradicts earlier ties, and only then.
 4. Each spliced depth comes from exactly one core or is a declared gap, and it's a gap only if no
-   core reaches it.
+   usable sediment reaches it. Sediment is usable unless the version excludes it.
 5. A query gives me every spliced sample in its range, once, and no others.
 6. A published version always returns the same samples. If its files are damaged, I'm told so.
 7. A command that fails, crashes or runs beside another makes all of its change or none.
@@ -17,6 +17,10 @@ None.
 9. In a new version, no interval's factor could be made smaller without raising one that's at least
    as great, apart from rounding. README.md's "How cores stretch" has the terms.
 10. No core is squeezed, and ties that agree can always be published.
+11. A version never gives or points to a sample that it excludes.
+12. Preferred sediment is in the splice, unless it's excluded or a later preference takes its depth.
+13. No mark changes my measurements, a mapping or a version that's already published, or affects
+    which ties are accepted.
 
 ## Other rules
 - A group starts with its highest point where its shallowest-drilled core would begin. That's the
@@ -35,10 +39,19 @@ None.
 - The splice stays in a core until a tie offers a way deeper than staying does, or the core ends.
   Where no tie leads on, it prefers a core that has ties, then the one that leads deepest, then the
   one sealed first. It uses an untied core rather than declare a gap.
-- A gap is where there's no core. A piece of a core that has no samples isn't one.
-- Repeating the same `init`, `seal`, `tie` or `retract` changes nothing and succeeds, and so does
-  `publish` if the cores, ties and depths are the latest version's. Sealing again mends a core's
-  files.
+- Exclusions cut a core into usable parts, and that rule treats each part as a core. A part can use
+  the ties within it and at both its ends, and has ties if its core has any. An excluded point still
+  joins the other points that are tied to it.
+- Preferences are laid over the result, and every other depth keeps its core. Where a preference is
+  excluded, an earlier one may supply the depth.
+- A gap is where there's no core, or only excluded sediment. A piece of a core that has no samples
+  isn't one.
+- Repeating the same `init`, `seal`, `tie`, `retract` or `unmark` changes nothing and succeeds. So
+  does `publish` if the cores, ties, active marks and depths are the latest version's. Sealing again
+  mends a core's files.
+- Repeating an active mark, with the same kind, core, range and reason, changes nothing. So it
+  doesn't lift a preference above a later one. An empty reason is the same as none.
+- A mark that's withdrawn and made again gets a new number, and counts as a different mark.
 - A tie may be at a core's very bottom, but a sample may not. A point can't be tied to itself.
 - Samples may share an offset, and then keep their order.
 - A name of a core or a hole is ASCII letters, digits, `-`, `_` and `.`, and begins with a letter or
