@@ -2,6 +2,7 @@
 import bytes { Bytes }
 import codec
 import sha256
+import ./marks { Mark, MarkKind }
 import ./metres { Distance, parse_distance, show }
 import ./ties { Conflict, CoreId, Point, Tie, find_conflict, no_ties_agree, ties_agree, ties_allow }
 
@@ -50,13 +51,18 @@ pub NamedPoint is Shown, FromText {
 
 pub data Version { manifest: Digest, core_count: Size, tie_count: Size }
 
-// Ties and versions are numbered from 1.
+// Ties, marks and versions are numbered from 1.
 pub type Catalog {
   pub readonly cores: List<Core> = [],
   pub readonly ties: List<Tie> = [],
   pub readonly retracted: List<Int> = [],  // the numbers of ties
+  pub readonly marks: List<Mark> = [],
+  pub readonly withdrawn: List<Int> = [],  // the numbers of marks
   pub readonly versions: List<Version> = [],
 }
+  claim every at, mark in @marks {
+    mark.number == at + 1 and mark.core < @cores.size and mark.to <= @cores[mark.core].length
+  }
   claim every method {
     if (old self).is_sound() { @is_sound() }
   }
@@ -95,6 +101,8 @@ pub fn Catalog.extends(self, earlier: Catalog) -> Bool {
   begins_with(@cores, earlier.cores)
     and begins_with(@ties, earlier.ties)
     and begins_with(@retracted, earlier.retracted)
+    and begins_with(@marks, earlier.marks)
+    and begins_with(@withdrawn, earlier.withdrawn)
     and begins_with(@versions, earlier.versions)
 }
 
@@ -213,6 +221,41 @@ pub fn Catalog.retract(edit self, number: Int) {
 
   if not 1 <= number <= @ties.size { fail Refused { reason: "there's no tie {number}" } }
   _ = @retracted.push_unique(number)
+}
+
+pub fn Catalog.active_marks(self) -> List<Mark> {
+  withdrawn = Set.of(@withdrawn)
+  @marks.filter(mark => not withdrawn.has(mark.number))
+}
+
+// With no `to`, the mark runs to the core's bottom. If the same mark is active, that's the one
+// returned.
+pub fn Catalog.mark(
+  edit self,
+  kind: MarkKind,
+  name: Name,
+  from: Distance,
+  to: Distance?,
+  reason: Str,
+) -> Mark {
+  core = @resolve(NamedPoint { core: name, offset: from }).core
+  end = @resolve(NamedPoint { core: name, offset: to else @cores[core].length }).offset
+  if from >= end {
+    fail Refused { reason: "there's no sediment from {show(from)} down to {show(end)}" }
+  }
+
+  mark = Mark { number: @marks.size + 1, kind, core, from, to: end, reason }
+  for active in @active_marks() {
+    if active.is_same_as(mark) { return active }
+  }
+
+  @marks.push(mark)
+  mark
+}
+
+pub fn Catalog.unmark(edit self, number: Int) {
+  if not 1 <= number <= @marks.size { fail Refused { reason: "there's no mark {number}" } }
+  _ = @withdrawn.push_unique(number)
 }
 
 // Returns the version's number, which is the latest one's if nothing has changed since.

@@ -2,7 +2,8 @@
 import bytes
 import ./catalog { Core, Digest, Name, NamedPoint, Version }
 import ./manifest { Manifest }
-import ./metres { Distance }
+import ./marks { MarkKind }
+import ./metres { Distance, show }
 import ./samples
 import ./store { Store }
 
@@ -45,6 +46,23 @@ pub fn tie(store: Store, a: NamedPoint, b: NamedPoint) -> Text {
 pub fn retract(store: Store, number: Int) -> Text {
   store.change((edit catalog) => catalog.retract(number))
   "retracted tie {number}"
+}
+
+pub fn mark(
+  store: Store,
+  kind: MarkKind,
+  core: Name,
+  from: Distance,
+  to: Distance?,
+  reason: Str,
+) -> Text {
+  made = store.change((edit catalog) => catalog.mark(kind, core, from, to, reason))
+  "mark {made.number}: {kind.name} {core} from {show(made.from)} to {show(made.to)}"
+}
+
+pub fn unmark(store: Store, number: Int) -> Text {
+  store.change((edit catalog) => catalog.unmark(number))
+  "withdrew mark {number}"
 }
 
 pub fn publish(store: Store) -> Text {

@@ -38,6 +38,24 @@ pub fn ties(catalog: Catalog) -> Text {
   table
 }
 
+pub fn marks(catalog: Catalog) -> Text {
+  withdrawn = Set.of(catalog.withdrawn)
+  var table = row(["mark", "kind", "core", "from_offset", "to_offset", "reason", "status"])
+  for mark in catalog.marks {
+    table += row([
+      "{mark.number}",
+      mark.kind.name,
+      catalog.cores[mark.core].name,
+      show(mark.from),
+      show(mark.to),
+      mark.reason,
+      if withdrawn.has(mark.number) { "withdrawn" } else { "active" },
+    ])
+  }
+
+  table
+}
+
 pub fn versions(catalog: Catalog) -> Text {
   var table = row(["version", "cores", "ties"])
   for at, version in catalog.versions {

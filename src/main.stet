@@ -11,12 +11,15 @@ import ./samples { InvalidFile }
 import ./splice { Span }
 import ./store { Damaged, Store }
 
-// No command changes or drops a sealed core, a tie, a retraction or a published version.
+// No command changes or drops a sealed core, a tie, a retraction, a mark, a withdrawal or a
+// published version.
 claim before Store.save_catalog(_, later) {
   last Store.catalog returned earlier
     and (every id, core in earlier.cores { later.cores.get(id) == core })
     and (every at, tie in earlier.ties { later.ties.get(at) == tie })
     and (every at, number in earlier.retracted { later.retracted.get(at) == number })
+    and (every at, mark in earlier.marks { later.marks.get(at) == mark })
+    and (every at, number in earlier.withdrawn { later.withdrawn.get(at) == number })
     and (every at, version in earlier.versions { later.versions.get(at) == version })
 }
 
@@ -46,21 +49,31 @@ type Command =
   | seal(core: Name, file: cli.FileOrDash, Seal)  // add a core and its CSV file of measurements
   // say that two points, such as A1@8.25, are one layer
   | tie(point: NamedPoint, other: NamedPoint)
-  | retract(tie: Int)    // leave a tie out of later versions
-  | publish              // derive the mappings and the splice, as a new version
-  | locate(Query)        // list the pieces and gaps in a range, and their bytes
-  | read(Query)          // print the samples in a range, and report its gaps
-  | cores                // list the cores
-  | ties                 // list the ties
-  | versions             // list the published versions
-  | mappings(Published)  // list the depth of each core's top, tied points and bottom
-  | verify               // check every file against its checksum
+  | retract(tie: Int)             // leave a tie out of later versions
+  | exclude(core: Name, Marking)  // keep a core, or a part of it, out of the splice
+  | prefer(core: Name, Marking)   // put a core, or a part of it, in the splice
+  | unmark(mark: Int)             // leave a mark out of later versions
+  | publish                       // derive the mappings and the splice, as a new version
+  | locate(Query)                 // list the pieces and gaps in a range, and their bytes
+  | read(Query)                   // print the samples in a range, and report its gaps
+  | cores                         // list the cores
+  | ties                          // list the ties
+  | marks                         // list the marks
+  | versions                      // list the published versions
+  | mappings(Published)           // list the depth of each core's top, tied points and bottom
+  | verify                        // check every file against its checksum
 
 data Seal {
   hole: Name,        // the hole that it came from
   top: Distance,     // the drilled depth of its top
   length: Distance,  // the length that was recovered
 } where length > 0, "--length must be more than 0"
+
+data Marking {
+  from: Distance = 0,  // the first offset
+  to: Distance?,       // the offset to stop above, if not the core's bottom
+  reason: Text = "",   // why, for the record
+}
 
 data Published {
   version: Int?,  // the version to use, if not the latest
@@ -76,6 +89,10 @@ Options is cli.Cli { store as "STORE", command as "COMMAND" }
 
 Seal is cli.Cli {
   hole as "--hole NAME", top as "--top METRES", length as "--length METRES"
+}
+
+Marking is cli.Cli {
+  from as "--from METRES", to as "--to METRES", reason as "--reason TEXT"
 }
 
 Query is cli.Cli { from as "--from METRES", to as "--to METRES" }
@@ -96,6 +113,13 @@ fn run(store: Store, command: Command) -> u8 {
     }
     :tie(a, b) => print_line(commands.tie(store, a, b))
     :retract(number) => print_line(commands.retract(store, number))
+    :exclude(core, Marking { from, to, reason }) => {
+      print_line(commands.mark(store, :exclude, core, from, to, reason))
+    }
+    :prefer(core, Marking { from, to, reason }) => {
+      print_line(commands.mark(store, :prefer, core, from, to, reason))
+    }
+    :unmark(number) => print_line(commands.unmark(store, number))
     :publish => print_line(commands.publish(store))
     :locate(Query { version, from, to }) => {
       manifest = store.published(version)
@@ -107,6 +131,7 @@ fn run(store: Store, command: Command) -> u8 {
     }
     :cores => print(listings.cores(store.catalog()))
     :ties => print(listings.ties(store.catalog()))
+    :marks => print(listings.marks(store.catalog()))
     :versions => print(listings.versions(store.catalog()))
     :mappings(Published { version }) => print(listings.mappings(store.published(version)))
     :verify => return verify(store)

@@ -281,6 +281,54 @@ test "a retracted tie stays on record, and makes way for one that contradicts it
   })
 }
 
+fn marks_listed(rows: [Str]) -> Text {
+  "mark,kind,core,from_offset,to_offset,reason,status\n" + rows.map(row => "{row}\n").join("")
+}
+
+test "marks are numbered together, and cover a whole core by default" with scenarios {
+  with_store([seal_a1, seal_b1], () => {
+    expect output("marks") == marks_listed([])
+    expect output("exclude A1 --from 7.50 --reason 'a \"void\", gas'")
+      == "mark 1: exclude A1 from 7.5 to 9\n"
+    expect output("prefer B1") == "mark 2: prefer B1 from 0 to 9\n"
+    expect output("exclude A1 --to 8") == "mark 3: exclude A1 from 0 to 8\n"
+    expect output("unmark 2") == "withdrew mark 2\n"
+    expect output("marks") == marks_listed([
+      `1,exclude,A1,7.5,9,"a ""void"", gas",active`,
+      "2,prefer,B1,0,9,,withdrawn",
+      "3,exclude,A1,0,8,,active",
+    ])
+  })
+}
+
+test "repeating an active mark or a withdrawal changes nothing" with scenarios {
+  with_store([seal_a1, "exclude A1", "prefer A1", "exclude A1 --reason gas", "unmark 2"], () => {
+    before = scenarios.read_file_bytes("s/catalog")
+    expect output("exclude A1 --from 0 --to 9.0 --reason ''") == "mark 1: exclude A1 from 0 to 9\n"
+    expect output("exclude A1 --reason gas") == "mark 3: exclude A1 from 0 to 9\n"
+    expect output("unmark 2") == "withdrew mark 2\n"
+    expect scenarios.read_file_bytes("s/catalog") == before
+    expect output("prefer A1") == "mark 4: prefer A1 from 0 to 9\n"
+  })
+}
+
+test "a mark needs some sediment of a sealed core" with scenarios {
+  with_store([seal_a1, "exclude A1"], () => {
+    for kind in ["exclude", "prefer"] {
+      expect_refusal("{kind} C1", "there's no core C1")
+      expect_refusal("{kind} A1 --from 3 --to 3", "there's no sediment from 3 down to 3")
+      expect_refusal("{kind} A1 --from 4 --to 3", "there's no sediment from 4 down to 3")
+      expect_refusal("{kind} A1 --from 9", "there's no sediment from 9 down to 9")
+      expect_refusal("{kind} A1 --from 10", "A1@10 is outside its core, which is 9 m long")
+      expect_refusal("{kind} A1 --to 9.1", "A1@9.1 is outside its core, which is 9 m long")
+      expect run_command("s {kind} A1 --from -1").exit_code == 2
+    }
+
+    expect_refusal("unmark 0", "there's no mark 0")
+    expect_refusal("unmark 2", "there's no mark 2")
+  })
+}
+
 test "a store with no cores can be published, and is all gap" with scenarios {
   with_store(["publish"], () => {
     expect output("locate") == located([])
@@ -425,7 +473,8 @@ test "init leaves a damaged catalog as it is" with scenarios {
 }
 
 const on_any_store: List<Str> = [
-  "verify", "read", "locate", "mappings", "cores", "ties", "versions", "publish", "tie A1@7 B1@2",
+  "verify", "read", "locate", "mappings", "cores", "ties", "marks", "versions", "publish",
+  "tie A1@7 B1@2",
 ]
 
 test "whichever file is lost, a command either answers as before or names it" with scenarios {
@@ -532,6 +581,20 @@ test "a retraction that races a tie or a publish comes wholly before it or after
 test "whatever fails, a change is made in full or not at all" with scenarios {
   change = each(Change.all)
   with_store(started, () => check_all_or_nothing("s {change.command}", reads: reads))
+}
+
+const marked: List<Str> = [seal_a1, "prefer A1 --to 2"]
+const mark_reads: List<Text> = ["s marks", "s versions", "s locate", "s verify"]
+
+test "a mark or a withdrawal that races another change comes wholly before it or after"
+    with scenarios {
+  (first, second) = (each("exclude A1 --from 7", "unmark 1"), each("prefer A1 --to 2", "publish"))
+  with_store(marked, () => check_concurrent("s {first}", "s {second}", reads: mark_reads))
+}
+
+test "whatever fails, a mark is made or withdrawn in full or not at all" with scenarios {
+  change = each("exclude A1 --from 7", "unmark 1")
+  with_store(marked, () => check_all_or_nothing("s {change}", reads: mark_reads))
 }
 
 test "whatever fails, a store is made in full or not at all" with scenarios {
