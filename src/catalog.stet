@@ -49,7 +49,14 @@ pub NamedPoint is Shown, FromText {
   }
 }
 
-pub data Version { manifest: Digest, core_count: Size, tie_count: Size }
+// Marks and withdrawals are only ever added, so their counts say which marks were active.
+pub data Version {
+  manifest: Digest,
+  core_count: Size,
+  tie_count: Size,
+  mark_count: Size = 0,  // including those that were withdrawn
+  withdrawn_count: Size = 0,
+}
 
 // Ties, marks and versions are numbered from 1.
 pub type Catalog {
@@ -223,9 +230,16 @@ pub fn Catalog.retract(edit self, number: Int) {
   _ = @retracted.push_unique(number)
 }
 
-pub fn Catalog.active_marks(self) -> List<Mark> {
-  withdrawn = Set.of(@withdrawn)
-  @marks.filter(mark => not withdrawn.has(mark.number))
+pub fn Catalog.active_marks(self) -> List<Mark> { still_active(@marks, @withdrawn) }
+
+// Returns the marks that were active when a version was published.
+pub fn Catalog.marks_in(self, version: Version) -> List<Mark> {
+  still_active(@marks[..version.mark_count], @withdrawn[..version.withdrawn_count])
+}
+
+fn still_active(marks: [Mark], withdrawn: [Int]) -> List<Mark> {
+  numbers = Set.of(withdrawn)
+  marks.filter(mark => not numbers.has(mark.number))
 }
 
 // With no `to`, the mark runs to the core's bottom. If the same mark is active, that's the one
@@ -259,11 +273,28 @@ pub fn Catalog.unmark(edit self, number: Int) {
 }
 
 // Returns the version's number, which is the latest one's if nothing has changed since.
-pub fn Catalog.publish(edit self, version: Version) -> Int {
-  claim result == @versions.size and @versions.last() == version
+pub fn Catalog.publish(edit self, manifest: Digest) -> Int {
+  claim result == @versions.size and @is_published(manifest)
+  claim result == old @versions.size + if (old self).is_published(manifest) { 0 } else { 1 }
 
-  if @versions.last() != version { @versions.push(version) }
+  if not @is_published(manifest) {
+    @versions.push(Version {
+      manifest,
+      core_count: @cores.size,
+      tie_count: @active_ties().size,
+      mark_count: @marks.size,
+      withdrawn_count: @withdrawn.size,
+    })
+  }
+
   @versions.size
+}
+
+// Whether the latest version has this manifest, and just the marks that are active now.
+fn Catalog.is_published(self, manifest: Digest) -> Bool {
+  @versions.last() is some(latest)
+    and latest.manifest == manifest
+    and @marks_in(latest) == @active_marks()
 }
 
 // Returns the latest version if there's no number.

@@ -1,6 +1,6 @@
 // The commands that add to a store. Each returns the line to tell the user.
 import bytes
-import ./catalog { Core, Digest, Name, NamedPoint, Version }
+import ./catalog { Core, Digest, Name, NamedPoint }
 import ./manifest { Manifest }
 import ./marks { MarkKind }
 import ./metres { Distance, show }
@@ -68,14 +68,9 @@ pub fn unmark(store: Store, number: Int) -> Text {
 pub fn publish(store: Store) -> Text {
   number = store.change((edit catalog) => {
     columns = all_columns(store, catalog.cores)
-    manifest = Manifest.derive(catalog, columns)
-    saved = bytes.encode(manifest)
+    saved = bytes.encode(Manifest.derive(catalog, columns))
     store.put(:manifest, saved)
-    catalog.publish(Version {
-      manifest: Digest.of(saved),
-      core_count: manifest.cores.size,
-      tie_count: manifest.ties.size,
-    })
+    catalog.publish(Digest.of(saved))
   })
 
   "published version {number}"

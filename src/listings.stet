@@ -2,6 +2,7 @@
 import csv
 import ./catalog { Catalog }
 import ./manifest { Manifest }
+import ./marks { Mark }
 import ./metres { show }
 import ./store { Kind }
 
@@ -38,10 +39,15 @@ pub fn ties(catalog: Catalog) -> Text {
   table
 }
 
-pub fn marks(catalog: Catalog) -> Text {
-  withdrawn = Set.of(catalog.withdrawn)
+// Lists every mark, or just those that were active in a version.
+pub fn marks(catalog: Catalog, version: Int?) -> Text {
+  number = version else return mark_table(catalog, catalog.marks, Set.of(catalog.withdrawn))
+  mark_table(catalog, catalog.marks_in(catalog.version(number)), Set())
+}
+
+fn mark_table(catalog: Catalog, listed: [Mark], withdrawn: Set<Int>) -> Text {
   var table = row(["mark", "kind", "core", "from_offset", "to_offset", "reason", "status"])
-  for mark in catalog.marks {
+  for mark in listed {
     table += row([
       "{mark.number}",
       mark.kind.name,

@@ -58,7 +58,7 @@ type Command =
   | read(Query)                   // print the samples in a range, and report its gaps
   | cores                         // list the cores
   | ties                          // list the ties
-  | marks                         // list the marks
+  | marks(Listed)                 // list the marks
   | versions                      // list the published versions
   | mappings(Published)           // list the depth of each core's top, tied points and bottom
   | verify                        // check every file against its checksum
@@ -73,6 +73,10 @@ data Marking {
   from: Distance = 0,  // the first offset
   to: Distance?,       // the offset to stop above, if not the core's bottom
   reason: Text = "",   // why, for the record
+}
+
+data Listed {
+  version: Int?,  // list just the marks that were active in this version
 }
 
 data Published {
@@ -131,7 +135,7 @@ fn run(store: Store, command: Command) -> u8 {
     }
     :cores => print(listings.cores(store.catalog()))
     :ties => print(listings.ties(store.catalog()))
-    :marks => print(listings.marks(store.catalog()))
+    :marks(Listed { version }) => print(listings.marks(store.catalog(), version))
     :versions => print(listings.versions(store.catalog()))
     :mappings(Published { version }) => print(listings.mappings(store.published(version)))
     :verify => return verify(store)

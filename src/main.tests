@@ -329,6 +329,32 @@ test "a mark needs some sediment of a sealed core" with scenarios {
   })
 }
 
+test "a version keeps its marks, and there's a new one just when the active marks differ"
+    with scenarios {
+  with_store([seal_a1], () => {
+    expect_refusal("marks --version 1", "no version has been published yet")
+    rounds: List<(List<Text>, Int)> = [
+      (["prefer A1"], 1),
+      (["exclude A1", "unmark 2"], 1),
+      (["prefer A1 --reason best"], 2),
+      (["unmark 1", "prefer A1"], 3),
+      (["unmark 3", "unmark 4"], 4),
+    ]
+
+    for (commands, version) in rounds {
+      for command in commands { _ = output(command) }
+      expect output("publish") == "published version {version}\n"
+    }
+
+    best = "3,prefer,A1,0,9,best,active"
+    expect output("marks --version 1") == marks_listed(["1,prefer,A1,0,9,,active"])
+    expect output("marks --version 2") == marks_listed(["1,prefer,A1,0,9,,active", best])
+    expect output("marks --version 3") == marks_listed([best, "4,prefer,A1,0,9,,active"])
+    expect output("marks --version 4") == marks_listed([])
+    expect_refusal("marks --version 5", "there's no version 5. The latest is 4")
+  })
+}
+
 test "a store with no cores can be published, and is all gap" with scenarios {
   with_store(["publish"], () => {
     expect output("locate") == located([])
@@ -584,7 +610,14 @@ test "whatever fails, a change is made in full or not at all" with scenarios {
 }
 
 const marked: List<Str> = [seal_a1, "prefer A1 --to 2"]
-const mark_reads: List<Text> = ["s marks", "s versions", "s locate", "s verify"]
+
+const mark_reads: List<Text> = [
+  "s marks",
+  "s marks --version 1",
+  "s versions",
+  "s locate",
+  "s verify",
+]
 
 test "a mark or a withdrawal that races another change comes wholly before it or after"
     with scenarios {
@@ -892,6 +925,17 @@ test "an earlier release's store gets no new version if no depth changes" with s
   with_old_store("clear", () => {
     expect output("publish") == "published version 1\n"
     expect output("versions") == "version,cores,ties\n1,4,3\n"
+  })
+}
+
+test "an earlier release's store takes marks, and its version has none" with scenarios {
+  with_old_store("clear", () => {
+    for command in ["exclude A1", "unmark 1"] { _ = output(command) }
+    expect output("publish") == "published version 1\n"
+    _ = output("prefer B1")
+    expect output("publish") == "published version 2\n"
+    expect output("marks --version 1") == marks_listed([])
+    expect output("marks --version 2") == marks_listed(["2,prefer,B1,0,9,,active"])
   })
 }
 
