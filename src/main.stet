@@ -4,11 +4,11 @@ import io
 import system
 import ./catalog { Name, NamedPoint, Refused }
 import ./commands
+import ./gaps { Gap }
 import ./listings
 import ./metres { Depth, Distance, show }
 import ./queries
 import ./samples { InvalidFile }
-import ./splice { Span }
 import ./store { Damaged, Store }
 
 // No command changes or drops a sealed core, a tie, a retraction, a mark, a withdrawal or a
@@ -163,8 +163,8 @@ fn print(table: Str) { io.with_stdout(add => add(table)) }
 fn print_line(line: Str) { print("{line}\n") }
 
 // A gap is part of the answer, so it mustn't be lost quietly, unless its reader has gone away.
-fn report_gap(gap: Span) {
-  line = "gap: no core covers {show(gap.top)} to {show(gap.bottom)} m\n"
+fn report_gap(gap: Gap) {
+  line = "gap: {gap.kind.covered_by} covers {show(gap.top)} to {show(gap.bottom)} m\n"
   if Stderr.write(line) is :failed(reason) and reason != :closed {
     fail io.Error { path: "standard error", reason }
   }

@@ -7,6 +7,7 @@ import bytes { Bytes }
 import ./alignment { align, clears_holes, is_highest, meets_ties, proved_site_size }
 import ./catalog { Catalog, Core }
 import ./mapping { Mapping }
+import ./metres { Depth }
 import ./splice { Splice, is_honest }
 import ./ties { Tie }
 
@@ -41,4 +42,13 @@ pub fn Manifest.derive(catalog: Catalog, columns: [Text]) -> Manifest {
   ties = catalog.active_ties()
   mappings = align(catalog.cores, ties)
   Manifest { cores: catalog.cores, ties, columns, splice: Splice.derive(mappings, ties), mappings }
+}
+
+// Where the deepest core ends, even if it's excluded.
+pub fn Manifest.bottom(self) -> Depth {
+  // A query that stops here misses no sediment, and goes no deeper than it has to.
+  claim every mapping in @mappings { mapping.bottom() <= result }
+  claim result == 0 or any mapping in @mappings { mapping.bottom() == result }
+
+  @mappings.map(mapping => mapping.bottom()).max() else 0
 }

@@ -1,5 +1,6 @@
 // Depth queries, which translate a range of spliced depths back into ranges of the sealed files.
 import io
+import ./gaps { Gap, divide_gap }
 import ./listings { row }
 import ./manifest { Manifest }
 import ./metres { Depth, Distance, show }
@@ -21,7 +22,7 @@ fn find_piece(store: Store, manifest: Manifest, core: CoreId, span: Span) -> Pie
 
 // With no `to`, the range runs to the bottom of the deepest core.
 fn spans_of(manifest: Manifest, from: Depth, to: Depth?) -> List<Span> {
-  manifest.splice.within(from, to else manifest.splice.bottom())
+  manifest.splice.within(from, to else manifest.bottom())
 }
 
 const locate_columns: List<Text> = [
@@ -38,29 +39,32 @@ pub fn locate(
 ) {
   add(row(locate_columns))
   for span in spans_of(manifest, from, to) {
-    var cells: List<Text> = [kind_of(span), show(span.top), show(span.bottom)]
-    if span.core is some(id) {
-      core = manifest.cores[id]
-      piece = find_piece(store, manifest, id, span)
+    id = span.core else {
+      for gap in divide_gap(manifest.mappings, span.top, span.bottom) {
+        add(row([gap.kind.name, show(gap.top), show(gap.bottom), "", "", "", "", "", ""]))
+      }
 
-      // Another program will read these bytes, and has no checksum for them.
-      for block in piece.file.index.blocks_of(piece.bytes) { _ = piece.file.load(block) }
-
-      cells.extend([core.name, show(piece.from_offset), show(piece.to_offset)])
-      cells.extend([
-        Kind.measurements.file_name(core.file),
-        "{piece.bytes.start}",
-        "{piece.bytes.end}",
-      ])
+      continue
     }
 
-    cells.grow_to(locate_columns.size, "")
-    add(row(cells))
-  }
-}
+    core = manifest.cores[id]
+    piece = find_piece(store, manifest, id, span)
 
-fn kind_of(span: Span) -> Text {
-  if span.core is none { "gap" } else if span.starts_at_tie { "tie" } else { "piece" }
+    // Another program will read these bytes, and has no checksum for them.
+    for block in piece.file.index.blocks_of(piece.bytes) { _ = piece.file.load(block) }
+
+    add(row([
+      if span.starts_at_tie { "tie" } else { "piece" },
+      show(span.top),
+      show(span.bottom),
+      core.name,
+      show(piece.from_offset),
+      show(piece.to_offset),
+      Kind.measurements.file_name(core.file),
+      "{piece.bytes.start}",
+      "{piece.bytes.end}",
+    ]))
+  }
 }
 
 // Writes a row for each sample, in order of depth, and tells `on_gap` about each gap.
@@ -70,14 +74,14 @@ pub fn read_samples(
   from: Depth,
   to: Depth?,
   add: fn([u8]) fails io.Error,
-  on_gap: fn(Span) fails io.Error,
+  on_gap: fn(Gap) fails io.Error,
 ) {
   header = added_columns + manifest.columns
   place_of = Map.of_pairs(List.filled_by(header.size, at => (header[at], at)))
   add(row(header))
   for span in spans_of(manifest, from, to) {
     id = span.core else {
-      on_gap(span)
+      for gap in divide_gap(manifest.mappings, span.top, span.bottom) { on_gap(gap) }
       continue
     }
 

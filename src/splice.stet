@@ -78,15 +78,6 @@ fn preference(piece: Span, routes: Routes) -> (Bool, Bool, Depth, Int) {
   (piece.starts_at_tie, routes.has_ties(core), routes.reach_below(core, piece.top), -core)
 }
 
-// Where the deepest core ends.
-pub fn Splice.bottom(self) -> Depth {
-  // A query that stops here misses no piece, and doesn't end in a gap.
-  claim every span in @spans { span.core is none or span.bottom <= result }
-  claim result == 0 or any span in @spans { span.core is not none and span.bottom == result }
-
-  @spans.last_where(span => span.core is not none)?.bottom else 0
-}
-
 // Returns the spans between two depths, cut to fit.
 pub fn Splice.within(self, from: Depth, to: Depth) -> List<Span> {
   // The answer accounts for the whole range and no more, with nothing twice.
