@@ -355,6 +355,33 @@ test "a version keeps its marks, and there's a new one just when the active mark
   })
 }
 
+test "a depth that only excluded sediment reaches is a gap of its own kind" with scenarios {
+  with_store([seal_a1, seal_a2, "publish", "exclude A1 --from 8", "exclude A2"], () => {
+    first = run_command("s read")
+    _ = output("publish")
+    expect output("locate") == located([
+      "piece,0,8,A1,0,8,{file_of(a1)},15,39",
+      "excluded,8,9,,,,,,",
+      "gap,9,10,,,,,,",
+      "excluded,10,19,,,,,,",
+    ])
+    expect run_command("s read --from 6 --to 9.5") == CommandResult {
+      stdout: "splice_depth,splice_core,offset,density\n6,A1,6,1.4\n",
+      stderr: "gap: only excluded sediment covers 8 to 9 m\ngap: no core covers 9 to 9.5 m\n",
+    }
+
+    expect run_command("s read --version 1") == first
+  })
+}
+
+test "a mark keeps its offsets when its core moves" with scenarios {
+  with_store([seal_a1, seal_b1, "exclude B1 --from 5.5 --to 8", "publish"], () => {
+    expect output("locate --from 9").contains("\nexcluded,9.5,12,")
+    for command in ["tie A1@7 B1@2", "publish"] { _ = output(command) }
+    expect output("locate --from 9").contains("\nexcluded,10.5,13,")
+  })
+}
+
 test "a store with no cores can be published, and is all gap" with scenarios {
   with_store(["publish"], () => {
     expect output("locate") == located([])

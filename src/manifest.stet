@@ -41,7 +41,8 @@ pub fn Manifest.derive(catalog: Catalog, columns: [Text]) -> Manifest {
 
   ties = catalog.active_ties()
   mappings = align(catalog.cores, ties)
-  Manifest { cores: catalog.cores, ties, columns, splice: Splice.derive(mappings, ties), mappings }
+  splice = Splice.derive(mappings, ties, catalog.active_marks())
+  Manifest { cores: catalog.cores, ties, columns, mappings, splice }
 }
 
 // Where the deepest core ends, even if it's excluded.

@@ -1,15 +1,15 @@
-// Says how deep the ties lead from each part of each core, so that the splice can follow them.
+// Says how deep the ties lead from each usable part of each core, so that the splice can follow
+// them.
 import ./mapping { Mapping }
 import ./metres { Depth }
+import ./parts { Part, Usable }
 import ./ties { CoreId, Layer, Point, Points, Tie, max_points }
 
 // A tied point. Its reach is the greatest depth that a reader can get to from its layer, by going
-// down cores and crossing ties.
+// down usable parts and crossing ties. An excluded point is a junction too, but leads nowhere.
 data Junction { depth: Depth, layer: Layer, reach: Depth }
 
-type Route { junctions: List<Junction>, bottom: Depth }
-
-pub type Routes { by_core: List<Route> }
+pub type Routes { by_core: List<List<Junction>> }
 
 pub spec fn Routes.core_count(self) -> Int { @by_core.size }
 
@@ -22,7 +22,7 @@ pub spec fn can_route(mappings: [Mapping], ties: [Tie]) -> Bool {
     and every tie in ties { is_mapped(tie.a, mappings) and is_mapped(tie.b, mappings) }
 }
 
-pub fn Routes.of(mappings: [Mapping], ties: [Tie]) -> Routes {
+pub fn Routes.of(mappings: [Mapping], ties: [Tie], usable: Usable) -> Routes {
   proved require can_route(mappings, ties)
   claim never panics
   claim terminates
@@ -35,41 +35,55 @@ pub fn Routes.of(mappings: [Mapping], ties: [Tie]) -> Routes {
   // The deepest points come first, so a layer's reach is complete before a higher one needs it.
   var reach = List.filled(layers.size, Depth(0))
   for at in List.filled_by(depths.size, at => at).sorted_by(at => -depths[at].units) {
-    bottom = mappings[points.all[at].core].bottom()
-    onward = if points.below(at) is some(next) { reach[layers[next]] } else { bottom }
+    var onward = depths[at]
+    if usable.part_from(points.all[at].core, depths[at]) is some(part) and part.top <= depths[at] {
+      onward = if points.below(at) is some(next) and depths[next] <= part.bottom {
+        reach[layers[next]]
+      } else {
+        part.bottom
+      }
+    }
+
     reach[layers[at]] = max(reach[layers[at]], onward)
   }
 
-  var by_core = mappings.map(mapping => Route { junctions: [], bottom: mapping.bottom() })
+  var by_core = List.filled(mappings.size, List<Junction>())
   for at, point in points.all {
     layer = layers[at]
-    by_core[point.core].junctions.push(Junction { depth: depths[at], layer, reach: reach[layer] })
+    by_core[point.core].push(Junction { depth: depths[at], layer, reach: reach[layer] })
   }
 
   Routes { by_core }
 }
 
-// How deep a reader can get by staying in this core past this depth.
-pub fn Routes.reach_below(self, core: CoreId, depth: Depth) -> Depth {
-  route = @by_core[core]
-  next = route.junctions.partition_point(junction => junction.depth <= depth)
-  route.junctions.get(next)?.reach else route.bottom
+// How deep a reader can get by staying in this part past this depth.
+pub fn Routes.reach_below(self, part: Part, depth: Depth) -> Depth {
+  junctions = @by_core[part.core]
+  next = junctions.get(junctions.partition_point(junction => junction.depth <= depth))
+  if next is some(junction) and junction.depth <= part.bottom {
+    junction.reach
+  } else {
+    part.bottom
+  }
 }
 
-// The first tie below this depth at which another core leads deeper than this one does.
-pub fn Routes.exit_below(self, core: CoreId, depth: Depth) -> Depth? {
-  claim if result is some(exit) { exit > depth }
+// Where to leave a part: at the first tie below this depth at which another part leads deeper than
+// this one does, or else at its bottom.
+pub fn Routes.exit_below(self, part: Part, depth: Depth) -> Depth {
+  require depth < part.bottom
+  claim depth < result <= part.bottom
 
-  for junction in @by_core[core].junctions {
-    if junction.depth > depth and junction.reach > @reach_below(core, junction.depth) {
+  for junction in @by_core[part.core] {
+    if depth < junction.depth < part.bottom
+        and junction.reach > @reach_below(part, junction.depth) {
       return junction.depth
     }
   }
 
-  none
+  part.bottom
 }
 
-pub fn Routes.has_ties(self, core: CoreId) -> Bool { not @by_core[core].junctions.is_empty() }
+pub fn Routes.has_ties(self, core: CoreId) -> Bool { not @by_core[core].is_empty() }
 
 // Whether ties say that these cores have the same layer at this depth.
 pub fn Routes.are_tied_at(self, core: CoreId, other: CoreId, depth: Depth) -> Bool {
@@ -77,5 +91,7 @@ pub fn Routes.are_tied_at(self, core: CoreId, other: CoreId, depth: Depth) -> Bo
 }
 
 fn Routes.layer_at(self, core: CoreId, depth: Depth) -> Layer? {
-  @by_core[core].junctions.first_where(junction => junction.depth == depth)?.layer
+  junctions = @by_core[core]
+  found = try junctions.get(junctions.partition_point(junction => junction.depth < depth))
+  if found.depth == depth { found.layer } else { none }
 }

@@ -1,6 +1,7 @@
 // Made-up drill sites, for other modules' tests.
 import random
 import ./catalog { Core, Digest }
+import ./marks { Mark, MarkKind }
 import ./metres { Distance, Metres }
 import ./ties { Point, Tie, find_conflict }
 
@@ -11,6 +12,10 @@ pub fn core(hole: Str, top: Distance, length: Distance) -> Core {
 
 pub fn tie(core: Size, offset: Distance, other_core: Size, other_offset: Distance) -> Tie {
   Tie { number: 0, a: Point { core, offset }, b: Point { core: other_core, offset: other_offset } }
+}
+
+pub fn mark(kind: MarkKind, core: Size, from: Distance, to: Distance) -> Mark {
+  Mark { number: 0, kind, core, from, to, reason: "" }
 }
 
 pub type Hole = a | b | c

@@ -1,7 +1,9 @@
 // The splice: which core to read at each depth.
 import bytes { Bytes }
 import ./mapping { Mapping }
+import ./marks { Mark }
 import ./metres { Depth, end_of_scale }
+import ./parts { Part, Usable }
 import ./routes { Routes, can_route }
 import ./ties { CoreId, Tie }
 
@@ -13,7 +15,7 @@ pub data Span {
   starts_at_tie: Bool = false,  // whether a tie joins it to the span above
 } where top < bottom
 
-// The spans cover the whole scale, so the last is the gap below the deepest core.
+// The spans cover the whole scale, so the last is the gap below the deepest usable sediment.
 pub type Splice { pub readonly spans: List<Span> }
   claim @spans.size > 0 and @spans[0].top == 0 and @spans[@spans.size - 1].bottom == end_of_scale
   claim every i in 1..@spans.size { @spans[i - 1].bottom == @spans[i].top }
@@ -29,53 +31,58 @@ pub spec fn is_honest(span: Span, mappings: [Mapping]) -> Bool {
   }
 }
 
-pub fn Splice.derive(mappings: [Mapping], ties: [Tie]) -> Splice {
+pub fn Splice.derive(mappings: [Mapping], ties: [Tie], marks: [Mark]) -> Splice {
   proved require can_route(mappings, ties)
   claim never panics
   claim terminates
   claim every span in result.spans { is_honest(span, mappings) }
 
-  routes = Routes.of(mappings, ties)
-  var spans: List<Span> = [next_span(mappings, routes, 0, none)]
+  usable = Usable.of(mappings, marks)
+  routes = Routes.of(mappings, ties, usable)
+  var spans: List<Span> = [next_span(usable, routes, 0, none)]
   loop {
     decreases end_of_scale.units - spans[spans.size - 1].bottom.units
 
     above = spans[spans.size - 1]
     if above.bottom == end_of_scale { return Splice { spans } }
-    spans.push(next_span(mappings, routes, above.bottom, above.core))
+    spans.push(next_span(usable, routes, above.bottom, above.core))
   }
 }
 
-fn next_span(mappings: [Mapping], routes: Routes, top: Depth, above: CoreId?) -> Span {
+fn next_span(usable: Usable, routes: Routes, top: Depth, above: CoreId?) -> Span {
   require top < end_of_scale
-  proved require routes.core_count() == mappings.size
-    and if above is some(id) { id < mappings.size }
+  proved require routes.core_count() == usable.core_count()
+    and if above is some(id) { id < usable.core_count() }
   claim never panics
   claim terminates
-  claim result.top == top and is_honest(result, mappings)
+  claim result.top == top
 
-  var candidates = List<Span>(), gap_bottom: Depth = end_of_scale
-  for id, mapping in mappings {
-    invariant every piece in candidates { piece.core is some(core) and core < id }
-
-    if mapping.top() > top {
-      gap_bottom = min(gap_bottom, mapping.top())
-    } else if mapping.bottom() > top {
-      bottom = min(routes.exit_below(id, top) else end_of_scale, mapping.bottom())
-      starts_at_tie = above is some(previous) and routes.are_tied_at(previous, id, top)
-      candidates.push(Span { top, bottom, core: id, starts_at_tie })
-    }
+  var candidates = List<Part>(), gap_bottom: Depth = end_of_scale
+  for core in 0..usable.core_count() {
+    part = usable.part_from(core, top) else continue
+    if part.top > top { gap_bottom = min(gap_bottom, part.top) } else { candidates.push(part) }
   }
 
-  candidates.max_by(piece => preference(piece, routes))
-    else Span { top, bottom: gap_bottom, core: none }
+  best = candidates.max_by(part => merit(part, routes, top, above))
+    else return Span { top, bottom: gap_bottom, core: none }
+  starts_at_tie = is_tied_on(routes, above, best.core, top)
+  Span { top, bottom: routes.exit_below(best, top), core: best.core, starts_at_tie }
 }
 
-// A core that's tied on is best, and next one that's tied to anything. Then comes the one whose
-// ties lead deepest, and last the one that was sealed first.
-fn preference(piece: Span, routes: Routes) -> (Bool, Bool, Depth, Int) {
-  core = piece.core else panic("a candidate has a core")
-  (piece.starts_at_tie, routes.has_ties(core), routes.reach_below(core, piece.top), -core)
+// A part that's tied on is best, and next one whose core is tied to anything. Then comes the one
+// whose ties lead deepest, and last the one that was sealed first.
+fn merit(part: Part, routes: Routes, top: Depth, above: CoreId?) -> (Bool, Bool, Depth, Int) {
+  (
+    is_tied_on(routes, above, part.core, top),
+    routes.has_ties(part.core),
+    routes.reach_below(part, top),
+    -part.core,
+  )
+}
+
+// Whether ties join a core, at this depth, to the one that the splice has just above.
+fn is_tied_on(routes: Routes, above: CoreId?, core: CoreId, depth: Depth) -> Bool {
+  above is some(previous) and routes.are_tied_at(previous, core, depth)
 }
 
 // Returns the spans between two depths, cut to fit.

@@ -2,11 +2,11 @@ import ./alignment { align }
 import ./catalog { Core }
 import ./metres { show }
 import ./models { Layout, Stretch }
-import ./sites { Drilled, Pick, Site, core, tie }
+import ./sites { Drilled, Pick, Site, core, mark, tie }
 
 // Shows each span's top and core, with = in front if a tie joins it on.
-fn spliced(cores: [Core], ties: [Tie]) -> Text {
-  spans = Splice.derive(align(cores, ties), ties).spans
+fn spliced(cores: [Core], ties: [Tie], marks: [Mark] = []) -> Text {
+  spans = Splice.derive(align(cores, ties), ties, marks).spans
   spans
     .map(span => {
       source = if span.core is some(id) { "{id}" } else { "gap" }
@@ -44,10 +44,38 @@ test "a tied core beats a longer one that isn't" {
   expect spliced(cores, [tie(1, 7, 2, 3)]) == "0:1 =7:2 13:0 20:gap"
 }
 
+test "the splice crosses at a tie above a void, if that leads deeper than staying" {
+  cores = [core("A", 0, 9), core("B", 2, 5)]
+  expect spliced(cores, [tie(0, 3, 1, 1)]) == "0:0 9:gap"
+  expect spliced(cores, [tie(0, 3, 1, 1)], [mark(:exclude, 0, 5, 6)]) == "0:0 =3:1 7:0 9:gap"
+  expect spliced(cores, [tie(0, 3, 1, 1)], [mark(:exclude, 0, 7, 8)]) == "0:0 7:gap 8:0 9:gap"
+}
+
+test "a part can use the ties at both its ends" {
+  (cores, ties) = ([core("A", 0, 9), core("B", 2, 5)], [tie(0, 5, 1, 3), tie(0, 6, 1, 4)])
+  expect spliced(cores, ties, [mark(:exclude, 0, 5, 6)]) == "0:0 =5:1 =6:0 9:gap"
+}
+
+test "a part with no ties of its own still beats an untied core" {
+  cores = [core("C", 0, 20), core("A", 0, 9), core("B", 4, 9)]
+  expect spliced(cores, [tie(1, 7, 2, 3)], [mark(:exclude, 1, 5, 9)]) == "0:1 5:2 13:0 20:gap"
+}
+
+test "an excluded point joins the points that are tied to it, but leads nowhere" {
+  cores = [core("A", 0, 9), core("B", 4, 20), core("C", 4, 9)]
+  ties = [tie(0, 7, 1, 3), tie(1, 3, 2, 3)]
+  expect spliced(cores, ties, [mark(:exclude, 1, 2, 4)]) == "0:0 =7:2 13:1 24:gap"
+}
+
+test "exclusions that meet or overlap leave nothing between them" {
+  marks = [mark(:exclude, 0, 4, 6), mark(:exclude, 0, 0, 2), mark(:exclude, 0, 2, 5)]
+  expect spliced([core("A", 0, 9)], [], marks) == "0:gap 6:0 9:gap"
+}
+
 test "the splice leaves a core only at its bottom or at a tie" (site: Site) {
   ties = site.ties()
   mappings = align(site.cores(), ties)
-  spans = Splice.derive(mappings, ties).spans
+  spans = Splice.derive(mappings, ties, []).spans
   for i in 1..spans.size {
     (above, below) = (spans[i - 1], spans[i])
     expect above.core != below.core
@@ -61,7 +89,7 @@ test "the splice leaves a core only at its bottom or at a tie" (site: Site) {
 fn laid_out(site: Site) -> (Layout, List<Stretch>) {
   ties = site.ties()
   mappings = align(site.cores(), ties)
-  spans = Splice.derive(mappings, ties).spans
+  spans = Splice.derive(mappings, ties, []).spans
   lines = mappings.map(mapping => mapping.knots.map(knot => (knot.offset.units, knot.depth.units)))
   stretches = spans[..spans.size - 1].map(span => Stretch {
     top: span.top.units,
