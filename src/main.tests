@@ -194,14 +194,14 @@ const even_mappings = """
   C1,0,6.998923\nC1,1,7.998923\nC1,9,15.998923\n
   """
 
+const two_loops: List<Str> = ["B1@1 C1@4.5", "B1@7 A3@1.5", "D1@0.5 C1@6.5", "D1@3.2 C1@8.5"]
+
 test "two loops that share an interval are settled in order of their factors" with scenarios {
   with_store([], () => {
     seal_cores(four_cores)
     for command in ["tie C1@8.5 A3@0.5", "publish"] { _ = output(command) }
     seal_cores([("B1", "13", "9"), ("D1", "16", "4")])
-    for tie in ["B1@1 C1@4.5", "B1@7 A3@1.5", "D1@0.5 C1@6.5", "D1@3.2 C1@8.5"] {
-      _ = output("tie {tie}")
-    }
+    for tie in two_loops { _ = output("tie {tie}") }
 
     expect output("publish") == "published version 2\n"
     expect output("mappings")
@@ -379,6 +379,55 @@ test "a mark keeps its offsets when its core moves" with scenarios {
     expect output("locate --from 9").contains("\nexcluded,9.5,12,")
     for command in ["tie A1@7 B1@2", "publish"] { _ = output(command) }
     expect output("locate --from 9").contains("\nexcluded,10.5,13,")
+  })
+}
+
+// Seals a core of densities, and returns the name of its file.
+fn seal_densities(name: Str, top: Str, length: Str, rows: Str) -> Text {
+  write_file("in.csv", "offset,density\n{rows}")
+  _ = output("seal {name} in.csv --hole {name[..1]} --top {top} --length {length}")
+  file_of("offset,density\n{rows}")
+}
+
+test "marks steer the splice around a void in a stretched core" with scenarios {
+  with_store([], () => {
+    file_a1 = seal_densities("A1", "0", "10.5", "0,1.1\n10,1.2\n")
+    _ = seal_densities("A2", "9.5", "1", "0.5,1.3\n")
+    file_a3 = seal_densities("A3", "19", "9", "0.5,1.5\n8,1.6\n")
+    file_c1 = seal_densities("C1", "9", "9", "1,1.4\n8.5,1.5\n")
+    for command in ["tie C1@8.5 A3@0.5", "publish"] { _ = output(command) }
+    _ = seal_densities("B1", "13", "9", "1,1.4\n7,1.6\n")
+    file_d1 = seal_densities("D1", "16", "4", "2,1.5\n")
+    for tie in two_loops { _ = output("tie {tie}") }
+    _ = output("publish")
+    mappings = output("mappings")
+
+    expect output("exclude C1 --from 7 --to 8 --reason 'void, gas'")
+      == "mark 1: exclude C1 from 7 to 8\n"
+    expect output("exclude A3 --from 7.50 --reason flow-in") == "mark 2: exclude A3 from 7.5 to 9\n"
+    expect output("prefer C1 --from 7.5 --to 8.5") == "mark 3: prefer C1 from 7.5 to 8.5\n"
+    expect output("publish") == "published version 3\n"
+    expect output("unmark 2") == "withdrew mark 2\n"
+    expect output("mappings") == mappings
+    expect output("locate") == located([
+      "piece,0,10.5,A1,0,10.5,{file_a1},15,28",
+      "piece,10.5,16.8,C1,0.4,6.5,{file_c1},15,21",
+      "tie,16.8,18.825,D1,0.5,2.525,{file_d1},15,21",
+      "piece,18.825,19.5,C1,8,8.5,{file_c1},21,21",
+      "tie,19.5,26.6,A3,0.5,7.5,{file_a3},15,23",
+      "excluded,26.6,28.1,,,,,,",
+    ])
+    expect run_command("s read") == CommandResult {
+      stdout: "splice_depth,splice_core,offset,density\n"
+        + "0,A1,0,1.1\n10,A1,10,1.2\n11.1,C1,1,1.4\n18.3,D1,2,1.5\n19.5,A3,0.5,1.5\n",
+      stderr: "gap: only excluded sediment covers 26.6 to 28.1 m\n",
+    }
+
+    expect output("marks") == marks_listed([
+      `1,exclude,C1,7,8,"void, gas",active`,
+      "2,exclude,A3,7.5,9,flow-in,withdrawn",
+      "3,prefer,C1,7.5,8.5,,active",
+    ])
   })
 }
 

@@ -31,6 +31,7 @@ pub spec fn is_honest(span: Span, mappings: [Mapping]) -> Bool {
   }
 }
 
+// The marks are in order of their numbers.
 pub fn Splice.derive(mappings: [Mapping], ties: [Tie], marks: [Mark]) -> Splice {
   proved require can_route(mappings, ties)
   claim never panics
@@ -39,6 +40,12 @@ pub fn Splice.derive(mappings: [Mapping], ties: [Tie], marks: [Mark]) -> Splice 
 
   usable = Usable.of(mappings, marks)
   routes = Routes.of(mappings, ties, usable)
+  preferences = marks.filter(mark => mark.kind == :prefer).map(mark => Part.marked(mark, mappings))
+  follow_ties(usable, routes).overlaid(preferences, usable, routes)
+}
+
+// Returns the splice that there would be with no preferences.
+fn follow_ties(usable: Usable, routes: Routes) -> Splice {
   var spans: List<Span> = [next_span(usable, routes, 0, none)]
   loop {
     decreases end_of_scale.units - spans[spans.size - 1].bottom.units
@@ -83,6 +90,46 @@ fn merit(part: Part, routes: Routes, top: Depth, above: CoreId?) -> (Bool, Bool,
 // Whether ties join a core, at this depth, to the one that the splice has just above.
 fn is_tied_on(routes: Routes, above: CoreId?, core: CoreId, depth: Depth) -> Bool {
   above is some(previous) and routes.are_tied_at(previous, core, depth)
+}
+
+// Lays preferences over a splice, with later ones on top. Neighbors from one core become one span.
+fn Splice.overlaid(self, preferences: [Part], usable: Usable, routes: Routes) -> Splice {
+  var spans = List<Span>(), top: Depth = 0
+  for beneath in @spans {
+    while top < beneath.bottom {
+      Span { bottom, core, .. } = uppermost(preferences, usable, Span { ..beneath, top })
+      if edit spans.last() is some(above) and above.core == core {
+        above.bottom = bottom
+      } else {
+        starts_at_tie = core is some(id) and is_tied_on(routes, spans.last()?.core, id, top)
+        spans.push(Span { top, bottom, core, starts_at_tie })
+      }
+
+      top = bottom
+    }
+  }
+
+  Splice { spans }
+}
+
+// Returns what supplies the top of a span once the preferences are laid over it, as far down as
+// nothing else could.
+fn uppermost(preferences: [Part], usable: Usable, beneath: Span) -> Span {
+  top = beneath.top
+  var bottom = beneath.bottom
+  for preference in reverse preferences {
+    if preference.bottom <= top or preference.top >= bottom { continue }
+    part = usable.part_from(preference.core, top) else continue
+    start = max(preference.top, part.top)
+    if start <= top {
+      bottom = min(bottom, min(preference.bottom, part.bottom))
+      return Span { top, bottom, core: preference.core }
+    }
+
+    bottom = min(bottom, start)
+  }
+
+  Span { top, bottom, core: beneath.core }
 }
 
 // Returns the spans between two depths, cut to fit.

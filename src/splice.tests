@@ -72,6 +72,25 @@ test "exclusions that meet or overlap leave nothing between them" {
   expect spliced([core("A", 0, 9)], [], marks) == "0:gap 6:0 9:gap"
 }
 
+test "a preference takes just its own depths, and is tied on only where a tie says so" {
+  (cores, ties) = ([core("A", 0, 9), core("B", 2, 5)], [tie(0, 3, 1, 1)])
+  expect spliced(cores, ties, [mark(:prefer, 1, 1, 2)]) == "0:0 =3:1 4:0 9:gap"
+  expect spliced(cores, ties, [mark(:prefer, 1, 0, 1)]) == "0:0 2:1 =3:0 9:gap"
+  expect spliced(cores, ties, [mark(:prefer, 0, 1, 2)]) == "0:0 9:gap"
+}
+
+test "a preference that covers a crossing takes its tie away" {
+  (cores, ties) = ([core("A", 0, 9), core("B", 4, 9), core("C", 5, 2)], [tie(0, 7, 1, 3)])
+  expect spliced(cores, ties, [mark(:prefer, 2, 0, 2)]) == "0:0 5:2 7:1 13:gap"
+  expect spliced(cores, ties, [mark(:prefer, 0, 0, 9)]) == "0:0 9:1 13:gap"
+}
+
+test "the latest preference wins, except where it's excluded" {
+  cores = [core("A", 0, 9), core("B", 0, 9), core("C", 0, 9)]
+  marks = [mark(:exclude, 2, 4, 5), mark(:prefer, 1, 1, 8), mark(:prefer, 2, 3, 6)]
+  expect spliced(cores, [], marks) == "0:0 1:1 3:2 4:1 5:2 6:1 8:0 9:gap"
+}
+
 test "the splice leaves a core only at its bottom or at a tie" (site: Site) {
   ties = site.ties()
   mappings = align(site.cores(), ties)
