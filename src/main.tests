@@ -3,6 +3,7 @@ import server/scenarios {
   CommandResult, check_all_or_nothing, check_concurrent, read_file, run_command, write_file,
 }
 import ./catalog { Digest }
+import ./marks { Mark, MarkKind }
 import ./metres { Distance, Metres, show }
 import ./models { Layout, Line, Stretch, is_consistent }
 import ./store { Kind }
@@ -719,7 +720,13 @@ type Step =
   | publish(from: Small, size: Small)
 
 // What the store has been told. Cores are named by number, and have a sample every half metre.
-type Model { lengths: List<Int> = [], ties: List<Tie> = [], active: List<Tie> = [] }
+type Model {
+  lengths: List<Int> = [],
+  ties: List<Tie> = [],
+  active: List<Tie> = [],
+  mark_count: Int = 0,
+  marks: List<Mark> = [],
+}
 
 fn name_of(point: Point) -> Text { "{point.core}@{show(point.offset)}" }
 
@@ -815,7 +822,7 @@ fn Model.layout(self) -> Layout {
     lines[core].push((micrometres(row[1]), micrometres(row[2])))
   }
 
-  Layout { lines, ties: @active }
+  Layout { lines, ties: @active, marks: @marks }
 }
 
 // A version meets the ties that are in force, and has no trace of the others.
@@ -894,7 +901,8 @@ fn expected_places(layout: Layout, from: Int, to: Int) -> List<List<Text>> {
     (top, bottom) = (max(stretch.top, from), min(stretch.bottom, to))
     if top >= bottom { continue }
     is_tie = stretch.starts_at_tie and top == stretch.top
-    kind = if stretch.core is none { "gap" } else if is_tie { "tie" } else { "piece" }
+    gap_kind = if stretch.is_excluded { "excluded" } else { "gap" }
+    kind = if stretch.core is none { gap_kind } else if is_tie { "tie" } else { "piece" }
     core = stretch.core.map(id => "{id}") else ""
     places.push([kind, show(Metres.units(top)), show(Metres.units(bottom)), core])
   }
@@ -921,10 +929,14 @@ fn expect_queries(layout: Layout, from: Int, to: Int?) -> (Text, CommandResult) 
     (micrometres(cells[0]), Text(cells[1]), micrometres(cells[2]))
   })
 
-  gaps = places.filter(place => place[0] == "gap")
+  gaps = places.filter(place => place[3] == "").map(gap => {
+    cause = if gap[0] == "excluded" { "only excluded sediment" } else { "no core" }
+    "gap: {cause} covers {gap[1]} to {gap[2]} m\n"
+  })
+
   expect answer.exit_code == 0
   expect samples == expected_samples(layout, from * 1_000_000, end)
-  expect answer.stderr == gaps.map(gap => "gap: no core covers {gap[1]} to {gap[2]} m\n").join("")
+  expect answer.stderr == gaps.join("")
   (query, answer)
 }
 
@@ -941,6 +953,64 @@ test "queries match a model, and old versions never change" (steps: List<Step>) 
     }
 
     model.expect_ties()
+    for (query, answer) in answers { expect run_command(query) == answer }
+  })
+}
+
+// A mark, whose ends are in half metres so that they fall on samples. Then comes a tie, and perhaps
+// the withdrawal of a recent mark.
+data Steer { kind: MarkKind, from: Small, size: Small, round: Round }
+
+fn Model.steer(edit self, steer: Steer) {
+  Round { core, offset, other, other_offset, retract_back } = steer.round
+  (from, to) = (1_000_000 * steer.from, 1_000_000 * steer.from + 500_000 * (steer.size + 1))
+  var mark = Mark {
+    number: @mark_count + 1,
+    kind: steer.kind,
+    core: core % @lengths.size,
+    from: Metres.units(from),
+    to: Metres.units(to),
+    reason: "",
+  }
+
+  if @marks.first_where(active => active == Mark { ..mark, number: active.number }) is some(same) {
+    mark = same
+  } else {
+    @mark_count += 1
+    @marks.push(mark)
+  }
+
+  (what, first, last) = ("{mark.kind.name} {mark.core}", show(mark.from), show(mark.to))
+  expect output("{what} --from {first} --to {last}")
+    == "mark {mark.number}: {what} from {first} to {last}\n"
+
+  @take_step(:tie(core, offset, other, other_offset))
+  if retract_back is some(back) and back < min(@mark_count, 3) {
+    _ = output("unmark {@mark_count - back}")
+    @marks.retain(active => active.number != @mark_count - back)
+  }
+}
+
+test "steered queries match a model, and no mark changes a mapping or an old version" (
+  rounds: [[Steer; 3]; 3],
+) with scenarios {
+  with_store([], () => {
+    var model = Model {}, answers = List<(Text, CommandResult)>()
+    for id in 0..3 { model.take_step(:seal(id % 2 == 0, id, 3)) }
+    for steers in rounds {
+      for steer in steers { model.steer(steer) }
+      model.take_step(:publish(0, 0))
+      answers.push(expect_queries(model.layout(), 0, none))
+      answers.push(expect_queries(model.layout(), steers[0].from, 12))
+      listing = "marks --version {rows_of("versions").size}"
+      expect rows_of(listing).map(row => row[0]) == model.marks.map(mark => "{mark.number}")
+      answers.push(("s {listing}", run_command("s {listing}")))
+    }
+
+    mappings = output("mappings")
+    for mark in model.marks { _ = output("unmark {mark.number}") }
+    _ = output("publish")
+    expect output("mappings") == mappings
     for (query, answer) in answers { expect run_command(query) == answer }
   })
 }

@@ -1,5 +1,6 @@
 // Slow, plain versions of the rules in NOTES.md, for other modules' tests to compare against. They
 // mustn't call the code that they check.
+import ./marks { Mark }
 import ./ties { CoreId, Point, Tie }
 
 // Ties are consistent if every point can be given a rank, such that tied points share theirs and
@@ -103,10 +104,21 @@ fn all_loops(intervals: [(Point, Point)], ties: [Tie]) -> List<List<Way>> {
 pub type Line = List<(Int, Int)>
 
 // A piece, or a gap if it has no core. Its depths are in micrometres.
-pub data Stretch { top: Int, bottom: Int, core: CoreId?, starts_at_tie: Bool }
+pub data Stretch {
+  top: Int,
+  bottom: Int,
+  core: CoreId?,
+  starts_at_tie: Bool,
+  is_excluded: Bool = false,
+}
 
 // The cores of a version, laid out by depth.
-pub data Layout { lines: List<Line>, ties: List<Tie> }
+pub data Layout {
+  lines: List<Line>,
+  ties: List<Tie>,
+  marks: List<Mark> = [],
+  count_as_tied: List<CoreId> = [],  // parts of cores that have ties
+}
 
 pub fn Layout.top(self, core: CoreId) -> Int { @lines[core][0].1 }
 pub fn Layout.bottom(self, core: CoreId) -> Int { @lines[core][@lines[core].size - 1].1 }
@@ -143,8 +155,92 @@ pub fn Layout.reach(self, core: CoreId, depth: Int) -> Int {
   cores.map(other => @bottom(other)).max() else panic("it has the core itself")
 }
 
-// The splice down to the deepest core's bottom, worked out afresh at every knot's depth.
+// The depth of any offset in a core, rounded down.
+pub fn Layout.depth_at(self, core: CoreId, offset: Int) -> Int {
+  line = @lines[core]
+  lower = 1 + (line[1..].find_where(knot => knot.0 >= offset) else panic("it's in the core"))
+  ((start, top), (end, bottom)) = (line[lower - 1], line[lower])
+  top + (offset - start) * (bottom - top) / (end - start)
+}
+
+// A core's knots, and the ends of its marks.
+fn Layout.marked_line(self, core: CoreId) -> Line {
+  ends = @marks.filter(mark => mark.core == core).flat_map(mark => [mark.from.units, mark.to.units])
+  offsets = Set.of(@lines[core].map(knot => knot.0) + ends).keys().sorted()
+  offsets.map(offset => (offset, @depth_at(core, offset)))
+}
+
+fn Layout.covers(self, mark: Mark, depth: Int) -> Bool {
+  @depth_at(mark.core, mark.from.units) <= depth < @depth_at(mark.core, mark.to.units)
+}
+
+fn Layout.excludes(self, core: CoreId, depth: Int) -> Bool {
+  @marks.any(mark => mark.kind == :exclude and mark.core == core and @covers(mark, depth))
+}
+
+// Returns a layout in which each usable part is a core, and the core that each was cut from. A tied
+// point that's in no part becomes a core with no length.
+fn Layout.in_parts(self) -> (Layout, List<CoreId>) {
+  var lines = List<Line>(), owners = List<CoreId>(), moved = Map<(CoreId, Int), CoreId>()
+  for core in 0..@lines.size {
+    var goes_on = false
+    for (offset, depth) in @marked_line(core) {
+      if not goes_on {
+        lines.push([])
+        owners.push(core)
+      }
+
+      lines[lines.size - 1].push((offset, depth))
+      moved[(core, offset)] = lines.size - 1
+      goes_on = not @excludes(core, depth)
+    }
+  }
+
+  ties = @ties.map(tie => Tie {
+    number: tie.number,
+    a: Point { ..tie.a, core: moved[(tie.a.core, tie.a.offset.units)] },
+    b: Point { ..tie.b, core: moved[(tie.b.core, tie.b.offset.units)] },
+  })
+
+  ids = List.filled_by(lines.size, id => CoreId(id))
+  count_as_tied = ids.filter(id => not @tied_points(owners[id]).is_empty())
+  (Layout { lines, ties, count_as_tied }, owners)
+}
+
+// The splice down to the deepest core's bottom, worked out afresh at every knot and every mark.
 pub fn Layout.splice(self) -> List<Stretch> {
+  (parts, owners) = @in_parts()
+  routed = parts.unmarked_splice()
+  ids = List.filled_by(@lines.size, id => CoreId(id))
+  depths = Set.of(ids.flat_map(id => @marked_line(id).map(knot => knot.1)) + [0]).keys().sorted()
+  var stretches = List<Stretch>()
+  for i in 1..depths.size {
+    (top, bottom) = (depths[i - 1], depths[i])
+    preferences = @marks.filter(mark => {
+      mark.kind == :prefer and @covers(mark, top) and not @excludes(mark.core, top)
+    })
+
+    part = routed.first_where(stretch => top < stretch.bottom)?.core
+    core = preferences.max_by(mark => mark.number)?.core else part.map(id => owners[id])
+    is_excluded = core is none and ids.any(id => @top(id) <= top < @bottom(id))
+    if edit stretches.last() is some(last)
+        and (last.core, last.is_excluded) == (core, is_excluded) {
+      last.bottom = bottom
+      continue
+    }
+
+    above = stretches.last()?.core
+    points = ids.filter(id => id == above).flat_map(id => @tied_points(id))
+    layer = @explore(points.filter(point => @depth(point) == top), may_descend: false)
+    starts_at_tie = layer.any(point => point.core == core)
+    stretches.push(Stretch { top, bottom, core, starts_at_tie, is_excluded })
+  }
+
+  stretches
+}
+
+// The splice that there is with no marks, worked out afresh at every knot's depth.
+pub fn Layout.unmarked_splice(self) -> List<Stretch> {
   depths = Set.of(@lines.flat_map(line => line.map(knot => knot.1)) + [0]).keys().sorted()
   var stretches = List<Stretch>(), current: CoreId? = none
   for i in 1..depths.size {
@@ -177,7 +273,7 @@ fn Layout.choose(self, current: CoreId?, depth: Int) -> (CoreId?, Bool) {
     if is_tied_on { choices = tied_on }
   }
 
-  with_ties = choices.filter(id => not @tied_points(id).is_empty())
+  with_ties = choices.filter(id => not @tied_points(id).is_empty() or @count_as_tied.has(id))
   if not with_ties.is_empty() { choices = with_ties }
   deepest = choices.map(id => @reach(id, depth)).max()
   (choices.first_where(id => @reach(id, depth) == deepest), is_tied_on)

@@ -51,6 +51,23 @@ pub fn Site.ties(self) -> List<Tie> {
   ties
 }
 
+// A mark from one pick down to another offset of its core.
+pub data Marking { kind: MarkKind, pick: Pick, other_offset: u8 }
+
+// The markings that would be accepted, since they aren't empty.
+pub fn Site.marks(self, markings: [Marking]) -> List<Mark> {
+  var marks = List<Mark>()
+  for Marking { kind, pick, other_offset } in markings {
+    (a, b) = (@point(pick), @point(Pick { ..pick, offset: other_offset }))
+    if a != b {
+      made = mark(kind, a.core, min(a.offset, b.offset), max(a.offset, b.offset))
+      marks.push(Mark { ..made, number: marks.size + 1 })
+    }
+  }
+
+  marks
+}
+
 // Ties between any two of some level cores, which agree but don't add up. Each is below the last in
 // both its cores, by up to one of `steps`, in micrometres.
 pub fn tangle(

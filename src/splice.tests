@@ -1,8 +1,9 @@
 import ./alignment { align }
 import ./catalog { Core }
+import ./gaps { divide_gap }
 import ./metres { show }
 import ./models { Layout, Stretch }
-import ./sites { Drilled, Pick, Site, core, mark, tie }
+import ./sites { Drilled, Marking, Pick, Site, core, mark, tie }
 
 // Shows each span's top and core, with = in front if a tie joins it on.
 fn spliced(cores: [Core], ties: [Tie], marks: [Mark] = []) -> Text {
@@ -104,20 +105,30 @@ test "the splice leaves a core only at its bottom or at a tie" (site: Site) {
   }
 }
 
-// Returns a site's layout, and its splice without the last gap.
-fn laid_out(site: Site) -> (Layout, List<Stretch>) {
+// Returns a site's layout, and its splice down to the deepest core's bottom.
+fn laid_out(site: Site, marks: [Mark] = []) -> (Layout, List<Stretch>) {
   ties = site.ties()
   mappings = align(site.cores(), ties)
-  spans = Splice.derive(mappings, ties, []).spans
+  deepest = mappings.map(mapping => mapping.bottom()).max() else panic("a site has cores")
   lines = mappings.map(mapping => mapping.knots.map(knot => (knot.offset.units, knot.depth.units)))
-  stretches = spans[..spans.size - 1].map(span => Stretch {
-    top: span.top.units,
-    bottom: span.bottom.units,
-    core: span.core,
-    starts_at_tie: span.starts_at_tie,
-  })
+  var stretches = List<Stretch>()
+  for Span { top, bottom, core, starts_at_tie } in Splice.derive(mappings, ties, marks)
+      .within(0, deepest) {
+    if core is not none {
+      stretches.push(Stretch { top: top.units, bottom: bottom.units, core, starts_at_tie })
+      continue
+    }
 
-  (Layout { lines, ties }, stretches)
+    stretches.extend(divide_gap(mappings, top, bottom).map(gap => Stretch {
+      top: gap.top.units,
+      bottom: gap.bottom.units,
+      core,
+      starts_at_tie,
+      is_excluded: gap.kind == :excluded,
+    }))
+  }
+
+  (Layout { lines, ties, marks }, stretches)
 }
 
 test "the splice picks the cores that a slow model does" (
@@ -126,6 +137,16 @@ test "the splice picks the cores that a slow model does" (
 ) {
   site = Site { drilled: drilled[..each(3, 8)], picks: picks[..each(0, 2, 5, 16)] }
   (layout, stretches) = laid_out(site)
+  expect stretches == layout.unmarked_splice()
+}
+
+test "marks steer the splice as they do a slow model's" (
+  drilled: [Drilled; 8],
+  picks: [(Pick, Pick); 16],
+  markings: [Marking; 16],
+) {
+  site = Site { drilled: drilled[..each(3, 8)], picks: picks[..each(2, 16)] }
+  (layout, stretches) = laid_out(site, site.marks(markings[..each(3, 16)]))
   expect stretches == layout.splice()
 }
 
