@@ -2,7 +2,7 @@
 import bytes { Bytes }
 import codec
 import sha256
-import ./marks { Mark, MarkKind }
+import ./marks { Mark, MarkKind, are_in_order }
 import ./metres { Distance, parse_distance, show }
 import ./ties { Conflict, CoreId, Point, Tie, find_conflict, no_ties_agree, ties_agree, ties_allow }
 
@@ -69,6 +69,11 @@ pub type Catalog {
 }
   claim every at, mark in @marks {
     mark.number == at + 1 and mark.core < @cores.size and mark.to <= @cores[mark.core].length
+  }
+
+  claim every number in @withdrawn { number <= @marks.size }
+  claim every version in @versions {
+    version.mark_count <= @marks.size and version.withdrawn_count <= @withdrawn.size
   }
   claim every method {
     if (old self).is_sound() { @is_sound() }
@@ -230,11 +235,34 @@ pub fn Catalog.retract(edit self, number: Int) {
   _ = @retracted.push_unique(number)
 }
 
-pub fn Catalog.active_marks(self) -> List<Mark> { still_active(@marks, @withdrawn) }
+pub spec fn Catalog.marks_in_force(self) -> [Mark] {
+  @marks.filter(mark => not @withdrawn.has(mark.number))
+}
+
+pub spec fn Catalog.marks_in_force_in(self, version: Version) -> [Mark] {
+  withdrawn = @withdrawn.first_items(version.withdrawn_count)
+  @marks.first_items(version.mark_count).filter(mark => not withdrawn.has(mark.number))
+}
+
+pub fn Catalog.active_marks(self) -> List<Mark> {
+  claim result == @marks_in_force() and are_in_order(result)
+
+  still_active(@marks, @withdrawn)
+}
 
 // Returns the marks that were active when a version was published.
 pub fn Catalog.marks_in(self, version: Version) -> List<Mark> {
+  claim result == @marks_in_force_in(version)
+
   still_active(@marks[..version.mark_count], @withdrawn[..version.withdrawn_count])
+}
+
+// Whatever is added to a catalog, its versions keep their marks.
+pub proof fn versions_keep_their_marks(earlier: Catalog, later: Catalog) {
+  require later.extends(earlier)
+  claim every version in earlier.versions {
+    later.marks_in_force_in(version) == earlier.marks_in_force_in(version)
+  }
 }
 
 fn still_active(marks: [Mark], withdrawn: [Int]) -> List<Mark> {
@@ -252,6 +280,22 @@ pub fn Catalog.mark(
   to: Distance?,
   reason: Str,
 ) -> Mark {
+  // It's accepted just when its range is some of a sealed core, and it's then in force as given.
+  claim succeeds
+    == ((old self).find_core(name) is some(id)
+      and from < (to else @cores[id].length) <= @cores[id].length)
+  claim if succeeds {
+    @marks_in_force().has(result)
+      and @find_core(name) == result.core
+      and result.kind == kind
+      and result.from == from
+      and result.to == (to else @cores[result.core].length)
+      and result.reason == reason
+  }
+
+  claim if fails { identical(self, old self) }
+  claim identical(self, Catalog { ..old self, marks: @marks })
+
   core = @resolve(NamedPoint { core: name, offset: from }).core
   end = @resolve(NamedPoint { core: name, offset: to else @cores[core].length }).offset
   if from >= end {
@@ -268,6 +312,16 @@ pub fn Catalog.mark(
 }
 
 pub fn Catalog.unmark(edit self, number: Int) {
+  claim fails == not 1 <= number <= @marks.size
+  claim if fails { identical(self, old self) }
+  claim identical(self, Catalog { ..old self, withdrawn: @withdrawn })
+  claim if succeeds {
+    every mark in @marks {
+      @marks_in_force().has(mark)
+        == ((old self).marks_in_force().has(mark) and mark.number != number)
+    }
+  }
+
   if not 1 <= number <= @marks.size { fail Refused { reason: "there's no mark {number}" } }
   _ = @withdrawn.push_unique(number)
 }
@@ -277,24 +331,28 @@ pub fn Catalog.publish(edit self, manifest: Digest) -> Int {
   claim result == @versions.size and @is_published(manifest)
   claim result == old @versions.size + if (old self).is_published(manifest) { 0 } else { 1 }
 
-  if not @is_published(manifest) {
-    @versions.push(Version {
-      manifest,
-      core_count: @cores.size,
-      tie_count: @active_ties().size,
-      mark_count: @marks.size,
-      withdrawn_count: @withdrawn.size,
-    })
+  if @versions.last() is some(latest)
+      and latest.manifest == manifest
+      and @marks_in(latest) == @active_marks() {
+    return @versions.size
   }
+
+  @versions.push(Version {
+    manifest,
+    core_count: @cores.size,
+    tie_count: @active_ties().size,
+    mark_count: @marks.size,
+    withdrawn_count: @withdrawn.size,
+  })
 
   @versions.size
 }
 
 // Whether the latest version has this manifest, and just the marks that are active now.
-fn Catalog.is_published(self, manifest: Digest) -> Bool {
+spec fn Catalog.is_published(self, manifest: Digest) -> Bool {
   @versions.last() is some(latest)
     and latest.manifest == manifest
-    and @marks_in(latest) == @active_marks()
+    and @marks_in_force_in(latest) == @marks_in_force()
 }
 
 // Returns the latest version if there's no number.

@@ -8,7 +8,7 @@ import ./alignment { align, clears_holes, is_highest, meets_ties, proved_site_si
 import ./catalog { Catalog, Core }
 import ./mapping { Mapping }
 import ./metres { Depth }
-import ./splice { Splice, is_honest }
+import ./splice { Splice, heeds_preferences, is_honest }
 import ./ties { Tie }
 
 pub type Manifest {
@@ -36,7 +36,14 @@ pub fn Manifest.derive(catalog: Catalog, columns: [Text]) -> Manifest {
       and meets_ties(result.mappings, result.cores, result.ties)
       and clears_holes(result.mappings, result.cores, result.ties)
       and is_highest(result.mappings, result.cores, result.ties)
-      and every span in result.splice.spans { is_honest(span, result.mappings) }
+  }
+
+  // Its splice follows just the marks that are active.
+  claim if succeeds {
+    every span in result.splice.spans {
+      is_honest(span, result.mappings, catalog.marks_in_force())
+        and heeds_preferences(span, result.mappings, catalog.marks_in_force())
+    }
   }
 
   ties = catalog.active_ties()

@@ -17,3 +17,9 @@ pub data Mark {
 
 // Whether they differ in nothing but their numbers.
 pub fn Mark.is_same_as(self, other: Mark) -> Bool { self == Mark { ..other, number: @number } }
+
+pub spec fn are_in_order(marks: [Mark]) -> Bool {
+  every j in 0..marks.size {
+    every i in 0..j { marks[i].number <= marks[j].number }
+  }
+}

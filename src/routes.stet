@@ -23,7 +23,7 @@ pub spec fn can_route(mappings: [Mapping], ties: [Tie]) -> Bool {
 }
 
 pub fn Routes.of(mappings: [Mapping], ties: [Tie], usable: Usable) -> Routes {
-  proved require can_route(mappings, ties)
+  proved require can_route(mappings, ties) and usable.core_count() == mappings.size
   claim never panics
   claim terminates
   claim result.core_count() == mappings.size

@@ -1,9 +1,9 @@
 // The splice: which core to read at each depth.
 import bytes { Bytes }
-import ./mapping { Mapping }
-import ./marks { Mark }
-import ./metres { Depth, end_of_scale }
-import ./parts { Part, Usable }
+import ./mapping { Mapping, cuts_exactly, keeps_order }
+import ./marks { Mark, are_in_order }
+import ./metres { Depth, Distance, Metres, end_of_scale }
+import ./parts { Part, Usable, covers, is_mapped, is_usable }
 import ./routes { Routes, can_route }
 import ./ties { CoreId, Tie }
 
@@ -22,21 +22,49 @@ pub type Splice { pub readonly spans: List<Span> }
 
 pub Splice is Bytes
 
-// A piece lies within its core, and a gap has no sediment from any core.
-pub spec fn is_honest(span: Span, mappings: [Mapping]) -> Bool {
-  if span.core is some(id) {
-    id < mappings.size and mappings[id].top() <= span.top and span.bottom <= mappings[id].bottom()
-  } else {
-    every mapping in mappings { mapping.bottom() <= span.top or span.bottom <= mapping.top() }
+spec fn Span.has(self, depth: Depth) -> Bool { @top <= depth < @bottom }
+
+// A piece is all usable sediment of its core, and a gap has none from any core.
+pub spec fn is_honest(span: Span, mappings: [Mapping], marks: [Mark]) -> Bool {
+  every depth: Depth {
+    if span.has(depth) {
+      if span.core is some(id) {
+        is_usable(id, depth, mappings, marks)
+      } else {
+        every id in 0..mappings.size { not is_usable(id, depth, mappings, marks) }
+      }
+    }
   }
 }
 
-// The marks are in order of their numbers.
+// Preferred sediment supplies its depths, unless it's excluded or a later preference does.
+pub spec fn heeds_preferences(span: Span, mappings: [Mapping], marks: [Mark]) -> Bool {
+  every depth: Depth {
+    every mark in marks {
+      if span.has(depth) and could_supply(mark, depth, mappings, marks) {
+        any winner in marks {
+          winner.number >= mark.number
+            and could_supply(winner, depth, mappings, marks)
+            and span.core == winner.core
+        }
+      }
+    }
+  }
+}
+
+spec fn could_supply(mark: Mark, depth: Depth, mappings: [Mapping], marks: [Mark]) -> Bool {
+  mark.kind == :prefer
+    and covers(mark, depth, mappings)
+    and is_usable(mark.core, depth, mappings, marks)
+}
+
 pub fn Splice.derive(mappings: [Mapping], ties: [Tie], marks: [Mark]) -> Splice {
-  proved require can_route(mappings, ties)
+  proved require can_route(mappings, ties) and are_in_order(marks)
+  proved require every mark in marks { is_mapped(mark, mappings) }
   claim never panics
   claim terminates
-  claim every span in result.spans { is_honest(span, mappings) }
+  claim every span in result.spans { is_honest(span, mappings, marks) }
+  claim every span in result.spans { heeds_preferences(span, mappings, marks) }
 
   usable = Usable.of(mappings, marks)
   routes = Routes.of(mappings, ties, usable)
@@ -46,6 +74,11 @@ pub fn Splice.derive(mappings: [Mapping], ties: [Tie], marks: [Mark]) -> Splice 
 
 // Returns the splice that there would be with no preferences.
 fn follow_ties(usable: Usable, routes: Routes) -> Splice {
+  proved require routes.core_count() == usable.core_count()
+  claim never panics
+  claim terminates
+  claim every span in result.spans { fits(span, usable) }
+
   var spans: List<Span> = [next_span(usable, routes, 0, none)]
   loop {
     decreases end_of_scale.units - spans[spans.size - 1].bottom.units
@@ -62,10 +95,26 @@ fn next_span(usable: Usable, routes: Routes, top: Depth, above: CoreId?) -> Span
     and if above is some(id) { id < usable.core_count() }
   claim never panics
   claim terminates
-  claim result.top == top
+  claim result.top == top and fits(result, usable)
 
   var candidates = List<Part>(), gap_bottom: Depth = end_of_scale
   for core in 0..usable.core_count() {
+    invariant top < gap_bottom
+    invariant every piece in candidates { piece.core < core and piece.has(top) }
+    invariant every piece in candidates {
+      every depth: Depth {
+        if top <= depth < piece.bottom { usable.has(piece.core, depth) }
+      }
+    }
+
+    invariant if candidates.is_empty() {
+      every id in 0..core {
+        every depth: Depth {
+          if top <= depth < gap_bottom { not usable.has(id, depth) }
+        }
+      }
+    }
+
     part = usable.part_from(core, top) else continue
     if part.top > top { gap_bottom = min(gap_bottom, part.top) } else { candidates.push(part) }
   }
@@ -94,9 +143,21 @@ fn is_tied_on(routes: Routes, above: CoreId?, core: CoreId, depth: Depth) -> Boo
 
 // Lays preferences over a splice, with later ones on top. Neighbors from one core become one span.
 fn Splice.overlaid(self, preferences: [Part], usable: Usable, routes: Routes) -> Splice {
+  proved require routes.core_count() == usable.core_count()
+  proved require every preference in preferences { preference.core < usable.core_count() }
+  proved require every span in @spans { fits(span, usable) }
+  claim never panics
+  claim terminates
+  claim every span in result.spans { fits(span, usable) and obeys(span, preferences, usable) }
+
   var spans = List<Span>(), top: Depth = 0
-  for beneath in @spans {
+  for at, beneath in @spans {
+    invariant top == span_top(@spans, at) and are_laid(spans, top, preferences, usable)
+
     while top < beneath.bottom {
+      invariant beneath.top <= top <= beneath.bottom and are_laid(spans, top, preferences, usable)
+      decreases beneath.bottom.units - top.units
+
       Span { bottom, core, .. } = uppermost(preferences, usable, Span { ..beneath, top })
       if edit spans.last() is some(above) and above.core == core {
         above.bottom = bottom
@@ -115,9 +176,23 @@ fn Splice.overlaid(self, preferences: [Part], usable: Usable, routes: Routes) ->
 // Returns what supplies the top of a span once the preferences are laid over it, as far down as
 // nothing else could.
 fn uppermost(preferences: [Part], usable: Usable, beneath: Span) -> Span {
+  proved require every preference in preferences { preference.core < usable.core_count() }
+  proved require fits(beneath, usable)
+  claim never panics
+  claim terminates
+  claim result.top == beneath.top and result.bottom <= beneath.bottom
+  claim fits(result, usable) and obeys(result, preferences, usable)
+
   top = beneath.top
   var bottom = beneath.bottom
-  for preference in reverse preferences {
+  for at, preference in reverse preferences {
+    invariant top < bottom <= beneath.bottom
+    invariant every later in at..preferences.size {
+      every depth: Depth {
+        if top <= depth < bottom { not offers(preferences[later], depth, usable) }
+      }
+    }
+
     if preference.bottom <= top or preference.top >= bottom { continue }
     part = usable.part_from(preference.core, top) else continue
     start = max(preference.top, part.top)
@@ -181,6 +256,45 @@ pub proof fn has_one_source(splice: Splice, depth: Depth) {
   count_in_first(splice, depth, splice.spans.size)
 }
 
+// Whatever range a query cuts from a piece, its offsets hold no sample that's excluded.
+pub proof fn holds_no_excluded_sample(
+  span: Span,
+  cut: Span,
+  sample: Distance,
+  mappings: [Mapping],
+  marks: [Mark],
+) {
+  require is_honest(span, mappings, marks) and is_part_of(cut, span)
+  require every mark in marks { is_mapped(mark, mappings) }
+  claim if cut.core is some(id) { id < mappings.size and cut.bottom <= mappings[id].bottom() }
+  claim if cut.core is some(id)
+      and mappings[id].offset_at(cut.top) <= sample < mappings[id].offset_at(cut.bottom) {
+    every mark in marks {
+      not (mark.kind == :exclude and mark.core == id and mark.from <= sample < mark.to)
+    }
+  }
+
+  if cut.core is some(id) {
+    prove is_usable(id, Metres.units(cut.bottom.units - 1), mappings, marks)
+    mapping = mappings[id]
+    if mapping.offset_at(cut.top) <= sample < mapping.offset_at(cut.bottom) {
+      cuts_exactly(mapping, cut.top, sample)
+      cuts_exactly(mapping, cut.bottom, sample)
+      prove is_usable(id, mapping.depth_at(sample), mappings, marks)
+      prove every mark in marks {
+        if mark.core == id and mark.from <= sample < mark.to {
+          covers(mark, mapping.depth_at(sample), mappings)
+        }
+      } by {
+        if mark.from < sample { keeps_order(mapping, mark.from, sample) }
+        keeps_order(mapping, sample, mark.to)
+      }
+    }
+  }
+}
+
+// The rest of this file is for the prover.
+
 proof fn count_in_first(splice: Splice, depth: Depth, n: Int) {
   require 1 <= n <= splice.spans.size
   claim splice.spans[..n].count(span => span.top <= depth < span.bottom)
@@ -188,4 +302,47 @@ proof fn count_in_first(splice: Splice, depth: Depth, n: Int) {
   decreases n
 
   if n > 1 { count_in_first(splice, depth, n - 1) }
+}
+
+// `is_honest`, in terms of the usable parts.
+spec fn fits(span: Span, usable: Usable) -> Bool {
+  if span.core is some(id) {
+    id < usable.core_count() and every depth: Depth {
+      if span.has(depth) { usable.has(id, depth) }
+    }
+  } else {
+    every id in 0..usable.core_count() {
+      every depth: Depth {
+        if span.has(depth) { not usable.has(id, depth) }
+      }
+    }
+  }
+}
+
+spec fn offers(preference: Part, depth: Depth, usable: Usable) -> Bool {
+  preference.has(depth) and usable.has(preference.core, depth)
+}
+
+// `heeds_preferences`, in terms of the usable parts.
+spec fn obeys(span: Span, preferences: [Part], usable: Usable) -> Bool {
+  every depth: Depth {
+    every at in 0..preferences.size {
+      if span.has(depth) and offers(preferences[at], depth, usable) {
+        any winner in at..preferences.size {
+          offers(preferences[winner], depth, usable) and span.core == preferences[winner].core
+        }
+      }
+    }
+  }
+}
+
+// Whether these are the right spans from depth 0 down to `bottom`.
+spec fn are_laid(spans: [Span], bottom: Depth, preferences: [Part], usable: Usable) -> Bool {
+  (if spans.is_empty() {
+    bottom == 0
+  } else {
+    spans[0].top == 0 and spans[spans.size - 1].bottom == bottom
+  })
+    and (every i in 1..spans.size { spans[i - 1].bottom == spans[i].top })
+    and every span in spans { fits(span, usable) and obeys(span, preferences, usable) }
 }
