@@ -72,8 +72,9 @@ pub fn Usable.of(mappings: [Mapping], marks: [Mark]) -> Usable {
 
   var by_core = List.filled_by(mappings.size, core => whole(core, mappings[core]))
   for done, mark in marks {
-    invariant by_core.size == mappings.size
     invariant every core, parts in by_core { are_parts_of(core, parts) }
+
+    // The parts are just what the marks so far leave usable.
     invariant every core, parts in by_core {
       every depth: Depth {
         reach(parts, depth) == is_usable(core, depth, mappings, marks[..done])
@@ -107,11 +108,7 @@ fn without(parts: [Part], cut: Part) -> List<Part> {
 
   var kept = List<Part>()
   for done, part in parts {
-    invariant are_parts_of(cut.core, kept)
     invariant every upper in kept { done > 0 and upper.bottom <= parts[done - 1].bottom }
-    invariant every depth: Depth {
-      reach(kept, depth) == (reach(parts[..done], depth) and not cut.has(depth))
-    }
 
     if part.top < cut.top {
       kept.push(Part { ..part, bottom: min(part.bottom, cut.top) })

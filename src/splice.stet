@@ -2,7 +2,7 @@
 import bytes { Bytes }
 import ./mapping { Mapping, cuts_exactly, keeps_order }
 import ./marks { Mark, are_in_order }
-import ./metres { Depth, Distance, Metres, end_of_scale }
+import ./metres { Depth, Distance, end_of_scale }
 import ./parts { Part, Usable, covers, is_mapped, is_usable }
 import ./routes { Routes, can_route }
 import ./ties { CoreId, Tie }
@@ -275,12 +275,10 @@ pub proof fn holds_no_excluded_sample(
   }
 
   if cut.core is some(id) {
-    prove is_usable(id, Metres.units(cut.bottom.units - 1), mappings, marks)
     mapping = mappings[id]
     if mapping.offset_at(cut.top) <= sample < mapping.offset_at(cut.bottom) {
       cuts_exactly(mapping, cut.top, sample)
       cuts_exactly(mapping, cut.bottom, sample)
-      prove is_usable(id, mapping.depth_at(sample), mappings, marks)
       prove every mark in marks {
         if mark.core == id and mark.from <= sample < mark.to {
           covers(mark, mapping.depth_at(sample), mappings)
