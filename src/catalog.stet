@@ -330,6 +330,9 @@ pub fn Catalog.unmark(edit self, number: Int) {
 pub fn Catalog.publish(edit self, manifest: Digest) -> Int {
   claim result == @versions.size and @is_published(manifest)
   claim result == old @versions.size + if (old self).is_published(manifest) { 0 } else { 1 }
+  claim every added in @versions[old @versions.size..] {
+    added.core_count == @cores.size and added.tie_count == @ties_in_force().size
+  }
 
   if @versions.last() is some(latest)
       and latest.manifest == manifest
