@@ -27,6 +27,35 @@ with the gap on standard error:
     12,B1,7,1.7
     gap: no core covers 14 to 20 m
 
+## Steering around a void
+
+Say that A1 has a void from 5.5 to 6.5 m, but is the better core below 7 m. Exclude the void, give
+the splice a tie to cross at above it, and prefer the good sediment:
+
+    splice site exclude A1 --from 5.5 --to 6.5 --reason void
+    splice site tie A1@5.2 B1@0.2
+    splice site prefer A1 --from 7
+    splice site publish
+    splice site locate | cut -d , -f 1-6
+
+    kind,top,bottom,core,from_offset,to_offset
+    piece,0,5.2,A1,0,5.2
+    tie,5.2,7,B1,0.2,2
+    tie,7,9,A1,7,9
+    piece,9,14,B1,4,9
+
+Without that tie, the splice would stay in A1 down to the void, and jump to B1 there.
+
+Marks take effect at the next `publish`. They may overlap, and they keep their offsets when a core
+moves. They change no mapping, and don't affect which ties are accepted.
+
+1. Exclusions cut a core into usable parts, and the splice chooses among those as if each were a
+   core. So it crosses at a tie above a void, if that leads deeper than staying.
+2. Preferred sediment that isn't excluded then supplies its depths, and every other depth keeps its
+   core. Where several preferences could supply a depth, the highest-numbered wins.
+3. A depth that only excluded sediment reaches is a gap. `read` reports it on standard error, as in
+   `gap: only excluded sediment covers 26.6 to 28.1 m`, and still succeeds.
+
 ## Commands
 
 Each is run as `splice STORE COMMAND`, where STORE is a folder. Numbers are metres, exact to six
@@ -38,17 +67,25 @@ decimal places, and tables are printed as CSV.
 | `seal CORE FILE --hole H --top M --length M` | Adds a core, given its drilled depth and recovered length. FILE may be `-`. |
 | `tie CORE@M CORE@M` | Adds a tie, or refuses it and names the ties that it contradicts. |
 | `retract N` | Leaves tie N out of later versions. |
-| `publish` | Derives the mappings and the splice from the cores and ties, as a new version. |
+| `exclude CORE`, `prefer CORE` | Add a mark that keeps sediment out of the splice, or puts it in. |
+| `unmark N` | Leaves mark N out of later versions. It stays on record. |
+| `publish` | Derives the mappings and the splice from the cores, ties and marks, as a new version. |
 | `read` | Prints the samples in order of depth, and reports gaps on standard error. |
 | `locate` | Prints the splice: each piece with its file and bytes, and each gap. |
 | `mappings` | Prints the depth of each core's top, tied points and bottom. Depths between are linear. |
 | `cores`, `ties`, `versions` | List what the store holds. |
+| `marks` | Lists every mark, or with `--version N` just those that were active in that version. |
 | `verify` | Checks every file against its checksum. |
 
-`read`, `locate` and `mappings` use the latest version, or `--version N`. The first two cover the
-whole record, or `--from M --to M`. Every range, of depths, offsets or bytes, includes its start and
-not its end. In `locate`, a row's kind is `gap`, `tie` for a piece that a tie joins to the row
-above, or else `piece`.
+`read`, `locate` and `mappings` use the latest version, or `--version N`. The first two cover
+`--from M --to M`, by default down to the bottom of the deepest core, even if that's excluded. Every
+range, of depths, offsets or bytes, includes its start and not its end. In `locate`, a row's kind is
+`gap` where there's no core, `excluded` where there's only excluded sediment, `tie` for a piece that
+ties join to the row above, or else `piece`. Neighboring pieces of one core are one row, and so are
+neighboring gaps of one kind.
+
+A mark covers its whole core, or the offsets `--from M --to M`, and may have a `--reason TEXT`. A
+range that's empty, backward or past the core's bottom is refused.
 
 A core's file is UTF-8 CSV with a header. Its `offset` column is the distance from the core's top,
 which never decreases and is less than the core's length. The other columns can be anything, and may
@@ -92,7 +129,7 @@ between two groups makes them one, and replaces the estimate.
 
 ## The files
 
-    catalog            the cores, ties and versions. Replacing it is what commits a change.
+    catalog            the cores, ties, marks and versions. Replacing it is what commits a change.
     cores/HASH.csv     a core's file, byte for byte, named by its SHA-256
     indexes/HASH       the first offset and a checksum for each 16 KB of that file
     manifests/HASH     one version's mappings and splice
@@ -101,7 +138,11 @@ Writers take turns by a lock, and readers never wait. A query reads only the blo
 `seal` and `verify` hold one core's file in memory. On a site of 1,500 cores and 6,000 ties, a tie
 or a one-metre query took under 10 ms, and reading all five million spliced samples took 2 s.
 With three holes whose loops don't add up, `publish` took 0.1 s. The slowest sites of that size that
-were tried, with every core overlapping or one loop through them all, took about 2 s.
+were tried, with every core overlapping or one loop through them all, took about 2 s. Adding
+5,000 marks cost `publish` under 0.2 s on each site tried, and a one-metre query stayed under 10 ms.
+
+A store from a release that had no marks works as it is. But once this release has written its
+catalog, that one reports the catalog as damaged.
 
 ## What's proved, checked and tested
 
@@ -115,8 +156,11 @@ Proved, for every input:
 - A catalog, a version and an index each decode to just what was encoded. Writing and reading their
   files is only tested.
 - In the catalog, a core with a new name is always added, and a name that's taken never gets a
-  second core. Publishing gives the new version the latest number, and a number finds just its own
-  version. That the commands pass these the right values is only tested.
+  second core. A mark is accepted just when its range is some of a sealed core, and is then active
+  as given. Making or withdrawing one changes no core, tie or version. Publishing adds a version
+  just when the manifest or the active marks differ from the latest's. It has the latest number and
+  keeps those marks, and a number finds just its own version. That the commands pass these the right
+  values, and that a repeated mark changes nothing, are only tested.
 - Ties that agree can always be published: deriving the mappings and the splice ends, doesn't panic
   and isn't refused. The last is proved for up to a million cores and ties in all, and a larger site
   isn't refused for that. Reading the cores' columns and saving the version are only tested.
@@ -126,23 +170,28 @@ Proved, for every input:
   has the exact rule.
 - Of two offsets in a core, the upper one always gets the smaller depth, and no core is squeezed.
   How far each interval is stretched is only tested.
-- Each depth of a splice is in exactly one piece or one gap. A piece lies within its core, and no
-  core reaches into a gap. Which core it is, where several would do, is only tested.
-- A query's pieces and gaps cover its range with no overlap, and agree with the splice. The
-  bottom of the record, where it stops by default, is that of the deepest piece.
-- Translating a depth back to an offset puts each of the core's samples on the right side of it.
-  Finding those offsets' bytes, and printing them, is only tested.
+- Each depth of a splice is in exactly one piece or one gap. In a new version, a piece is all
+  sediment of its core that no active mark excludes, and no such sediment reaches into a gap.
+- Preferred sediment supplies its depths, unless it's excluded or a later preference does. Which
+  core supplies a depth that no preference could, where several would do, is only tested.
+- A query's pieces and gaps cover its range with no overlap, and agree with the splice. A gap's kind
+  is `excluded` just where a core reaches. The bottom of the record, where a query stops by default,
+  is that of the deepest core.
+- Translating a depth back to an offset puts each of the core's samples on the right side of it, so
+  a piece's offsets hold no excluded sample. Finding those offsets' bytes, and printing them, is
+  only tested.
 
 Checked on every call:
-- A change keeps every core, tie, retraction and version that the catalog had. It's proved that a
-  changed catalog is never saved without this check.
+- A change keeps every core, tie, retraction, mark, withdrawal and version that the catalog had.
+  It's proved that a changed catalog is never saved without this check.
 - Whatever is read from the store matches its checksum.
 
 Only tested:
 - The commands `tie`, `retract` and `publish` give a slow model's answers, and a refusal names just
   enough of the ties in force to contradict the new one.
-- The splice picks its cores as NOTES.md says, against a slow model, and never jumps between cores
-  where ties could have led it deeper.
+- The splice picks its cores as NOTES.md says, against a slow model, with marks and without. With
+  none, it never jumps between cores where ties could have led it deeper.
+- No mark changes a mapping, or an answer from a version that's already published.
 - Each interval is within a micrometre of the length that a slow model gives it, and no factor could
   be made smaller without raising one that's at least as great, apart from rounding. No core is
   stretched if shifts are enough, and nor is an interval that's in no loop.
@@ -155,5 +204,5 @@ Only tested:
 - A query gives or points to the sealed samples, or else reports damage, and `verify` names every
   file that's changed, lost or unreadable. Without a sound catalog, it can name only that.
 - Old versions' answers don't change, including those that an earlier release published. Publishing
-  such a store again makes a new version only if a depth changes.
+  such a store again makes a new version only if a depth or the active marks change.
 - A kill, a power cut, a failing disk or a second command leaves a change whole or absent.

@@ -22,6 +22,21 @@ cmp a1.csv "site/$("$PROGRAM" site cores | grep ^A1 | cut -d , -f 6)"
 done > out
 printf '4,1.3\n3,1.5\n7,1.7\n' | diff - out
 
+# README.md's example of steering, in a copy of the store.
+cp -R site steered
+"$PROGRAM" steered exclude A1 --from 5.5 --to 6.5 --reason void
+"$PROGRAM" steered tie A1@5.2 B1@0.2
+"$PROGRAM" steered prefer A1 --from 7
+"$PROGRAM" steered publish
+"$PROGRAM" steered locate | cut -d , -f 1-6 > out
+diff - out << END
+kind,top,bottom,core,from_offset,to_offset
+piece,0,5.2,A1,0,5.2
+tie,5.2,7,B1,0.2,2
+tie,7,9,A1,7,9
+piece,9,14,B1,4,9
+END
+
 # Any two of these ties cross, so of eight that arrive at once, just one is accepted.
 "$PROGRAM" site retract 1
 for n in 1 2 3 4 5 6 7 8; do

@@ -1,7 +1,7 @@
 #!/usr/bin/env python3
 """Steers a site of CORES cores and TIES ties with MARKS marks, and checks the time and the samples.
 
-Three holes have swollen or shrunken cores, with a sample every 10 cm. Marks begin and end on samples.
+Three holes have swollen or shrunken cores, with a sample every 10 cm. Marks end on samples.
 """
 import os
 import random
@@ -120,4 +120,4 @@ for core in range(CORES):
             above = max(at for at in range(0, lengths[rival], STEP) if depth_of(rival, at) <= depth)
             assert preferred[rival, above] > preferred[core, offset]
 
-print(f"{len(places)} rows, of which {sum(place[0] == 'excluded' for place in places)} are excluded")
+print(f"{len(places)} rows, {sum(place[0] == 'excluded' for place in places)} of them excluded")
