@@ -1,7 +1,10 @@
 # Notes
 
 ## Open questions
-None.
+- **Should `--core` be able to show sediment that the version excludes?** Its ticket asks for the
+  core's sediment and doesn't mention marks, but rule 11 forbids giving an excluded sample. So the
+  rule is kept, and those stretches are reported as `excluded` gaps. Showing them, say to look at a
+  void, would need an exception to rule 11.
 
 ## Rules that must always hold
 1. What I measured is never changed or lost once its core is sealed.
@@ -9,7 +12,8 @@ None.
 3. My tie is refused if it reverses a core's layers or contradicts earlier ties, and only then.
 4. Each spliced depth comes from exactly one core or is a declared gap, and it's a gap only if no
    usable sediment reaches it. Sediment is usable unless the version excludes it.
-5. A query gives me every spliced sample in its range, once, and no others.
+5. A query gives me every spliced sample in its range, once, and no others. With `--core`, it gives
+   every usable sample of that core in its range instead.
 6. A published version always returns the same samples. If its files are damaged, I'm told so.
 7. A command that fails, crashes or runs beside another makes all of its change or none.
 8. In each hole, a group begins below the nearest core already placed above it, by at least the
@@ -21,6 +25,7 @@ None.
 12. Preferred sediment is in the splice, unless it's excluded or a later preference takes its depth.
 13. No mark changes my measurements, a mapping or a version that's already published, or affects
     which ties are accepted.
+14. A sample has the same depth and values with `--core` as it has in the splice.
 
 ## Other rules
 - A group starts with its highest point where its shallowest-drilled core would begin. That's the
@@ -59,6 +64,9 @@ None.
 - `publish` refuses a record that would be deeper than a billion kilometres.
 - A core's file can't have two columns of one name, or one named `splice_depth` or `splice_core`.
 - `read` prints every column of the version's cores, with empty cells where a core lacks one.
+- With `--core`, only that core counts. So what the version excludes of it is an `excluded` gap,
+  even where the splice has another core. Preferences make no difference, and nor does a mark that
+  was made or withdrawn after the version.
 - A query checks the samples that it prints or points to, and not the rest of their files, such as
   the header. If it meets damage it stops there, and the rows that it has printed are right.
 - `init` refuses a folder that has other files, such as a store that has lost its catalog. To the
