@@ -85,6 +85,7 @@ data Published {
 
 data Query {
   version: Int?,    // the version to use, if not the latest
+  core: Name?,      // the one core to answer from, in place of the splice
   from: Depth = 0,  // the first spliced depth
   to: Depth?,       // the spliced depth to stop above, if not the bottom of the record
 } where from <= (to else from), "--from is deeper than --to"
@@ -99,7 +100,9 @@ Marking is cli.Cli {
   from as "--from METRES", to as "--to METRES", reason as "--reason TEXT"
 }
 
-Query is cli.Cli { from as "--from METRES", to as "--to METRES" }
+Query is cli.Cli {
+  core as "--core CORE", from as "--from METRES", to as "--to METRES"
+}
 
 const refused: u8 = 1
 const file_trouble: u8 = 3
@@ -125,13 +128,13 @@ fn run(store: Store, command: Command) -> u8 {
     }
     :unmark(number) => print_line(commands.unmark(store, number))
     :publish => print_line(commands.publish(store))
-    :locate(Query { version, from, to }) => {
-      manifest = store.published(version)
-      io.with_stdout(add => queries.locate(store, manifest, from, to, add))
+    :locate(Query { version, core, from, to }) => {
+      (manifest, spans) = queries.select(store, version, core, from, to)
+      io.with_stdout(add => queries.locate(store, manifest, spans, add))
     }
-    :read(Query { version, from, to }) => {
-      manifest = store.published(version)
-      io.with_stdout(add => queries.read_samples(store, manifest, from, to, add, report_gap))
+    :read(Query { version, core, from, to }) => {
+      (manifest, spans) = queries.select(store, version, core, from, to)
+      io.with_stdout(add => queries.read_samples(store, manifest, spans, add, report_gap))
     }
     :cores => print(listings.cores(store.catalog()))
     :ties => print(listings.ties(store.catalog()))

@@ -432,6 +432,102 @@ test "marks steer the splice around a void in a stretched core" with scenarios {
   })
 }
 
+const densities = "splice_depth,splice_core,offset,density\n"
+
+// Version 1 has four cores, and version 2 adds B1 and D1. Version 3 has three marks, of which the
+// second is then withdrawn. The scene is given each core's file.
+fn with_six_cores(scene: fn(Map<Text, Text>)) {
+  with_store([], () => {
+    var files = Map<Text, Text>()
+    files["A1"] = seal_densities("A1", "0", "10.5", "0,1.1\n10,1.2\n")
+    files["A2"] = seal_densities("A2", "9.5", "1", "0.5,1.3\n")
+    files["A3"] = seal_densities("A3", "19", "9", "0.5,1.5\n8,1.6\n")
+    files["C1"] = seal_densities("C1", "9", "9", "1,1.4\n8.5,1.5\n")
+    for command in ["tie C1@8.5 A3@0.5", "publish"] { _ = output(command) }
+    files["B1"] = seal_densities("B1", "13", "9", "1,1.4\n7,1.6\n")
+    files["D1"] = seal_densities("D1", "16", "4", "2,1.5\n")
+    for tie in two_loops { _ = output("tie {tie}") }
+    for command in [
+      "publish",
+      "exclude C1 --from 7 --to 8",
+      "exclude A3 --from 7.5",
+      "prefer C1 --from 7.5 --to 8.5",
+      "publish",
+      "unmark 2",
+    ] {
+      _ = output(command)
+    }
+
+    scene(files)
+  })
+}
+
+test "one core is read at its spliced depths, even where the splice passes over it" with scenarios {
+  with_six_cores(files => {
+    expect output("read --core B1") == densities + "14.6,B1,1,1.4\n20.6,B1,7,1.6\n"
+    expect output("read --core B1 --from 14.6 --to 20.6") == densities + "14.6,B1,1,1.4\n"
+    expect output("read --core A2 --version 1") == densities + "11,A2,0.5,1.3\n"
+    expect output("locate --core B1") == located(["piece,13.6,22.6,B1,0,9,{files["B1"]},15,27"])
+    expect output("locate --core D1 --from 16.8 --to 40")
+      == located(["piece,16.8,20.3,D1,0.5,4,{files["D1"]},15,21"])
+    expect output("locate --core A3 --version 2 --to 20.05")
+      == located(["piece,19,20.05,A3,0,1,{files["A3"]},15,23"])
+    expect_refusal(
+      "read --core B1 --version 1",
+      "core B1 was sealed after this version was published",
+    )
+
+    for range in ["--from 11.5 --to 40", "--to 10.5", "--from 11 --to 11", "--from 50"] {
+      expect output("locate --core A2 {range}") == located([])
+      expect output("read --core A2 {range}") == densities
+    }
+  })
+}
+
+test "a core that a version doesn't have is refused" with scenarios {
+  with_store([seal_a1], () => {
+    query = each("read", "locate")
+    expect_refusal("{query} --core A1", "no version has been published yet")
+    for command in ["publish", seal_b1] { _ = output(command) }
+
+    too_late = "core B1 was sealed after this version was published"
+    expect_refusal("{query} --core B1", too_late)
+    _ = output("publish")
+    expect_refusal("{query} --core B1 --version 1", too_late)
+    expect_refusal("{query} --core b1", "there's no core b1")
+    expect_refusal("{query} --core B1 --version 3", "there's no version 3. The latest is 2")
+    expect run_command("s {query} --core ../A1").exit_code == 2
+  })
+}
+
+test "one core is read without what that version excludes, whatever is marked later"
+    with scenarios {
+  with_six_cores(files => {
+    _ = output("exclude C1 --to 2")
+    expect output("locate --core C1") == located([
+      "piece,10.1,17.475,C1,0,7,{files["C1"]},15,21",
+      "excluded,17.475,18.825,,,,,,",
+      "piece,18.825,20,C1,8,9,{files["C1"]},21,29",
+    ])
+    expect run_command("s read --core A3") == CommandResult {
+      stdout: densities + "19.5,A3,0.5,1.5\n",
+      stderr: "gap: only excluded sediment covers 26.6 to 28.1 m\n",
+    }
+
+    expect output("read --core A3 --version 2") == densities + "19.5,A3,0.5,1.5\n27.1,A3,8,1.6\n"
+  })
+}
+
+test "one core has all the version's columns, and reading it writes nothing" with scenarios {
+  with_store(spliced, () => {
+    before = stored_files().map(file => (file, scenarios.read_file_bytes(file)))
+    expect output("read --core B1")
+      == header + "6,B1,1,,red\n8,B1,3,,\"gray, dark\"\n10.5,B1,5.50,,blue\n13,B1,8,,tan\n"
+    expect output("locate --core B1") == located(["piece,5,14,B1,0,9,{file_of(b1)},14,55"])
+    expect stored_files().map(file => (file, scenarios.read_file_bytes(file))) == before
+  })
+}
+
 test "a store with no cores can be published, and is all gap" with scenarios {
   with_store(["publish"], () => {
     expect output("locate") == located([])

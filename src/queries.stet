@@ -1,9 +1,11 @@
 // Depth queries, which translate a range of spliced depths back into ranges of the sealed files.
 import io
+import ./catalog { Name, Refused }
 import ./gaps { Gap, divide_gap }
 import ./listings { row }
 import ./manifest { Manifest }
 import ./metres { Depth, Distance, show }
+import ./one_core { spans_of_core }
 import ./samples { ByteRange, added_columns }
 import ./splice { Span }
 import ./store { CoreFile, Kind, Store }
@@ -20,9 +22,32 @@ fn find_piece(store: Store, manifest: Manifest, core: CoreId, span: Span) -> Pie
   Piece { from_offset, to_offset, file, bytes }
 }
 
-// With no `to`, the range runs to the bottom of the deepest core.
-fn spans_of(manifest: Manifest, from: Depth, to: Depth?) -> List<Span> {
-  manifest.splice.within(from, to else manifest.bottom())
+// Returns a version, and the spans to read in a range of it: the splice's, or else one core's. With
+// no `to`, the range runs to the bottom of the deepest core.
+pub fn select(
+  store: Store,
+  number: Int?,
+  core: Name?,
+  from: Depth,
+  to: Depth?,
+) -> (Manifest, List<Span>) {
+  // The catalog is read once, so that the marks are this version's even if another is published.
+  catalog = store.catalog()
+  version = catalog.version(number)
+  manifest = store.manifest(version)
+  end = to else manifest.bottom()
+  spans = if core is some(name) {
+    id = catalog.find_core(name) else fail Refused { reason: "there's no core {name}" }
+    if id >= manifest.cores.size {
+      fail Refused { reason: "core {name} was sealed after this version was published" }
+    }
+
+    spans_of_core(id, manifest.mappings, catalog.marks_in(version), from, end)
+  } else {
+    manifest.splice.within(from, end)
+  }
+
+  (manifest, spans)
 }
 
 const locate_columns: List<Text> = [
@@ -30,15 +55,9 @@ const locate_columns: List<Text> = [
 ]
 
 // Writes a row for each piece and each gap.
-pub fn locate(
-  store: Store,
-  manifest: Manifest,
-  from: Depth,
-  to: Depth?,
-  add: fn([u8]) fails io.Error,
-) {
+pub fn locate(store: Store, manifest: Manifest, spans: [Span], add: fn([u8]) fails io.Error) {
   add(row(locate_columns))
-  for span in spans_of(manifest, from, to) {
+  for span in spans {
     id = span.core else {
       for gap in divide_gap(manifest.mappings, span.top, span.bottom) {
         add(row([gap.kind.name, show(gap.top), show(gap.bottom), "", "", "", "", "", ""]))
@@ -71,15 +90,14 @@ pub fn locate(
 pub fn read_samples(
   store: Store,
   manifest: Manifest,
-  from: Depth,
-  to: Depth?,
+  spans: [Span],
   add: fn([u8]) fails io.Error,
   on_gap: fn(Gap) fails io.Error,
 ) {
   header = added_columns + manifest.columns
   place_of = Map.of_pairs(List.filled_by(header.size, at => (header[at], at)))
   add(row(header))
-  for span in spans_of(manifest, from, to) {
+  for span in spans {
     id = span.core else {
       for gap in divide_gap(manifest.mappings, span.top, span.bottom) { on_gap(gap) }
       continue
