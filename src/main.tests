@@ -7,7 +7,7 @@ import ./marks { Mark, MarkKind }
 import ./metres { Distance, Metres, show }
 import ./models { Layout, Line, Stretch, is_consistent }
 import ./store { Kind }
-import ./ties { Point, Tie }
+import ./ties { CoreId, Point, Tie }
 
 const a1 = "offset,density\n0,1.1\n2,1.2\n4,1.3\n6,1.4\n8,1.5\n"
 const b1 = "color,offset\r\nred,1\r\n\"gray, dark\",3\r\nblue,5.50\r\ntan,8\r\n"
@@ -609,6 +609,7 @@ test "locate reports damage in the middle of a piece" with scenarios {
 fn samples_given(query: Str, stdout: Str) -> List<u8> {
   if query.starts_with("read") { return copy stdout.bytes }
   stdout.lines()[1..].flat_map(line => {
+    if line.starts_with("excluded,") { return [] }
     [_, _, _, _, _, _, file, start, end] = line.split(',').list() else panic("a row has nine cells")
     contents = scenarios.read_file_bytes("s/{file}") else return []
     copy contents[(start.to_int() else panic("a byte"))..(end.to_int() else panic("a byte"))]
@@ -649,6 +650,19 @@ test "a query of long files gives the sealed samples, or else reports the damage
   })
 }
 
+test "one core's damage is reported, and doesn't stop a query of another" with scenarios {
+  with_store(spliced, () => {
+    query = each("read", "locate")
+    intact = output("{query} --core A1")
+
+    // The splice doesn't use this sample.
+    flip_byte("s/{file_of(b1)}", 14)
+    answer = run_command("s {query} --core B1")
+    expect answer.exit_code == 3 and answer.stderr == damage_report(file_of(b1))
+    expect output("{query} --core A1") == intact
+  })
+}
+
 fn lose(file: Str) {
   scenarios.main_host().edit_disk(disk => _ = disk.files.swap_remove(file))
 }
@@ -673,7 +687,7 @@ test "init leaves a damaged catalog as it is" with scenarios {
 
 const on_any_store: List<Str> = [
   "verify", "read", "locate", "mappings", "cores", "ties", "marks", "versions", "publish",
-  "tie A1@7 B1@2",
+  "tie A1@7 B1@2", "read --core B1", "locate --core B1",
 ]
 
 test "whichever file is lost, a command either answers as before or names it" with scenarios {
@@ -963,8 +977,12 @@ test "ties are accepted and refused as a model's are, whatever has been retracte
 
 // Goes through every sample of every core, works out its depth from the listed mappings, and keeps
 // it if that's in the range, and in one of the model's pieces of that core.
-fn expected_samples(layout: Layout, from: Int, to: Int) -> List<(Int, Text, Int)> {
-  pieces = layout.splice()
+fn expected_samples(
+  layout: Layout,
+  pieces: [Stretch],
+  from: Int,
+  to: Int,
+) -> List<(Int, Text, Int)> {
   var expected = List<(Int, Text, Int)>()
   for core, knots in layout.lines {
     for i in 1..knots.size {
@@ -983,17 +1001,9 @@ fn expected_samples(layout: Layout, from: Int, to: Int) -> List<(Int, Text, Int)
 }
 
 // The kind, top, bottom and core of each of the model's pieces and gaps, cut to fit a range.
-fn expected_places(layout: Layout, from: Int, to: Int) -> List<List<Text>> {
-  stretches = layout.splice()
-  below = Stretch {
-    top: stretches.last()?.bottom else 0,
-    bottom: to,
-    core: none,
-    starts_at_tie: false,
-  }
-
+fn expected_places(stretches: [Stretch], from: Int, to: Int) -> List<List<Text>> {
   var places = List<List<Text>>()
-  for stretch in stretches + [below] {
+  for stretch in stretches {
     (top, bottom) = (max(stretch.top, from), min(stretch.bottom, to))
     if top >= bottom { continue }
     is_tie = stretch.starts_at_tie and top == stretch.top
@@ -1007,15 +1017,28 @@ fn expected_places(layout: Layout, from: Int, to: Int) -> List<List<Text>> {
 }
 
 // Returns the `read` that it checked, and its answer.
-fn expect_queries(layout: Layout, from: Int, to: Int?) -> (Text, CommandResult) {
+fn expect_queries(
+  layout: Layout,
+  from: Int,
+  to: Int?,
+  core: CoreId? = none,
+) -> (Text, CommandResult) {
   var options = "--version {rows_of("versions").size} --from {from}"
-  var end = layout.splice().last()?.bottom else 0
+  var stretches = if core is some(id) { layout.alone(id) } else { layout.splice() }
+  bottom = stretches.last()?.bottom else 0
+  var end = bottom
   if to is some(metres) {
     options += " --to {metres}"
     end = metres * 1_000_000
   }
 
-  places = expected_places(layout, from * 1_000_000, end)
+  if core is some(id) {
+    options += " --core {id}"
+  } else {
+    stretches.push(Stretch { top: bottom, bottom: end, core: none, starts_at_tie: false })
+  }
+
+  places = expected_places(stretches, from * 1_000_000, end)
   expect rows_of("locate {options}").map(row => copy row[..4]) == places
 
   query = "s read {options}"
@@ -1031,7 +1054,7 @@ fn expect_queries(layout: Layout, from: Int, to: Int?) -> (Text, CommandResult) 
   })
 
   expect answer.exit_code == 0
-  expect samples == expected_samples(layout, from * 1_000_000, end)
+  expect samples == expected_samples(layout, stretches, from * 1_000_000, end)
   expect answer.stderr == gaps.join("")
   (query, answer)
 }
@@ -1107,6 +1130,38 @@ test "steered queries match a model, and no mark changes a mapping or an old ver
     for mark in model.marks { _ = output("unmark {mark.number}") }
     _ = output("publish")
     expect output("mappings") == mappings
+    for (query, answer) in answers { expect run_command(query) == answer }
+  })
+}
+
+test "each core matches a model and the splice, and keeps its answers in old versions" (
+  rounds: [[Steer; 4]; 2],
+) with scenarios {
+  with_store([], () => {
+    var model = Model {}, answers = List<(Text, CommandResult)>()
+    for id in 0..3 { model.take_step(:seal(id % 2 == 0, id, 3)) }
+    for steers in rounds {
+      for steer in steers { model.steer(steer) }
+      _ = output("publish")
+      (layout, in_splice) =
+        (model.layout(), run_command("s read").stdout.lines().map(line => Text(line)))
+      for core in 0..3 {
+        (query, whole) = expect_queries(layout, 0, none, core)
+        from = 2 * steers[core].from
+        answers.push(expect_queries(layout, from, from + steers[core].size, core))
+        answers.push((query, whole))
+
+        alone = whole.stdout.lines()
+        for line in in_splice {
+          if line.contains(",{core},") { expect alone.has(line) }
+        }
+
+        // The bytes that `locate` points to are those same samples.
+        offsets = alone[1..].map(line => "{line.cut_last(',').1 else panic("it has cells")}\n")
+        expect samples_given("locate", output("locate --core {core}")) == offsets.join("").bytes
+      }
+    }
+
     for (query, answer) in answers { expect run_command(query) == answer }
   })
 }
@@ -1194,6 +1249,8 @@ fn expect_uneven_version() {
   expect output("read --version 2")
     == "splice_depth,splice_core,offset,density\n"
       + "0.5,A1,0.5,1.1\n4.25,B1,4.25,1.2\n10.749,C1,4.25,1.2\n14.999,C1,8.5,1.3\n"
+  expect output("read --version 2 --core B1")
+    == densities + "0.5,B1,0.5,1.1\n4.25,B1,4.25,1.2\n9,B1,8.5,1.3\n"
 }
 
 test "a version whose stretch wasn't spread keeps its answers, and the next spreads it"

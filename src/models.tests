@@ -239,6 +239,24 @@ pub fn Layout.splice(self) -> List<Stretch> {
   stretches
 }
 
+// One core from its top to its bottom, worked out afresh at every knot and every mark.
+pub fn Layout.alone(self, id: CoreId) -> List<Stretch> {
+  line = @marked_line(id)
+  var stretches = List<Stretch>()
+  for i in 1..line.size {
+    (top, bottom) = (line[i - 1].1, line[i].1)
+    is_excluded = @excludes(id, top)
+    if edit stretches.last() is some(last) and last.is_excluded == is_excluded {
+      last.bottom = bottom
+    } else {
+      core: CoreId? = if is_excluded { none } else { id }
+      stretches.push(Stretch { top, bottom, core, starts_at_tie: false, is_excluded })
+    }
+  }
+
+  stretches
+}
+
 // The splice that there is with no marks, worked out afresh at every knot's depth.
 pub fn Layout.unmarked_splice(self) -> List<Stretch> {
   depths = Set.of(@lines.flat_map(line => line.map(knot => knot.1)) + [0]).keys().sorted()
