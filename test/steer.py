@@ -120,4 +120,20 @@ for core in range(CORES):
             above = max(at for at in range(0, lengths[rival], STEP) if depth_of(rival, at) <= depth)
             assert preferred[rival, above] > preferred[core, offset]
 
+# A core by itself has all its usable samples, and those that are in the splice are the same there.
+for core in random.sample(range(CORES), 5):
+    alone = rows(timed(1, "read", "--core", str(core)))
+    usable = [offset for offset in range(0, lengths[core], STEP) if (core, offset) not in excluded]
+    assert [(micrometres(depth), micrometres(offset)) for depth, _, offset in alone] == [
+        (depth_of(core, offset), offset) for offset in usable
+    ]
+    assert all(row in alone for row in rows(answer) if row[1] == str(core))
+
+    pointed_to = []
+    for kind, *_, file, start, end in rows(timed(1, "locate", "--core", str(core))):
+        if kind != "excluded":
+            with open(f"site/{file}") as sealed:
+                pointed_to += sealed.read()[int(start) : int(end)].split()
+    assert pointed_to == [metres(offset) for offset in usable]
+
 print(f"{len(places)} rows, {sum(place[0] == 'excluded' for place in places)} of them excluded")
