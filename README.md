@@ -27,6 +27,26 @@ with the gap on standard error:
     12,B1,7,1.7
     gap: no core covers 14 to 20 m
 
+## Reading one core
+
+The splice passes over the top of B1. To see that too, or to plot two cores side by side and check a
+tie, read a core by itself on the spliced scale:
+
+    splice site read --core B1
+
+    splice_depth,splice_core,offset,density
+    6,B1,1,1.4
+    8,B1,3,1.5
+    12,B1,7,1.7
+
+`locate --core` gives its offsets and bytes as a `piece`, which tied points don't divide. `--from`
+and `--to` are still spliced depths, and by default cover the whole core. Nothing is reported for
+depths above or below it, so a range that misses it gives just the header. A core that's unknown, or
+was sealed after the version was published, is refused.
+
+Sediment that the version excludes is left out here too, and reported as an `excluded` gap. To see
+it, read a version from before the mark.
+
 ## Steering around a void
 
 Say that A1 has a void from 5.5 to 6.5 m, but is the better core below 7 m. Exclude the void, give
@@ -78,11 +98,12 @@ decimal places, and tables are printed as CSV.
 | `verify` | Checks every file against its checksum. |
 
 `read`, `locate` and `mappings` use the latest version, or `--version N`. The first two cover
-`--from M --to M`, by default down to the bottom of the deepest core, even if that's excluded. Every
-range, of depths, offsets or bytes, includes its start and not its end. In `locate`, a row's kind is
-`gap` where there's no core, `excluded` where there's only excluded sediment, `tie` for a piece that
-ties join to the row above, or else `piece`. Neighboring pieces of one core are one row, and so are
-neighboring gaps of one kind.
+`--from M --to M`, by default down to the bottom of the deepest core, even if that's excluded. With
+`--core CORE`, they answer from that core in place of the splice. Every range, of depths, offsets or
+bytes, includes its start and not its end. In `locate`, a row's kind is `gap` where there's no core,
+`excluded` where there's only excluded sediment, `tie` for a piece that ties join to the row above,
+or else `piece`. Neighboring pieces of one core are one row, and so are neighboring gaps of one
+kind.
 
 A mark covers its whole core, or the offsets `--from M --to M`, and may have a `--reason TEXT`. A
 range that's empty, backward or past the core's bottom is refused.
@@ -140,6 +161,7 @@ or a one-metre query took under 10 ms, and reading all five million spliced samp
 With three holes whose loops don't add up, `publish` took 0.1 s. The slowest sites of that size that
 were tried, with every core overlapping or one loop through them all, took about 2 s. Adding
 5,000 marks cost `publish` under 0.2 s on each site tried, and a one-metre query stayed under 10 ms.
+Reading one of the 1,500 cores with `--core` took about 10 ms, with the marks or without.
 
 A store from a release that had no marks works as it is. But once this release has written its
 catalog, that one reports the catalog as damaged.
@@ -174,9 +196,12 @@ Proved, for every input:
   sediment of its core that no active mark excludes, and no such sediment reaches into a gap.
 - Preferred sediment supplies its depths, unless it's excluded or a later preference does. Which
   core supplies a depth that no preference could, where several would do, is only tested.
-- A query's pieces and gaps cover its range with no overlap, and agree with the splice. A gap's kind
-  is `excluded` just where a core reaches. The bottom of the record, where a query stops by default,
-  is that of the deepest core.
+- Without `--core`, a query's pieces and gaps cover its range with no overlap, and agree with the
+  splice. A gap's kind is `excluded` just where a core reaches. The bottom of the record, where a
+  query stops by default, is that of the deepest core.
+- With `--core`, they cover just as much of that core as is in the range, with no overlap. The
+  pieces are just its sediment that no mark excludes. Finding the core by its name, and using that
+  version's marks, are only tested.
 - Translating a depth back to an offset puts each of the core's samples on the right side of it, so
   a piece's offsets hold no excluded sample. Finding those offsets' bytes, and printing them, is
   only tested.
@@ -200,7 +225,9 @@ Only tested:
 - On made-up sites whose ties are correct and whose groups don't interleave, no two cores of one
   hole overlap.
 - Queries return the right pieces, gaps and samples, against a model that takes only the mappings
-  from the store, and on a whole made-up site.
+  from the store, and on a whole made-up site. That's with `--core` and without.
+- A sample has the same depth and values with `--core` as in the splice. Tied points don't divide a
+  core's row, and reading a core changes no file.
 - A query gives or points to the sealed samples, or else reports damage, and `verify` names every
   file that's changed, lost or unreadable. Without a sound catalog, it can name only that.
 - Old versions' answers don't change, including those that an earlier release published. Publishing

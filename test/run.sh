@@ -22,6 +22,10 @@ cmp a1.csv "site/$("$PROGRAM" site cores | grep ^A1 | cut -d , -f 6)"
 done > out
 printf '4,1.3\n3,1.5\n7,1.7\n' | diff - out
 
+# README.md's example of reading one core.
+"$PROGRAM" site read --core B1 > out
+printf 'splice_depth,splice_core,offset,density\n6,B1,1,1.4\n8,B1,3,1.5\n12,B1,7,1.7\n' | diff - out
+
 # README.md's example of steering, in a copy of the store.
 cp -R site steered
 "$PROGRAM" steered exclude A1 --from 5.5 --to 6.5 --reason void
