@@ -168,50 +168,56 @@ catalog, that one reports the catalog as damaged.
 
 ## What's proved, checked and tested
 
-The proofs take the claims of Stet's own libraries as given.
+The proofs cover how ties, marks, depths and the splice are worked out, and take the claims of
+Stet's own libraries as given. The commands around that work are only tested: reading the arguments
+and CSV files, passing on the right core, version, marks and range, saving and loading files,
+finding a piece's bytes, and printing. So it's tested, and not proved, that a query prints the right
+samples and reports every gap, and that a published version's answers never change.
 
-Proved, for every input:
-- A tie is accepted just when it joins two different points of sealed cores, and some order of
-  layers meets it and all the ties in force without reversing a core. A retracted tie doesn't count.
-  That `tie` always gives an answer, and which ties a refusal names, are only tested.
-- The ties in force agree with each other in a new store, and after any command if they did before.
-- A catalog, a version and an index each decode to just what was encoded. Writing and reading their
-  files is only tested.
-- In the catalog, a core with a new name is always added, and a name that's taken never gets a
-  second core. A mark is accepted just when its range is some of a sealed core, and is then active
-  as given. Making or withdrawing one changes no core, tie or version. Publishing adds a version
-  just when the manifest or the active marks differ from the latest's. It has the latest number and
-  keeps those marks, and a number finds just its own version. That the commands pass these the right
-  values, and that a repeated mark changes nothing, are only tested.
-- Ties that agree can always be published: deriving the mappings and the splice ends, doesn't panic
-  and isn't refused. The last is proved for up to a million cores and ties in all, and a larger site
-  isn't refused for that. Reading the cores' columns and saving the version are only tested.
+Proved of cores, ties and marks:
+- The catalog takes every core with a new name, and never a second core with the same name.
+- A tie is accepted just when it joins two different points of sealed cores, and agrees with the
+  ties in force, which are those that aren't retracted. Ties agree if some order of layers meets
+  them all without reversing a core. That `tie` always gives an answer is only tested.
+- The ties in force agree in a new store, and after any command if they did before.
+- A mark is accepted just when its range lies within a sealed core and isn't empty or backward. It's
+  then active as given. Making or withdrawing one changes no core, tie or version in the catalog.
+
+Proved of publishing:
+- Working out a version never hangs or crashes. With ties that agree, it succeeds on any site of up
+  to a million cores and ties in all. That's a limit of the proof, and larger sites are allowed.
+- A version is added just when its manifest or the active marks differ from the latest version's. It
+  gets the next number and keeps those marks. Looking up a number finds that version and no other.
 - A new version has every core, and just the ties in force. Tied points get the same depth, and each
   mapping covers its whole core.
-- In its mappings, each group lies where "Where groups lie" says, and no deeper. src/placement.stet
-  has the exact rule.
+- Each group lies where "Where groups lie" says, and no deeper. src/placement.stet has the exact
+  rule.
 - Of two offsets in a core, the upper one always gets the smaller depth, and no core is squeezed.
   How far each interval is stretched is only tested.
-- Each depth of a splice is in exactly one piece or one gap. In a new version, a piece is all
-  sediment of its core that no active mark excludes, and no such sediment reaches into a gap.
-- Preferred sediment supplies its depths, unless it's excluded or a later preference does. Which
-  core supplies a depth that no preference could, where several would do, is only tested.
-- Without `--core`, a query's pieces and gaps cover its range with no overlap, and agree with the
-  splice. A gap's kind is `excluded` just where a core reaches. The bottom of the record, where a
-  query stops by default, is that of the deepest core.
+- Each depth of a splice is in exactly one piece or one gap. In a new version, a piece is all usable
+  sediment of its core, meaning that no active mark excludes it. No usable sediment lies in a gap.
+- Preferred sediment supplies its depths, unless it's excluded or a later preference takes them.
+  Which of several usable cores the splice picks elsewhere is only tested.
+- A catalog, a manifest and an index each lose nothing by being turned into bytes and back.
+
+Proved of the pieces and gaps that a query works out:
+- Without `--core`, they cover the range with no overlap, and each depth has the core that the
+  splice gives it. The bottom of the record is that of the deepest core.
 - With `--core`, they cover just as much of that core as is in the range, with no overlap. The
-  pieces are just its sediment that no mark excludes. Finding the core by its name, and using that
-  version's marks, are only tested.
-- Translating a depth back to an offset puts each of the core's samples on the right side of it, so
-  a piece's offsets hold no excluded sample. Finding those offsets' bytes, and printing them, is
-  only tested.
+  pieces are just its usable sediment.
+- A gap's kind is `excluded` just where a core reaches. Whether a piece's kind is `tie` is only
+  tested.
+- Turning a piece's depths back into offsets takes in just the samples that lie at those depths, and
+  so none that's excluded.
 
 Checked on every call:
-- A change keeps every core, tie, retraction, mark, withdrawal and version that the catalog had.
-  It's proved that a changed catalog is never saved without this check.
+- A change keeps every core, tie, retraction, mark, withdrawal and version in the catalog that it
+  read. It's proved that a changed catalog is never saved without this check. That writers take
+  turns, so that one can't undo another's change, is only tested.
 - Whatever is read from the store matches its checksum.
 
 Only tested:
+- A sealed core's file is kept byte for byte.
 - The commands `tie`, `retract` and `publish` give a slow model's answers, and a refusal names just
   enough of the ties in force to contradict the new one.
 - The splice picks its cores as NOTES.md says, against a slow model, with marks and without. With
