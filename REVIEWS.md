@@ -52,3 +52,68 @@ long unless it says otherwise, and a name's letter is its hole.
 11. **A store's files can't be links that lead out of it.** Move cores/ elsewhere and link to it.
     `read` and `seal` exit with 3, and advise changing package.stet, which a user can't do. A link
     to the whole store works.
+
+## 2027-01-07, at 3a15017
+
+This review looked where the one above didn't. It found one small bug, which loses no data and gives
+no wrong sample.
+
+### The bug
+**A store whose path ends in `/.` can be read, but not made or changed.**
+- Input: after README.md's first example, `splice site/. tie A1@8 B1@3`. It's the same with `init`,
+  `seal`, `retract`, `exclude`, `unmark` and `publish`, and with `"$PWD/."` from inside the store,
+  which is what a script's `"$PWD/$store"` gives when the store is `.`.
+- The right answer: `tie 2: A1@8 = B1@3`. README.md asks only that STORE is a folder, and keeps exit
+  code 3 for a file that's damaged or can't be read or written. `splice site/. read` works, and so
+  do changes through `.`, `site/` and `site/./`.
+- What it did: it added no tie, exited with 3, and printed `splice: "(an invalid path, such as one
+  with a name that's empty, . or .., or contains a slash)": the path or the operation is invalid`.
+
+### What was tried
+- About 45 paths for a store, and `seal` from links, named pipes and a part-read standard input.
+  Options that were repeated, empty or misplaced, and odd numbers and reasons.
+- 1,500 random stores whose files span many blocks, with cells of several lines, mixed line endings,
+  equal offsets and differing columns, under stretches and marks. `read` and `locate`'s bytes agreed
+  with another CSV reader and the mappings, with `--core` and without.
+- 400 random stores passed through four earlier releases in turn, and then this one. No version's
+  answers changed, and `--core` agreed with the splice in each.
+- 2,960 runs of nine commands, each with one of its file system calls failed, interrupted or killed.
+  Every change was whole or absent and could be repeated, and no failure passed for a success.
+- Signals, non-blocking pipes, both outputs in one file, a limit on file size, a store without write
+  permission, and two minutes' wait for input, for a reader and for the lock.
+- A core's file of 4.5 GB, which sealed in 20 s and read back the same, and an unclosed quote above
+  three million rows.
+- 26 shapes of site, such as every core tied to one long log, nested loops and 100 holes side by
+  side. A throwaway loader wrote their catalogs. With up to 6,000 ties, `publish` took under a
+  second, and each of the 1,500 stretches that were checked on each site was forced. Four times the
+  ties took up to about 20 times as long, and 16 s at worst.
+
+A real power cut, and a real read-only or network disk, still haven't been tried.
+
+### For the owner to decide
+These go on from the list above, and start from README.md's first example.
+
+12. **A small exclusion can hand the rest of the splice to an untied core.** Seal X1 in hole X at 0,
+    14 m long. The splice ignores it. Exclude A1 from 1 to 1.01, and X1 supplies all of 1 to 14 m,
+    in place of the tied A1 and B1, with no warning. Should the splice go back to tied sediment once
+    the void ends?
+13. **A repeated option silently drops the earlier value.** `exclude A1 --from 1 --to 2 --from 5
+    --to 6` excludes only 5 to 6, so the first void stays in. `read --core A1 --core B1` prints only
+    B1, though the ticket's aim is two cores side by side. Should these exit with 2?
+14. **Preferring a core again doesn't bring it back.** Prefer A1, then B1, then A1, and publish.
+    Each command succeeds, but B1 still supplies 5 to 9 m. NOTES.md says so, but the only sign is
+    that the third command prints `mark 1`.
+15. **A file that's cut short in a row's last cell is sealed for good.** Pipe in a file that stops
+    at `4,1.3` of `4,1.375`, as when the program before it dies. `read` gives 1.3, and the whole
+    file is then refused. Should `seal` warn of a last row with no line ending?
+16. **Losing one core can stop all publishing.** Delete a core's file and its index. `publish` exits
+    with 3, even once that core is excluded, and only a copy of the file mends it. But if just the
+    file is lost, `publish` succeeds without a word, and makes a version that needs it.
+17. **Write-protecting the sealed files makes harmless commands fail.** After
+    `chmod a-w site/*/*`, a repeated `seal` or `publish` exits with 3. So does sealing a second core
+    with the same bytes, or publishing a mark that leaves the splice as it was.
+18. **A query needs a disk that can sync the store's folder.** With that call made to answer
+    "read-only disk" or "not supported", `read` exits with 3 and prints no sample, though every file
+    is readable. That could keep someone from rescuing data off a disk that has turned read-only.
+19. **Spaces in a header make another column.** A core with `offset, density` gets its own
+    ` density` column in `read`, and empty cells under `density`, with no warning.
