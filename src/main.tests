@@ -411,8 +411,8 @@ test "marks steer the splice around a void in a stretched core" with scenarios {
     expect output("unmark 2") == "withdrew mark 2\n"
     expect output("mappings") == mappings
     expect output("locate") == located([
-      "piece,0,10.5,A1,0,10.5,{file_a1},15,28",
-      "piece,10.5,16.8,C1,0.4,6.5,{file_c1},15,21",
+      "piece,0,10.1,A1,0,10.1,{file_a1},15,28",
+      "piece,10.1,16.8,C1,0,6.5,{file_c1},15,21",
       "tie,16.8,18.825,D1,0.5,2.525,{file_d1},15,21",
       "piece,18.825,19.5,C1,8,8.5,{file_c1},21,21",
       "tie,19.5,26.6,A3,0.5,7.5,{file_a3},15,23",
@@ -459,6 +459,28 @@ fn with_six_cores(scene: fn(Map<Text, Text>)) {
     }
 
     scene(files)
+  })
+}
+
+test "an untied core fills a void and what's preferred, and goes on below the tied cores"
+    with scenarios {
+  with_six_cores(files => {
+    x1 = "offset,density\n1,2.1\n3.1,2.2\n3.11,2.3\n5.5,2.4\n7,2.5\n8.1,2.6\n"
+    expect run_command("s seal X1 - --hole X --top 20 --length 12", input: x1)
+      == CommandResult { stdout: "sealed X1 with 6 samples\n" }
+    expect output("exclude A3 --from 4 --to 4.01") == "mark 4: exclude A3 from 4 to 4.01\n"
+    expect output("prefer X1 --from 5 --to 6") == "mark 5: prefer X1 from 5 to 6\n"
+    expect output("publish") == "published version 4\n"
+    expect output("locate --from 21") == located([
+      "piece,21,23.1,A3,1.9,4,{files["A3"]},23,23",
+      "piece,23.1,23.11,X1,3.1,3.11,{file_of(x1)},21,29",
+      "piece,23.11,25,A3,4.01,5.9,{files["A3"]},23,23",
+      "piece,25,26,X1,5,6,{file_of(x1)},38,46",
+      "piece,26,28.1,A3,6.9,9,{files["A3"]},23,29",
+      "piece,28.1,32,X1,8.1,12,{file_of(x1)},52,60",
+    ])
+    expect output("read --from 21")
+      == densities + "23.1,X1,3.1,2.2\n25.5,X1,5.5,2.4\n27.1,A3,8,1.6\n28.1,X1,8.1,2.6\n"
   })
 }
 
@@ -1179,7 +1201,8 @@ test "a version that anyone has seen outlasts a power cut, though publish was ki
 // Stores that earlier releases wrote. Don't make them again with this one. `clear` and
 // `overlapping` have one version of A1, B1, C1 and B2, and in the second, B2 begins above the
 // bottom of B1. `uneven` has two versions, and in the later one a millimetre of B1 takes a loop's
-// whole stretch.
+// whole stretch. `taken_over` is README.md's first example with a centimetre of A1 excluded, and
+// its version gives every depth from there down to X1, which has no ties.
 const old_stores = embed "old_stores/"
 
 fn with_old_store(store: Str, scene: fn()) {
@@ -1261,5 +1284,18 @@ test "a version whose stretch wasn't spread keeps its answers, and the next spre
     expect output("publish") == "published version 3\n"
     expect output("mappings") == even_mappings
     expect_uneven_version()
+  })
+}
+
+test "a version that an untied core took over keeps its answers, and the next gives it just the void"
+    with scenarios {
+  with_old_store("taken_over", () => {
+    taken_over = densities + "0,A1,0,1.1\n1,X1,1,2.1\n5,X1,5,2.2\n"
+    expect output("read") == taken_over
+    expect output("publish") == "published version 3\n"
+    expect output("publish") == "published version 3\n"
+    expect rows_of("locate").map(row => row[..4].join(","))
+      == ["piece,0,1,A1", "piece,1,1.01,X1", "piece,1.01,7,A1", "tie,7,14,B1"]
+    expect output("read --version 2") == taken_over
   })
 }

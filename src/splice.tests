@@ -45,6 +45,18 @@ test "a tied core beats a longer one that isn't" {
   expect spliced(cores, [tie(1, 7, 2, 3)]) == "0:1 =7:2 13:0 20:gap"
 }
 
+test "an untied core gives way where tied sediment begins, with marks or without" {
+  (untied, ties) = (core("X", 0, 14), [tie(0, 7, 1, 2)])
+  expect spliced([core("A", 0, 9), core("B", 4, 9), untied], ties, [mark(:exclude, 0, 1, 1.01)])
+    == "0:0 1:2 1.01:0 =7:1 14:gap"
+  expect spliced([core("A", 1, 9), core("B", 4, 9), untied], ties) == "0:2 1:0 =8:1 15:gap"
+}
+
+test "an untied core doesn't give way to another, or to tied sediment that's excluded" {
+  cores = [core("X", 0, 6), core("Y", 1, 9), core("A", 2, 9), core("B", 8, 9)]
+  expect spliced(cores, [tie(2, 7, 3, 1)], [mark(:exclude, 2, 0, 5)]) == "0:0 6:1 7:2 =9:3 17:gap"
+}
+
 test "the splice crosses at a tie above a void, if that leads deeper than staying" {
   cores = [core("A", 0, 9), core("B", 2, 5)]
   expect spliced(cores, [tie(0, 3, 1, 1)]) == "0:0 9:gap"

@@ -1,0 +1,3 @@
+offset,density
+1,2.1
+5,2.2

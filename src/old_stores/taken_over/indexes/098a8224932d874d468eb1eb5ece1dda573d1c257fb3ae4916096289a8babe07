@@ -1,0 +1,1 @@
+„¤Î·%ÖbFoffsetGdensity¡‡«µµ†ãN­($”¤)‚$ôa@B

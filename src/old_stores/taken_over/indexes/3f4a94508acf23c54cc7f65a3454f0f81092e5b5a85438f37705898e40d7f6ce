@@ -1,0 +1,1 @@
+„¤Î·%ÖbFoffsetGdensity¡‡«µµ†ãÛ7SÖ§/‚‚$ôa!@B
