@@ -8,7 +8,7 @@ import ./alignment { align, clears_holes, is_highest, meets_ties, proved_site_si
 import ./catalog { Catalog, Core }
 import ./mapping { Mapping }
 import ./metres { Depth }
-import ./splice { Splice, heeds_preferences, is_honest }
+import ./splice { Splice, favors_tied_cores, heeds_preferences, is_honest }
 import ./ties { Tie }
 
 pub type Manifest {
@@ -43,6 +43,13 @@ pub fn Manifest.derive(catalog: Catalog, columns: [Text]) -> Manifest {
     every span in result.splice.spans {
       is_honest(span, result.mappings, catalog.marks_in_force())
         and heeds_preferences(span, result.mappings, catalog.marks_in_force())
+    }
+  }
+
+  // An untied core never takes a depth from usable tied sediment, unless it's preferred there.
+  claim if succeeds {
+    every span in result.splice.spans {
+      favors_tied_cores(span, result.mappings, catalog.ties_in_force(), catalog.marks_in_force())
     }
   }
 

@@ -132,6 +132,10 @@ pub fn Layout.tied_points(self, core: CoreId) -> List<Point> {
   @ties.flat_map(tie => [tie.a, tie.b]).filter(point => point.core == core)
 }
 
+pub fn Layout.is_tied(self, core: CoreId) -> Bool {
+  not @tied_points(core).is_empty() or @count_as_tied.has(core)
+}
+
 // Where a reader can get to by crossing ties, and by going down cores if `may_descend`.
 fn Layout.explore(self, starts: [Point], may_descend: Bool) -> List<Point> {
   var found = copy starts, next = 0
@@ -280,7 +284,11 @@ pub fn Layout.unmarked_splice(self) -> List<Stretch> {
 fn Layout.choose(self, current: CoreId?, depth: Int) -> (CoreId?, Bool) {
   ids = List.filled_by(@lines.size, id => CoreId(id))
   var choices = ids.filter(id => @top(id) <= depth < @bottom(id)), is_tied_on = false
-  if current is some(core) {
+  with_ties = choices.filter(id => @is_tied(id))
+  if not with_ties.is_empty() { choices = with_ties }
+
+  // An untied core is left as soon as there's a tied one to choose.
+  if current is some(core) and (@is_tied(core) or with_ties.is_empty()) {
     layer = @explore(@tied_points(core).filter(point => @depth(point) == depth), may_descend: false)
     tied_on = choices.filter(id => layer.any(point => point.core == id))
     if depth < @bottom(core) and tied_on.all(id => @reach(id, depth) <= @reach(core, depth)) {
@@ -291,8 +299,6 @@ fn Layout.choose(self, current: CoreId?, depth: Int) -> (CoreId?, Bool) {
     if is_tied_on { choices = tied_on }
   }
 
-  with_ties = choices.filter(id => not @tied_points(id).is_empty() or @count_as_tied.has(id))
-  if not with_ties.is_empty() { choices = with_ties }
   deepest = choices.map(id => @reach(id, depth)).max()
   (choices.first_where(id => @reach(id, depth) == deepest), is_tied_on)
 }

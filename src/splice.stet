@@ -5,7 +5,7 @@ import ./marks { Mark, are_in_order }
 import ./metres { Depth, Distance, end_of_scale }
 import ./parts { Part, Usable, covers, is_mapped, is_usable }
 import ./routes { Routes, can_route }
-import ./ties { CoreId, Tie }
+import ./ties { CoreId, Tie, is_tied }
 
 // The depths from `top` up to, but not including, `bottom`. One with no core is a gap.
 pub data Span {
@@ -52,6 +52,20 @@ pub spec fn heeds_preferences(span: Span, mappings: [Mapping], marks: [Mark]) ->
   }
 }
 
+// Where a tied core has usable sediment, an untied core supplies only what's preferred.
+pub spec fn favors_tied_cores(span: Span, mappings: [Mapping], ties: [Tie], marks: [Mark]) -> Bool {
+  every depth: Depth {
+    every other in 0..mappings.size {
+      if span.has(depth) and is_tied(other, ties) and is_usable(other, depth, mappings, marks) {
+        span.core is some(id)
+          and (is_tied(id, ties) or any mark in marks {
+            mark.core == id and could_supply(mark, depth, mappings, marks)
+          })
+      }
+    }
+  }
+}
+
 spec fn could_supply(mark: Mark, depth: Depth, mappings: [Mapping], marks: [Mark]) -> Bool {
   mark.kind == :prefer
     and covers(mark, depth, mappings)
@@ -65,6 +79,7 @@ pub fn Splice.derive(mappings: [Mapping], ties: [Tie], marks: [Mark]) -> Splice 
   claim terminates
   claim every span in result.spans { is_honest(span, mappings, marks) }
   claim every span in result.spans { heeds_preferences(span, mappings, marks) }
+  claim every span in result.spans { favors_tied_cores(span, mappings, ties, marks) }
 
   usable = Usable.of(mappings, marks)
   routes = Routes.of(mappings, ties, usable)

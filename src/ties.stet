@@ -13,6 +13,10 @@ pub Point is Ordered
 // Says that two points are the same layer.
 pub data Tie { number: Int, a: Point, b: Point }
 
+pub spec fn is_tied(core: CoreId, ties: [Tie]) -> Bool {
+  any tie in ties { tie.a.core == core or tie.b.core == core }
+}
+
 // Some points, each with its layer's rank, which grows with depth.
 pub spec data Ranked { point: Point, rank: Int }
 pub spec data Ranking { marks: List<Ranked> }
