@@ -26,6 +26,8 @@
 13. No mark changes my measurements, a mapping or a version that's already published, or affects
     which ties are accepted.
 14. A sample has the same depth and values with `--core` as it has in the splice.
+15. In a new version, an untied core never takes a depth from usable tied sediment, unless I
+    preferred it there. A core is tied if it has a tie in force.
 
 ## Other rules
 - A group starts with its highest point where its shallowest-drilled core would begin. That's the
@@ -43,7 +45,8 @@
   that's in no loop, or a group in which shifts are enough.
 - The splice stays in a core until a tie offers a way deeper than staying does, or the core ends.
   Where no tie leads on, it prefers a core that has ties, then the one that leads deepest, then the
-  one sealed first. It uses an untied core rather than declare a gap.
+  one sealed first. It uses an untied core rather than declare a gap, but chooses again as soon as
+  usable tied sediment begins.
 - Exclusions cut a core into usable parts, and that rule treats each part as a core. A part can use
   the ties within it and at both its ends, and has ties if its core has any. An excluded point still
   joins the other points that are tied to it.
@@ -52,8 +55,8 @@
 - A gap is where there's no core, or only excluded sediment. A piece of a core that has no samples
   isn't one.
 - Repeating the same `init`, `seal`, `tie`, `retract` or `unmark` changes nothing and succeeds. So
-  does `publish` if the cores, ties, active marks and depths are the latest version's. Sealing again
-  mends a core's files.
+  does `publish` if the cores, ties, active marks, depths and splice are the latest version's.
+  Sealing again mends a core's files.
 - Repeating an active mark, with the same kind, core, range and reason, changes nothing. So it
   doesn't lift a preference above a later one. An empty reason is the same as none.
 - A mark that's withdrawn and made again gets a new number, and counts as a different mark.

@@ -70,7 +70,8 @@ Marks take effect at the next `publish`. They may overlap, and they keep their o
 moves. They change no mapping, and don't affect which ties are accepted.
 
 1. Exclusions cut a core into usable parts, and the splice chooses among those as if each were a
-   core. So it crosses at a tie above a void, if that leads deeper than staying.
+   core. So it crosses at a tie above a void, if that leads deeper than staying. With marks or
+   without, a core with no tie in force is chosen only where no tied core has usable sediment.
 2. Preferred sediment that isn't excluded then supplies its depths, and every other depth keeps its
    core. Where several preferences could supply a depth, the highest-numbered wins.
 3. A depth that only excluded sediment reaches is a gap. `read` reports it on standard error, as in
@@ -197,7 +198,8 @@ Proved of publishing:
 - Each depth of a splice is in exactly one piece or one gap. In a new version, a piece is all usable
   sediment of its core, meaning that no active mark excludes it. No usable sediment lies in a gap.
 - Preferred sediment supplies its depths, unless it's excluded or a later preference takes them.
-  Which of several usable cores the splice picks elsewhere is only tested.
+- In a new version, an untied core supplies a depth only if it's preferred there, or no tied core
+  has usable sediment there. Beyond that, which usable core the splice picks is only tested.
 - A catalog, a manifest and an index each lose nothing by being turned into bytes and back.
 
 Proved of the pieces and gaps that a query works out:
@@ -237,5 +239,5 @@ Only tested:
 - A query gives or points to the sealed samples, or else reports damage, and `verify` names every
   file that's changed, lost or unreadable. Without a sound catalog, it can name only that.
 - Old versions' answers don't change, including those that an earlier release published. Publishing
-  such a store again makes a new version only if a depth or the active marks change.
+  such a store again makes a new version only if a depth, the splice or the active marks change.
 - A kill, a power cut, a failing disk or a second command leaves a change whole or absent.

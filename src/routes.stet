@@ -3,7 +3,7 @@
 import ./mapping { Mapping }
 import ./metres { Depth }
 import ./parts { Part, Usable }
-import ./ties { CoreId, Layer, Point, Points, Tie, max_points }
+import ./ties { CoreId, Layer, Point, Points, Tie, is_tied, max_points }
 
 // A tied point. Its reach is the greatest depth that a reader can get to from its layer, by going
 // down usable parts and crossing ties. An excluded point is a junction too, but leads nowhere.
@@ -27,6 +27,7 @@ pub fn Routes.of(mappings: [Mapping], ties: [Tie], usable: Usable) -> Routes {
   claim never panics
   claim terminates
   claim result.core_count() == mappings.size
+  claim every core in 0..mappings.size { result.has_ties(core) == is_tied(core, ties) }
 
   points = Points.of(ties)
   layers = points.layers(ties)
@@ -49,6 +50,10 @@ pub fn Routes.of(mappings: [Mapping], ties: [Tie], usable: Usable) -> Routes {
 
   var by_core = List.filled(mappings.size, List<Junction>())
   for at, point in points.all {
+    invariant every core, junctions in by_core {
+      junctions.is_empty() == every i in 0..at { points.all[i].core != core }
+    }
+
     layer = layers[at]
     by_core[point.core].push(Junction { depth: depths[at], layer, reach: reach[layer] })
   }

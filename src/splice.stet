@@ -92,7 +92,7 @@ fn follow_ties(usable: Usable, routes: Routes) -> Splice {
   proved require routes.core_count() == usable.core_count()
   claim never panics
   claim terminates
-  claim every span in result.spans { fits(span, usable) }
+  claim every span in result.spans { fits(span, usable) and favors(span, [], usable, routes) }
 
   var spans: List<Span> = [next_span(usable, routes, 0, none)]
   loop {
@@ -110,11 +110,12 @@ fn next_span(usable: Usable, routes: Routes, top: Depth, above: CoreId?) -> Span
     and if above is some(id) { id < usable.core_count() }
   claim never panics
   claim terminates
-  claim result.top == top and fits(result, usable)
+  claim result.top == top and fits(result, usable) and favors(result, [], usable, routes)
 
   var candidates = List<Part>(), gap_bottom: Depth = end_of_scale
+  var next_tied_top: Depth = end_of_scale
   for core in 0..usable.core_count() {
-    invariant top < gap_bottom
+    invariant top < gap_bottom <= next_tied_top
     invariant every piece in candidates { piece.core < core and piece.has(top) }
     invariant every piece in candidates {
       every depth: Depth {
@@ -130,12 +131,31 @@ fn next_span(usable: Usable, routes: Routes, top: Depth, above: CoreId?) -> Span
       }
     }
 
+    invariant every id in 0..core {
+      every depth: Depth {
+        if top <= depth < next_tied_top and routes.has_ties(id) and usable.has(id, depth) {
+          any piece in candidates { piece.core == id }
+        }
+      }
+    }
+
     part = usable.part_from(core, top) else continue
-    if part.top > top { gap_bottom = min(gap_bottom, part.top) } else { candidates.push(part) }
+    if part.top <= top {
+      candidates.push(part)
+    } else {
+      gap_bottom = min(gap_bottom, part.top)
+      if routes.has_ties(core) { next_tied_top = min(next_tied_top, part.top) }
+    }
   }
 
   best = candidates.max_by(part => merit(part, routes, top, above))
     else return Span { top, bottom: gap_bottom, core: none }
+
+  // An untied core only fills in until tied sediment begins.
+  if not routes.has_ties(best.core) {
+    return Span { top, bottom: min(best.bottom, next_tied_top), core: best.core }
+  }
+
   starts_at_tie = is_tied_on(routes, above, best.core, top)
   Span { top, bottom: routes.exit_below(best, top), core: best.core, starts_at_tie }
 }
@@ -160,17 +180,19 @@ fn is_tied_on(routes: Routes, above: CoreId?, core: CoreId, depth: Depth) -> Boo
 fn Splice.overlaid(self, preferences: [Part], usable: Usable, routes: Routes) -> Splice {
   proved require routes.core_count() == usable.core_count()
   proved require every preference in preferences { preference.core < usable.core_count() }
-  proved require every span in @spans { fits(span, usable) }
+  proved require every span in @spans { fits(span, usable) and favors(span, [], usable, routes) }
   claim never panics
   claim terminates
   claim every span in result.spans { fits(span, usable) and obeys(span, preferences, usable) }
+  claim every span in result.spans { favors(span, preferences, usable, routes) }
 
   var spans = List<Span>(), top: Depth = 0
   for at, beneath in @spans {
-    invariant top == span_top(@spans, at) and are_laid(spans, top, preferences, usable)
+    invariant top == span_top(@spans, at) and are_laid(spans, top, preferences, usable, routes)
 
     while top < beneath.bottom {
-      invariant beneath.top <= top <= beneath.bottom and are_laid(spans, top, preferences, usable)
+      invariant beneath.top <= top <= beneath.bottom
+        and are_laid(spans, top, preferences, usable, routes)
       decreases beneath.bottom.units - top.units
 
       Span { bottom, core, .. } = uppermost(preferences, usable, Span { ..beneath, top })
@@ -197,6 +219,9 @@ fn uppermost(preferences: [Part], usable: Usable, beneath: Span) -> Span {
   claim terminates
   claim result.top == beneath.top and result.bottom <= beneath.bottom
   claim fits(result, usable) and obeys(result, preferences, usable)
+  claim result.core == beneath.core or every depth: Depth {
+    if result.has(depth) { is_preferred(result, depth, preferences) }
+  }
 
   top = beneath.top
   var bottom = beneath.bottom
@@ -349,13 +374,37 @@ spec fn obeys(span: Span, preferences: [Part], usable: Usable) -> Bool {
   }
 }
 
+spec fn is_preferred(span: Span, depth: Depth, preferences: [Part]) -> Bool {
+  any preference in preferences { span.core == preference.core and preference.has(depth) }
+}
+
+// `favors_tied_cores`, in terms of the usable parts.
+spec fn favors(span: Span, preferences: [Part], usable: Usable, routes: Routes) -> Bool {
+  every depth: Depth {
+    every other in 0..routes.core_count() {
+      if span.has(depth) and routes.has_ties(other) and usable.has(other, depth) {
+        span.core is some(id)
+          and id < routes.core_count()
+          and (routes.has_ties(id) or is_preferred(span, depth, preferences))
+      }
+    }
+  }
+}
+
 // Whether these are the right spans from depth 0 down to `bottom`.
-spec fn are_laid(spans: [Span], bottom: Depth, preferences: [Part], usable: Usable) -> Bool {
+spec fn are_laid(
+  spans: [Span],
+  bottom: Depth,
+  preferences: [Part],
+  usable: Usable,
+  routes: Routes,
+) -> Bool {
   (if spans.is_empty() {
     bottom == 0
   } else {
     spans[0].top == 0 and spans[spans.size - 1].bottom == bottom
   })
     and (every i in 1..spans.size { spans[i - 1].bottom == spans[i].top })
-    and every span in spans { fits(span, usable) and obeys(span, preferences, usable) }
+    and (every span in spans { fits(span, usable) and obeys(span, preferences, usable) })
+    and every span in spans { favors(span, preferences, usable, routes) }
 }

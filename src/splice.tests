@@ -104,15 +104,20 @@ test "the latest preference wins, except where it's excluded" {
   expect spliced(cores, [], marks) == "0:0 1:1 3:2 4:1 5:2 6:1 8:0 9:gap"
 }
 
-test "the splice leaves a core only at its bottom or at a tie" (site: Site) {
+test "the splice leaves a core only at its bottom, at a tie or, if it's untied, for a tied one" (
+  site: Site,
+) {
   ties = site.ties()
   mappings = align(site.cores(), ties)
+  tied = ties.flat_map(tie => [tie.a.core, tie.b.core])
   spans = Splice.derive(mappings, ties, []).spans
   for i in 1..spans.size {
     (above, below) = (spans[i - 1], spans[i])
     expect above.core != below.core
     if above.core is some(id) {
-      expect below.starts_at_tie or above.bottom == mappings[id].bottom()
+      gives_way = not tied.has(id)
+        and tied.any(other => below.core == other and below.top == mappings[other].top())
+      expect below.starts_at_tie or above.bottom == mappings[id].bottom() or gives_way
     }
   }
 }
@@ -172,6 +177,15 @@ test "the splice never jumps between cores where ties could have led it deeper" 
     core = stretch.core else continue
     joined =
       stretches[at + 1..].find_where(below => not below.starts_at_tie) else stretches.size - at - 1
-    expect stretches[at + joined].bottom == layout.reach(core, stretch.top)
+    var end = layout.reach(core, stretch.top)
+    if not layout.is_tied(core) {
+      for other in 0..layout.lines.size {
+        if layout.is_tied(other) and layout.top(other) > stretch.top {
+          end = min(end, layout.top(other))
+        }
+      }
+    }
+
+    expect stretches[at + joined].bottom == end
   }
 }
