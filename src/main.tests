@@ -84,6 +84,43 @@ test "a core with a bad file or a bad option isn't sealed" with scenarios {
   })
 }
 
+fn expect_bad_command_line(command: Str, message: Str) {
+  before = stored_contents()
+  expect run_command("s {command}")
+    == CommandResult { exit_code: 2, stderr: "splice: {message} (see --help)\n" }
+  expect stored_contents() == before
+}
+
+test "a repeated option is a bad command line" with scenarios {
+  with_store([seal_a1, seal_b1, "publish"], () => {
+    expect_bad_command_line("exclude A1 --from 1 --to 2 --from 5 --to 6", "--from was given twice")
+    expect_bad_command_line("read --core A1 --core B1", "--core was given twice")
+    expect_bad_command_line("{seal_a2} --top 9", "--top was given twice")
+  })
+}
+
+const with_every_option: List<Str> = [
+  seal_a2,
+  "exclude A1 --from 1 --to 2 --reason gas",
+  "prefer A1 --from 1 --to 2 --reason best",
+  "read --version 1 --core A1 --from 1 --to 2",
+  "locate --version 1 --core A1 --from 1 --to 2",
+  "marks --version 1",
+  "mappings --version 1",
+]
+
+test "no option may be repeated, even with the same value" with scenarios {
+  with_store([seal_a1, "publish"], () => {
+    for command in with_every_option {
+      for option in command.split_text(" --").list()[1..] {
+        for again in [Text(option), option.replace(" ", "=")] {
+          expect_bad_command_line("{command} --{again}", "--{option.cut(' ').0} was given twice")
+        }
+      }
+    }
+  })
+}
+
 test "only init makes a store, and only in an empty folder" with scenarios {
   with_machine(() => {
     expect_refusal("cores", "there's no store here. Make one with init")
@@ -542,11 +579,11 @@ test "one core is read without what that version excludes, whatever is marked la
 
 test "one core has all the version's columns, and reading it writes nothing" with scenarios {
   with_store(spliced, () => {
-    before = stored_files().map(file => (file, scenarios.read_file_bytes(file)))
+    before = stored_contents()
     expect output("read --core B1")
       == header + "6,B1,1,,red\n8,B1,3,,\"gray, dark\"\n10.5,B1,5.50,,blue\n13,B1,8,,tan\n"
     expect output("locate --core B1") == located(["piece,5,14,B1,0,9,{file_of(b1)},14,55"])
-    expect stored_files().map(file => (file, scenarios.read_file_bytes(file))) == before
+    expect stored_contents() == before
   })
 }
 
@@ -568,6 +605,10 @@ test "a reader that goes away ends the tool with 141" with scenarios {
 
 fn stored_files() -> List<Text> {
   scenarios.main_host().edit_disk(disk => disk.files.keys().filter(name => name.starts_with("s/")))
+}
+
+fn stored_contents() -> List<(Text, List<u8>?)> {
+  stored_files().map(file => (file, scenarios.read_file_bytes(file)))
 }
 
 fn damage_report(file: Str) -> Text {
