@@ -28,6 +28,7 @@
 14. A sample has the same depth and values with `--core` as it has in the splice.
 15. In a new version, an untied core never takes a depth from usable tied sediment, unless I
     preferred it there. A core is tied if it has a tie in force.
+16. A command never silently drops or alters a value that I gave it.
 
 ## Other rules
 - A group starts with its highest point where its shallowest-drilled core would begin. That's the

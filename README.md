@@ -80,7 +80,7 @@ moves. They change no mapping, and don't affect which ties are accepted.
 ## Commands
 
 Each is run as `splice STORE COMMAND`, where STORE is a folder. Numbers are metres, exact to six
-decimal places, and tables are printed as CSV.
+decimal places, and tables are printed as CSV. An option that's given twice is a bad command line.
 
 | Command | What it does |
 |-|-|
@@ -220,6 +220,7 @@ Checked on every call:
 
 Only tested:
 - A sealed core's file is kept byte for byte.
+- No option can be given twice.
 - The commands `tie`, `retract` and `publish` give a slow model's answers, and a refusal names just
   enough of the ties in force to contradict the new one.
 - The splice picks its cores as NOTES.md says, against a slow model, with marks and without. With

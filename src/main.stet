@@ -182,7 +182,7 @@ fn report_damage(damaged: Damaged) -> u8 {
 }
 
 fn main() -> u8 {
-  options = cli.read<Options>("splice") catch e { return cli.report(e) }
+  options = cli.read<Options>("splice", reject_repeats: true) catch e { return cli.report(e) }
   run(Store(options.store.path()), options.command) catch failure {
     match failure {
       Refused(e) => report(refused, e.reason)
