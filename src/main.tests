@@ -2,6 +2,7 @@
 import server/scenarios {
   CommandResult, check_all_or_nothing, check_concurrent, read_file, run_command, write_file,
 }
+import system { FsError }
 import ./catalog { Digest }
 import ./marks { Mark, MarkKind }
 import ./metres { Distance, Metres, show }
@@ -819,6 +820,19 @@ test "sealing a core again mends its missing file" with scenarios {
     expect run_command("s verify").stderr == damage_report(file_of(a1)) + damage_report(file_of(a2))
     for command in [seal_a1, seal_a2] { _ = output(command) }
     expect output("verify") == "every file is intact\n" and output("read") == intact
+  })
+}
+
+// Runs a command on a disk that fails its first sync.
+fn run_unsynced(command: Str, reason: FsError) -> CommandResult {
+  Disk.sync_yielding.answer_next(:failed(reason))
+  run_command("s {command}")
+}
+
+test "a store on a read-only disk can be read" with scenarios {
+  with_store(spliced, () => {
+    usual = run_command("s read")
+    expect run_unsynced("read", :read_only) == usual
   })
 }
 
