@@ -836,6 +836,53 @@ test "a store on a read-only disk can be read" with scenarios {
   })
 }
 
+const readers: List<Str> = [
+  "read", "read --to 30", "read --core B1", "read --version 9", "locate", "locate --core B1",
+  "mappings", "cores", "ties", "marks", "marks --version 1", "versions", "verify",
+]
+
+const writers: List<Str> = [
+  "init",
+  "seal C1 a1.csv --hole C --top 0 --length 9",
+  "tie A1@8 B1@3",
+  "retract 1",
+  "exclude A1",
+  "prefer B1",
+  "unmark 1",
+  "publish",
+]
+
+test "a reader answers as usual if the disk is read-only or can't sync, but not if it fails"
+    with scenarios {
+  with_store(spliced, () => {
+    command = readers[each(0..readers.size)]
+    usual = run_command("s {command}")
+    for reason in FsError.all {
+      answer = run_unsynced(command, reason)
+
+      // A disk that can't sync a folder may say that the operation is invalid.
+      if reason is :read_only | :unsupported | :invalid {
+        expect answer == usual
+      } else {
+        expect answer == CommandResult { exit_code: 3, stderr: "splice: \"s\": {reason}\n" }
+      }
+    }
+  })
+}
+
+test "nothing is changed on a disk that's read-only or can't sync" with scenarios {
+  with_store(spliced + ["prefer A1"], () => {
+    (before, reason) = (stored_contents(), each(FsError.read_only, FsError.unsupported))
+    for command in writers {
+      // `init` also syncs the folder above the store.
+      if command == "init" { Disk.sync_yielding.answer_next(:failed(reason)) }
+      answer = run_unsynced(command, reason)
+      expect answer.exit_code == 3 and answer.stdout == ""
+      expect stored_contents() == before
+    }
+  })
+}
+
 const started: List<Str> = [seal_a1, seal_b1, "tie A1@9 B1@8"]
 const reads: List<Text> = ["s cores", "s ties", "s versions", "s mappings", "s verify"]
 
