@@ -164,6 +164,10 @@ were tried, with every core overlapping or one loop through them all, took about
 5,000 marks cost `publish` under 0.2 s on each site tried, and a one-metre query stayed under 10 ms.
 Reading one of the 1,500 cores with `--core` took about 10 ms, with the marks or without.
 
+If the disk answers that it's read-only or doesn't support syncing, the commands that only read work
+as usual, and the others exit with 3. On such a disk, a reader can't make sure that the latest
+change would survive a power cut.
+
 A store from a release that had no marks works as it is. But once this release has written its
 catalog, that one reports the catalog as damaged.
 
@@ -242,3 +246,4 @@ Only tested:
 - Old versions' answers don't change, including those that an earlier release published. Publishing
   such a store again makes a new version only if a depth, the splice or the active marks change.
 - A kill, a power cut, a failing disk or a second command leaves a change whole or absent.
+- On a simulated disk that's read-only or can't sync, readers answer as usual, and nothing changes.

@@ -32,7 +32,8 @@ claim before Store.save_catalog(_, later) {
 // `save_new`, which makes the first catalog, can't replace one.
 claim never uses files except [
   files.read,
-  io.sync,
+  io.File.sync,
+  io.File.close,
   io.lock,
   io.make_folders,
   io.save_new,

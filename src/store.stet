@@ -30,7 +30,7 @@ pub fn Store.create(self) {
   io.make_folders(@folder)
   _lock = io.lock("{@folder}/")
   if io.exists(@catalog_path()) {
-    _ = @catalog()
+    _ = @catalog(is_writer: true)
     return
   }
 
@@ -43,15 +43,28 @@ pub fn Store.create(self) {
 }
 
 // Needs no lock, since the catalog is replaced in one step, and what it mentions never changes.
-pub fn Store.catalog(self) -> Catalog {
+pub fn Store.catalog(self, is_writer: Bool = false) -> Catalog {
   saved = io.read(@catalog_path()) catch io.Error { reason: :missing, .. } {
     if @has_lost_catalog() { fail Damaged { file: "catalog" } }
     fail no_store()
   }
 
-  // Its writer may not have synced it yet. Nobody may be shown what a power cut could take back.
-  io.sync(@folder)
+  // Its writer may not have synced it yet. Nobody may be shown what a power cut could take back,
+  // except a reader whose disk gives it no way to make sure.
+  @sync_folder() catch e {
+    if is_writer or e.reason is not :read_only | :unsupported { fail e }
+  }
+
   decode_catalog(saved) else fail Damaged { file: "catalog" }
+}
+
+// `io.sync` won't do, since its failure also logs that writes may be lost, though none were made.
+fn Store.sync_folder(self) {
+  folder = io.open(@folder)
+  folder.sync() catch e {
+    folder.close() catch _ {}  // This only repeats the sync's failure.
+    fail e
+  }
 }
 
 // These folders are made after the catalog, so looking at them first can't mistake a store that's
@@ -64,7 +77,7 @@ fn Store.has_lost_catalog(self) -> Bool {
 // Every change goes through here. If `change` fails, the catalog stays as it was.
 pub fn Store.change<T: Owned, E>(self, change: fn(edit Catalog) -> T fails E) -> T {
   _lock = io.lock("{@folder}/") catch io.Error { reason: :missing, .. } { fail no_store() }
-  earlier = @catalog()
+  earlier = @catalog(is_writer: true)
   var later = copy earlier
   answer = change(edit later)
   if not later.extends(earlier) { panic("a change may only add to the catalog") }

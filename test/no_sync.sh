@@ -15,8 +15,11 @@ printf 'offset,density\n0,1.1\n4,1.3\n8,1.5\n' > a1.csv
 cp -R site before
 
 outcome() { "$@" 2>&1 && echo "exit 0" || echo "exit $?"; }
+
+# A development build also logs each call to the disk that fails, which a release doesn't.
 unsynced() {
-  outcome strace -f -o /dev/null -e "inject=fsync,fdatasync,syncfs:error=$error" "$PROGRAM" site "$@"
+  refusal="inject=fsync,fdatasync,syncfs:error=$error"
+  outcome strace -f -o /dev/null -e "$refusal" "$PROGRAM" site "$@" | grep -v '^Disk\..* failed: '
 }
 
 for error in EROFS EOPNOTSUPP EINVAL; do
