@@ -133,6 +133,12 @@ test "only init makes a store, and only in an empty folder" with scenarios {
   })
 }
 
+test "a store's path may end in /." with scenarios {
+  with_store([seal_a1, seal_b1, "tie A1@7 B1@2"], () => {
+    expect run_command("s/. tie A1@8 B1@3") == CommandResult { stdout: "tie 2: A1@8 = B1@3\n" }
+  })
+}
+
 test "a tie is recorded once, whichever way round it's given" with scenarios {
   with_store([seal_a1, seal_b1], () => {
     expect output("tie A1@7.50 B1@3") == "tie 1: A1@7.5 = B1@3\n"
