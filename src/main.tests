@@ -889,6 +889,24 @@ test "nothing is changed on a disk that's read-only or can't sync" with scenario
   })
 }
 
+test "every command takes the store's path however it's written" with scenarios {
+  with_machine(() => {
+    (start, end) = (each("", "./", "/here/", "s/./../"), each("/", "/.", "/./", "//.", "/./."))
+    if each(false, true) {
+      scenarios.main_host().edit_disk(disk => disk.folders["twin"] = true)
+    }
+
+    for command in ["cores", "publish", "init"] + spliced + writers + readers {
+      usual = run_command("s {command}")
+      expect run_command("{start}twin{end} {command}") == usual
+    }
+
+    for (file, contents) in stored_contents() {
+      expect scenarios.read_file_bytes("twin/{file.trim_prefix("s/")}") == contents
+    }
+  })
+}
+
 const started: List<Str> = [seal_a1, seal_b1, "tie A1@9 B1@8"]
 const reads: List<Text> = ["s cores", "s ties", "s versions", "s mappings", "s verify"]
 

@@ -41,6 +41,15 @@ tie,7,9,A1,7,9
 piece,9,14,B1,4,9
 END
 
+# A store's path may end in /., whether or not its folder exists yet.
+mkdir empty
+ln -s site link
+for store in new empty "$PWD/full" link; do
+  "$PROGRAM" "$store/." init
+  test "$("$PROGRAM" "$store/." publish)" = "published version 1"
+  "$PROGRAM" "$store" mappings > /dev/null
+done
+
 # Any two of these ties cross, so of eight that arrive at once, just one is accepted.
 "$PROGRAM" site retract 1
 for n in 1 2 3 4 5 6 7 8; do
