@@ -29,7 +29,7 @@
 15. In a new version, an untied core never takes a depth from usable tied sediment, unless I
     preferred it there. A core is tied if it has a tie in force.
 16. A command never silently drops or alters a value that I gave it.
-17. A published version gives the same answers on a read-only disk.
+17. A published version answers the same however I write the store's path, and on a read-only disk.
 
 ## Other rules
 - A group starts with its highest point where its shallowest-drilled core would begin. That's the

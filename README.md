@@ -224,7 +224,7 @@ Checked on every call:
 
 Only tested:
 - A sealed core's file is kept byte for byte.
-- No option can be given twice.
+- No option can be given twice. `site`, `site/` and `site/.` are one store to every command.
 - The commands `tie`, `retract` and `publish` give a slow model's answers, and a refusal names just
   enough of the ties in force to contradict the new one.
 - The splice picks its cores as NOTES.md says, against a slow model, with marks and without. With

@@ -182,9 +182,15 @@ fn report_damage(damaged: Damaged) -> u8 {
   report(file_trouble, "the store's file {damaged.file} is damaged or missing")
 }
 
+// A Path that ends in /. can't be locked as a folder, since /./ has a meaning of its own there.
+// Adding the slash before the argument becomes a Path drops the dot.
+fn folder_path(folder: cli.File) -> Path {
+  if folder.text().ends_with("/.") { "{folder.setting()}/" } else { folder.path() }
+}
+
 fn main() -> u8 {
   options = cli.read<Options>("splice", reject_repeats: true) catch e { return cli.report(e) }
-  run(Store(options.store.path()), options.command) catch failure {
+  run(Store(folder_path(options.store)), options.command) catch failure {
     match failure {
       Refused(e) => report(refused, e.reason)
       InvalidFile(e) => report(refused, "line {e.line}: {e.reason}")

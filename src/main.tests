@@ -510,11 +510,12 @@ test "an untied core fills a void and what's preferred, and goes on below the ti
     with scenarios {
   with_six_cores(files => {
     x1 = "offset,density\n1,2.1\n3.1,2.2\n3.11,2.3\n5.5,2.4\n7,2.5\n8.1,2.6\n"
-    expect run_command("s seal X1 - --hole X --top 20 --length 12", input: x1)
+    expect run_command("s/. seal X1 - --hole X --top 20 --length 12", input: x1)
       == CommandResult { stdout: "sealed X1 with 6 samples\n" }
-    expect output("exclude A3 --from 4 --to 4.01") == "mark 4: exclude A3 from 4 to 4.01\n"
+    expect run_command("s/. exclude A3 --from 4 --to 4.01")
+      == CommandResult { stdout: "mark 4: exclude A3 from 4 to 4.01\n" }
     expect output("prefer X1 --from 5 --to 6") == "mark 5: prefer X1 from 5 to 6\n"
-    expect output("publish") == "published version 4\n"
+    expect run_command("s/. publish") == CommandResult { stdout: "published version 4\n" }
     expect output("locate --from 21") == located([
       "piece,21,23.1,A3,1.9,4,{files["A3"]},23,23",
       "piece,23.1,23.11,X1,3.1,3.11,{file_of(x1)},21,29",
