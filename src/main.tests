@@ -2,6 +2,7 @@
 import server/scenarios {
   CommandResult, check_all_or_nothing, check_concurrent, read_file, run_command, write_file,
 }
+import shlex
 import system { FsError }
 import ./catalog { Digest }
 import ./marks { Mark, MarkKind }
@@ -354,6 +355,16 @@ test "repeating an active mark or a withdrawal changes nothing" with scenarios {
     expect output("unmark 2") == "withdrew mark 2\n"
     expect scenarios.read_file_bytes("s/catalog") == before
     expect output("prefer A1") == "mark 4: prefer A1 from 0 to 9\n"
+  })
+}
+
+// Returns the word that gives the program these bytes as an argument.
+fn argument(bytes: [u8]) -> Text { shlex.quote(system.decode_file_name(bytes)) }
+
+test "a reason that isn't UTF-8 is a bad command line" with scenarios {
+  with_store([seal_a1], () => {
+    reason = argument([0x61, 0xff, 0x62])
+    expect_bad_command_line("exclude A1 --reason {reason}", "--reason must be UTF-8")
   })
 }
 
