@@ -1,4 +1,5 @@
 // These tests run the real main on a simulated machine, with a store in the folder s.
+import csv
 import server/scenarios {
   CommandResult, check_all_or_nothing, check_concurrent, read_file, run_command, write_file,
 }
@@ -365,6 +366,33 @@ test "a reason that isn't UTF-8 is a bad command line" with scenarios {
   with_store([seal_a1], () => {
     reason = argument([0x61, 0xff, 0x62])
     expect_bad_command_line("exclude A1 --reason {reason}", "--reason must be UTF-8")
+  })
+}
+
+// A piece of an argument. A `stand_in` is one of the characters that Stet escapes a stray byte as.
+type Typed = character(Char) | byte(u8) | stand_in(u8) | awkward(u8)
+
+const awkward_text: List<Str> = ["\"", ",", "\r", "\n", " ", "=", "-", "\u{feff}", "\u{fffd}"]
+
+fn Typed.bytes(self) -> List<u8> {
+  match self {
+    :character(character) => "{character}".into_bytes()
+    :byte(byte) => [byte]
+    :stand_in(byte) => system.decode_file_name([byte | 0x80]).into_bytes()
+    :awkward(which) => copy awkward_text[Int(which) % awkward_text.size].bytes
+  }
+}
+
+test "a reason comes back byte for byte, or is refused if it isn't UTF-8" (typed: List<Typed>)
+    with scenarios {
+  with_store([seal_a1], () => {
+    // No system can pass a zero byte in an argument.
+    given = typed.flat_map(piece => piece.bytes()).filter(byte => byte != 0)
+    command = "{each("exclude", "prefer")} A1 --reason={argument(given)}"
+    text = given.utf8() else return expect_bad_command_line(command, "--reason must be UTF-8")
+
+    _ = output(command)
+    expect csv.rows(output("marks"), ',')[1..].map(row => row[5]) == [text]
   })
 }
 

@@ -64,3 +64,9 @@ test "$(grep -c contradicts refusals)" = 7
 exit_code() { "$PROGRAM" site "$@" && echo 0 >&3 || echo $? >&3; }
 test "$(exit_code read --to 20 3>&1 > /dev/null 2> /dev/full)" = 3
 test "$(exit_code verify 3>&1 > /dev/full 2> /dev/null)" = 3
+
+# A reason with the byte ff is refused. One with U+10FEFF, which stands in for that byte, is kept.
+test "$(exit_code exclude A1 --reason "$(printf 'a\377b')" 3>&1 2> /dev/null)" = 2
+reason=$(printf 'a\364\217\273\277b')
+"$PROGRAM" site exclude A1 --reason "$reason"
+test "$("$PROGRAM" site marks | tail -n +2)" = "1,exclude,A1,0,9,$reason,active"
