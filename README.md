@@ -106,8 +106,8 @@ bytes, includes its start and not its end. In `locate`, a row's kind is `gap` wh
 or else `piece`. Neighboring pieces of one core are one row, and so are neighboring gaps of one
 kind.
 
-A mark covers its whole core, or the offsets `--from M --to M`, and may have a `--reason TEXT`. A
-range that's empty, backward or past the core's bottom is refused.
+A mark covers its whole core, or the offsets `--from M --to M`, and may have a `--reason TEXT`,
+which has to be UTF-8. A range that's empty, backward or past the core's bottom is refused.
 
 A core's file is UTF-8 CSV with a header. Its `offset` column is the distance from the core's top,
 which never decreases and is less than the core's length. The other columns can be anything, and may
@@ -223,7 +223,7 @@ Checked on every call:
 - Whatever is read from the store matches its checksum.
 
 Only tested:
-- A sealed core's file is kept byte for byte.
+- A sealed core's file is kept byte for byte, and so is a reason, from the command line to `marks`.
 - No option can be given twice. `site`, `site/` and `site/.` are one store to every command.
 - The commands `tie`, `retract` and `publish` give a slow model's answers, and a refusal names just
   enough of the ties in force to contradict the new one.

@@ -73,7 +73,21 @@ data Seal {
 data Marking {
   from: Distance = 0,  // the first offset
   to: Distance?,       // the offset to stop above, if not the core's bottom
-  reason: Text = "",   // why, for the record
+  reason: ExactText?,  // why, for the record
+}
+
+// Free text, as it was typed. A plain Text would keep the escapes that std/cli uses for bytes that
+// aren't UTF-8, and for the characters that look like those escapes.
+data ExactText { given: Text }
+
+ExactText is Shown, FromText {
+  misfit = "must be UTF-8"
+
+  fn text(self) -> Text { system.decode_file_name(@given) }
+
+  fn read(argument: Str) -> ExactText? {
+    ExactText { given: try system.raw_name_bytes(argument).into_text() }
+  }
 }
 
 data Listed {
@@ -122,10 +136,10 @@ fn run(store: Store, command: Command) -> u8 {
     :tie(a, b) => print_line(commands.tie(store, a, b))
     :retract(number) => print_line(commands.retract(store, number))
     :exclude(core, Marking { from, to, reason }) => {
-      print_line(commands.mark(store, :exclude, core, from, to, reason))
+      print_line(commands.mark(store, :exclude, core, from, to, reason?.given else ""))
     }
     :prefer(core, Marking { from, to, reason }) => {
-      print_line(commands.mark(store, :prefer, core, from, to, reason))
+      print_line(commands.mark(store, :prefer, core, from, to, reason?.given else ""))
     }
     :unmark(number) => print_line(commands.unmark(store, number))
     :publish => print_line(commands.publish(store))
