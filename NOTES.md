@@ -1,10 +1,7 @@
 # Notes
 
 ## Open questions
-- **Should `--core` be able to show sediment that the version excludes?** Its ticket asks for the
-  core's sediment and doesn't mention marks, but rule 11 forbids giving an excluded sample. So the
-  rule is kept, and those stretches are reported as `excluded` gaps. Showing them, say to look at a
-  void, would need an exception to rule 11.
+None.
 
 ## Rules that must always hold
 1. What I measured is never changed or lost once its core is sealed.
@@ -21,7 +18,7 @@
 9. In a new version, no interval's factor could be made smaller without raising one that's at least
    as great, apart from rounding. README.md's "How cores stretch" has the terms.
 10. No core is squeezed, and ties that agree can always be published.
-11. A version never gives or points to a sample that it excludes.
+11. A version never gives or points to a sample that it excludes, even with `--core`.
 12. Preferred sediment is in the splice, unless it's excluded or a later preference takes its depth.
 13. No mark changes my measurements, a mapping or a version that's already published, or affects
     which ties are accepted.
@@ -76,3 +73,5 @@
   the header. If it meets damage it stops there, and the rows that it has printed are right.
 - `init` refuses a folder that has other files, such as a store that has lost its catalog. To the
   other commands, a folder with indexes/ or manifests/ but no catalog is a damaged store.
+- On a disk that's read-only or can't sync, `init` and a repeated change exit with 3 too. A disk
+  that syncs files, and only calls a folder's sync invalid, takes changes as usual.

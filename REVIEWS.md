@@ -44,7 +44,7 @@ long unless it says otherwise, and a name's letter is its hole.
    `read --from 20` prints just the header and succeeds. It takes a `--to` to get the gap.
 8. **With `--core`, a gap's message can be untrue of the site.** In that example, exclude B1 down
    to 2, and publish. `read --core B1` says `only excluded sediment covers 5 to 7 m`, though A1 is
-   usable there. This goes with the open question in NOTES.md.
+   usable there.
 9. **A `publish` that changes nothing locks out the release from before marks.** It rewrites the
    catalog, which that release then calls damaged, though the store has no mark and no new version.
 10. **Restoring an old `catalog` reuses version numbers.** Copy it at version 1, publish version 2,
@@ -56,7 +56,7 @@ long unless it says otherwise, and a name's letter is its hole.
 ## 2027-01-07, at 3a15017
 
 This review looked where the one above didn't. It found one small bug, which loses no data and gives
-no wrong sample.
+no wrong sample. That bug, and items 12, 13 and 18, have since been fixed.
 
 ### The bug
 **A store whose path ends in `/.` can be read, but not made or changed.**
