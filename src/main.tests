@@ -12,42 +12,124 @@ import ./models { Layout, Line, Stretch, is_consistent }
 import ./store { Kind }
 import ./ties { CoreId, Point, Tie }
 
-const a1 = "offset,density\n0,1.1\n2,1.2\n4,1.3\n6,1.4\n8,1.5\n"
-const b1 = "color,offset\r\nred,1\r\n\"gray, dark\",3\r\nblue,5.50\r\ntan,8\r\n"
-const a2 = "offset,density\n0.5,2.1\n3,2.2\n8,2.3\n"
+pub const a1 = "offset,density\n0,1.1\n2,1.2\n4,1.3\n6,1.4\n8,1.5\n"
+pub const b1 = "color,offset\r\nred,1\r\n\"gray, dark\",3\r\nblue,5.50\r\ntan,8\r\n"
+pub const a2 = "offset,density\n0.5,2.1\n3,2.2\n8,2.3\n"
 
-const seal_a1 = "seal A1 a1.csv --hole A --top 0 --length 9"
-const seal_b1 = "seal B1 b1.csv --hole B --top 4 --length 9"
-const seal_a2 = "seal A2 a2.csv --hole A --top 10 --length 9"
+pub const seal_a1 = "seal A1 a1.csv --hole A --top 0 --length 9"
+pub const seal_b1 = "seal B1 b1.csv --hole B --top 4 --length 9"
+pub const seal_a2 = "seal A2 a2.csv --hole A --top 10 --length 9"
 
-fn with_machine(scene: fn()) {
+// Three cores that two ties join, in one version.
+pub const spliced: List<Str> = [
+  seal_a1,
+  seal_b1,
+  seal_a2,
+  "tie A1@7 B1@2",
+  "tie B1@8 A2@1",
+  "publish",
+]
+
+// Runs the scene on a machine that has those cores' files, and no store.
+pub fn with_machine(scene: fn()) {
   files: List<(Str, [u8])> = [("a1.csv", a1), ("b1.csv", b1), ("a2.csv", a2)]
   scenarios.run(main, autostart: false, files: files, scene)
 }
 
 // Makes a store, and runs these commands on it before the scene.
-fn with_store(setup: [Str], scene: fn()) {
+pub fn with_store(setup: [Str], scene: fn()) {
   with_machine(() => {
     _ = output("init")
-    for command in setup { _ = output(command) }
+    run_all(setup)
     scene()
   })
 }
 
 // Runs a command that has to succeed.
-fn output(command: Str) -> Text {
+pub fn output(command: Str) -> Text {
   result = run_command("s {command}")
   expect result.stderr == "" and result.exit_code == 0
   result.stdout
 }
 
-fn expect_refusal(command: Str, reason: Str) {
+pub fn run_all(commands: [Str]) {
+  for command in commands { _ = output(command) }
+}
+
+pub fn expect_refusal(command: Str, reason: Str) {
   before = scenarios.read_file_bytes("s/catalog")
   expect run_command("s {command}") == CommandResult { exit_code: 1, stderr: "splice: {reason}\n" }
   expect scenarios.read_file_bytes("s/catalog") == before
 }
 
-fn file_of(contents: Str) -> Text { Kind.measurements.file_name(Digest.of(contents)) }
+pub fn file_of(contents: Str) -> Text { Kind.measurements.file_name(Digest.of(contents)) }
+
+pub fn stored_files() -> List<Text> {
+  scenarios.main_host().edit_disk(disk => disk.files.keys().filter(name => name.starts_with("s/")))
+}
+
+pub fn stored_contents() -> List<(Text, List<u8>?)> {
+  stored_files().map(file => (file, scenarios.read_file_bytes(file)))
+}
+
+pub fn expect_bad_command_line(command: Str, message: Str) {
+  before = stored_contents()
+  expect run_command("s {command}")
+    == CommandResult { exit_code: 2, stderr: "splice: {message} (see --help)\n" }
+  expect stored_contents() == before
+}
+
+pub fn rows_of(command: Str) -> List<List<Text>> {
+  output(command).lines()[1..].map(line => line.split(',').map(cell => Text(cell)))
+}
+
+pub fn located(rows: [Str]) -> Text {
+  "kind,top,bottom,core,from_offset,to_offset,file,start_byte,end_byte\n"
+    + rows.map(row => "{row}\n").join("")
+}
+
+pub fn marks_listed(rows: [Str]) -> Text {
+  "mark,kind,core,from_offset,to_offset,reason,status\n" + rows.map(row => "{row}\n").join("")
+}
+
+pub const densities = "splice_depth,splice_core,offset,density\n"
+
+// The samples that a query gives, which for `locate` are the bytes that its rows point to.
+pub fn samples_given(query: Str, stdout: Str) -> List<u8> {
+  if query.starts_with("read") { return copy stdout.bytes }
+  stdout.lines()[1..].flat_map(line => {
+    if line.starts_with("excluded,") { return [] }
+    [_, _, _, _, _, _, file, start, end] = line.split(',').list() else panic("a row has nine cells")
+    contents = scenarios.read_file_bytes("s/{file}") else return []
+    copy contents[(start.to_int() else panic("a byte"))..(end.to_int() else panic("a byte"))]
+  })
+}
+
+// Each command that only reads a store, with options that take different ways through it.
+pub const reading_commands: List<Str> = [
+  "read", "read --to 30", "read --core B1", "read --version 9", "locate", "locate --core B1",
+  "mappings", "cores", "ties", "marks", "marks --version 1", "versions", "verify",
+]
+
+// Each command that may change a store.
+pub const changing_commands: List<Str> = [
+  "init",
+  "seal C1 a1.csv --hole C --top 0 --length 9",
+  "tie A1@8 B1@3",
+  "retract 1",
+  "exclude A1",
+  "prefer B1",
+  "unmark 1",
+  "publish",
+]
+
+// The mappings of a site in which B1 is stretched to match A1, and C1 is tied near the end of that.
+pub const even_mappings = """
+  core,offset,splice_depth
+  A1,0,0\nA1,1,1\nA1,8,8\nA1,9,9
+  B1,0,0\nB1,1,1\nB1,7.499,7.998923\nB1,7.5,8\nB1,9,9.5
+  C1,0,6.998923\nC1,1,7.998923\nC1,9,15.998923\n
+  """
 
 test "a sealed file is kept byte for byte" with scenarios {
   with_store([], () => {
@@ -85,13 +167,6 @@ test "a core with a bad file or a bad option isn't sealed" with scenarios {
 
     expect run_command("s seal ../A1 a1.csv --hole A --top 0 --length 9").exit_code == 2
   })
-}
-
-fn expect_bad_command_line(command: Str, message: Str) {
-  before = stored_contents()
-  expect run_command("s {command}")
-    == CommandResult { exit_code: 2, stderr: "splice: {message} (see --help)\n" }
-  expect stored_contents() == before
 }
 
 test "a repeated option is a bad command line" with scenarios {
@@ -198,7 +273,7 @@ fn seal_cores(cores: [(Str, Str, Str)]) {
 test "a tie doesn't lift a core into the one above it in its hole" with scenarios {
   with_store([], () => {
     seal_cores([("A1", "0", "9"), ("B1", "4", "9"), ("C1", "12", "9"), ("B2", "13.5", "9")])
-    for command in ["tie A1@8 B1@1", "tie C1@4 B2@2.5", "publish"] { _ = output(command) }
+    run_all(["tie A1@8 B1@1", "tie C1@4 B2@2.5", "publish"])
     expect output("mappings")
       == "core,offset,splice_depth\nA1,0,0\nA1,8,8\nA1,9,9\nB1,0,7\nB1,1,8\nB1,9,16\n"
         + "C1,0,15\nC1,4,19\nC1,9,24\nB2,0,16.5\nB2,2.5,19\nB2,9,25.5\n"
@@ -216,7 +291,7 @@ test "a group is measured from the nearest placed core, past one that isn't plac
     with scenarios {
   with_store([], () => {
     seal_cores(four_cores)
-    for command in ["tie C1@8.5 A3@0.5", "publish"] { _ = output(command) }
+    run_all(["tie C1@8.5 A3@0.5", "publish"])
     expect output("mappings")
       == "core,offset,splice_depth\nA1,0,0\nA1,10.5,10.5\nA2,0,10.5\nA2,1,11.5\n"
         + "A3,0,19\nA3,0.5,19.5\nA3,9,28\nC1,0,11\nC1,8.5,19.5\nC1,9,20\n"
@@ -226,27 +301,18 @@ test "a group is measured from the nearest placed core, past one that isn't plac
 test "a tie to a third core leaves a stretched one where it was" with scenarios {
   with_store([], () => {
     seal_cores([("A1", "0", "9"), ("B1", "0", "9"), ("C1", "6", "9")])
-    for command in ["tie A1@1 B1@1", "tie A1@8 B1@7.5", "tie B1@7.499 C1@1", "publish"] {
-      _ = output(command)
-    }
+    run_all(["tie A1@1 B1@1", "tie A1@8 B1@7.5", "tie B1@7.499 C1@1", "publish"])
 
     expect output("mappings") == even_mappings
   })
 }
-
-const even_mappings = """
-  core,offset,splice_depth
-  A1,0,0\nA1,1,1\nA1,8,8\nA1,9,9
-  B1,0,0\nB1,1,1\nB1,7.499,7.998923\nB1,7.5,8\nB1,9,9.5
-  C1,0,6.998923\nC1,1,7.998923\nC1,9,15.998923\n
-  """
 
 const two_loops: List<Str> = ["B1@1 C1@4.5", "B1@7 A3@1.5", "D1@0.5 C1@6.5", "D1@3.2 C1@8.5"]
 
 test "two loops that share an interval are settled in order of their factors" with scenarios {
   with_store([], () => {
     seal_cores(four_cores)
-    for command in ["tie C1@8.5 A3@0.5", "publish"] { _ = output(command) }
+    run_all(["tie C1@8.5 A3@0.5", "publish"])
     seal_cores([("B1", "13", "9"), ("D1", "16", "4")])
     for tie in two_loops { _ = output("tie {tie}") }
 
@@ -258,13 +324,6 @@ test "two loops that share an interval are settled in order of their factors" wi
         + "B1,0,13.6\nB1,1,14.6\nB1,7,20.6\nB1,9,22.6\n"
         + "D1,0,16.3\nD1,0.5,16.8\nD1,3.2,19.5\nD1,4,20.3\n"
   })
-}
-
-const spliced: List<Str> = [seal_a1, seal_b1, seal_a2, "tie A1@7 B1@2", "tie B1@8 A2@1", "publish"]
-
-fn located(rows: [Str]) -> Text {
-  "kind,top,bottom,core,from_offset,to_offset,file,start_byte,end_byte\n"
-    + rows.map(row => "{row}\n").join("")
 }
 
 test "a range of depths translates into ranges of the files, and gaps" with scenarios {
@@ -326,10 +385,6 @@ test "a retracted tie stays on record, and makes way for one that contradicts it
     expect output("publish") == "published version 2\n"
     expect output("mappings").contains("B1,3,7\n") and output("read --version 1") == first
   })
-}
-
-fn marks_listed(rows: [Str]) -> Text {
-  "mark,kind,core,from_offset,to_offset,reason,status\n" + rows.map(row => "{row}\n").join("")
 }
 
 test "marks are numbered together, and cover a whole core by default" with scenarios {
@@ -461,7 +516,7 @@ test "a depth that only excluded sediment reaches is a gap of its own kind" with
 test "a mark keeps its offsets when its core moves" with scenarios {
   with_store([seal_a1, seal_b1, "exclude B1 --from 5.5 --to 8", "publish"], () => {
     expect output("locate --from 9").contains("\nexcluded,9.5,12,")
-    for command in ["tie A1@7 B1@2", "publish"] { _ = output(command) }
+    run_all(["tie A1@7 B1@2", "publish"])
     expect output("locate --from 9").contains("\nexcluded,10.5,13,")
   })
 }
@@ -479,7 +534,7 @@ test "marks steer the splice around a void in a stretched core" with scenarios {
     _ = seal_densities("A2", "9.5", "1", "0.5,1.3\n")
     file_a3 = seal_densities("A3", "19", "9", "0.5,1.5\n8,1.6\n")
     file_c1 = seal_densities("C1", "9", "9", "1,1.4\n8.5,1.5\n")
-    for command in ["tie C1@8.5 A3@0.5", "publish"] { _ = output(command) }
+    run_all(["tie C1@8.5 A3@0.5", "publish"])
     _ = seal_densities("B1", "13", "9", "1,1.4\n7,1.6\n")
     file_d1 = seal_densities("D1", "16", "4", "2,1.5\n")
     for tie in two_loops { _ = output("tie {tie}") }
@@ -515,8 +570,6 @@ test "marks steer the splice around a void in a stretched core" with scenarios {
   })
 }
 
-const densities = "splice_depth,splice_core,offset,density\n"
-
 // Version 1 has four cores, and version 2 adds B1 and D1. Version 3 has three marks, of which the
 // second is then withdrawn. The scene is given each core's file.
 fn with_six_cores(scene: fn(Map<Text, Text>)) {
@@ -526,7 +579,7 @@ fn with_six_cores(scene: fn(Map<Text, Text>)) {
     files["A2"] = seal_densities("A2", "9.5", "1", "0.5,1.3\n")
     files["A3"] = seal_densities("A3", "19", "9", "0.5,1.5\n8,1.6\n")
     files["C1"] = seal_densities("C1", "9", "9", "1,1.4\n8.5,1.5\n")
-    for command in ["tie C1@8.5 A3@0.5", "publish"] { _ = output(command) }
+    run_all(["tie C1@8.5 A3@0.5", "publish"])
     files["B1"] = seal_densities("B1", "13", "9", "1,1.4\n7,1.6\n")
     files["D1"] = seal_densities("D1", "16", "4", "2,1.5\n")
     for tie in two_loops { _ = output("tie {tie}") }
@@ -594,7 +647,7 @@ test "a core that a version doesn't have is refused" with scenarios {
   with_store([seal_a1], () => {
     query = each("read", "locate")
     expect_refusal("{query} --core A1", "no version has been published yet")
-    for command in ["publish", seal_b1] { _ = output(command) }
+    run_all(["publish", seal_b1])
 
     too_late = "core B1 was sealed after this version was published"
     expect_refusal("{query} --core B1", too_late)
@@ -650,14 +703,6 @@ test "a reader that goes away ends the tool with 141" with scenarios {
   })
 }
 
-fn stored_files() -> List<Text> {
-  scenarios.main_host().edit_disk(disk => disk.files.keys().filter(name => name.starts_with("s/")))
-}
-
-fn stored_contents() -> List<(Text, List<u8>?)> {
-  stored_files().map(file => (file, scenarios.read_file_bytes(file)))
-}
-
 fn damage_report(file: Str) -> Text {
   "splice: the store's file {file.trim_prefix("s/")} is damaged or missing\n"
 }
@@ -707,22 +752,11 @@ test "locate reports damage in the middle of a piece" with scenarios {
   with_store([], () => {
     file = "s/{file_of(long_file("a"))}"
     write_file("a1.csv", long_file("a"))
-    for command in [seal_a1, "publish"] { _ = output(command) }
+    run_all([seal_a1, "publish"])
     flip_byte(file, 30_000)
 
     answer = run_command("s locate")
     expect answer.exit_code == 3 and answer.stderr == damage_report(file)
-  })
-}
-
-// The samples that a query gives, which for `locate` are the bytes that its rows point to.
-fn samples_given(query: Str, stdout: Str) -> List<u8> {
-  if query.starts_with("read") { return copy stdout.bytes }
-  stdout.lines()[1..].flat_map(line => {
-    if line.starts_with("excluded,") { return [] }
-    [_, _, _, _, _, _, file, start, end] = line.split(',').list() else panic("a row has nine cells")
-    contents = scenarios.read_file_bytes("s/{file}") else return []
-    copy contents[(start.to_int() else panic("a byte"))..(end.to_int() else panic("a byte"))]
   })
 }
 
@@ -737,7 +771,7 @@ test "a query of long files gives the sealed samples, or else reports the damage
     (upper, lower) = (long_file("a"), long_file("b"))
     write_file("a1.csv", upper)
     write_file("b1.csv", lower)
-    for command in [seal_a1, seal_b1, "tie A1@7 B1@2", "publish"] { _ = output(command) }
+    run_all([seal_a1, seal_b1, "tie A1@7 B1@2", "publish"])
 
     query = "{each("read", "locate")} --from {min(a, b)} --to {max(a, b)}"
     intact = samples_given(query, output(query))
@@ -864,7 +898,7 @@ test "sealing a core again mends its missing file" with scenarios {
     for contents in [a1, a2] { lose("s/{file_of(contents)}") }
     expect run_command("s read").stderr == damage_report(file_of(a1))
     expect run_command("s verify").stderr == damage_report(file_of(a1)) + damage_report(file_of(a2))
-    for command in [seal_a1, seal_a2] { _ = output(command) }
+    run_all([seal_a1, seal_a2])
     expect output("verify") == "every file is intact\n" and output("read") == intact
   })
 }
@@ -882,26 +916,10 @@ test "a store on a read-only disk can be read" with scenarios {
   })
 }
 
-const readers: List<Str> = [
-  "read", "read --to 30", "read --core B1", "read --version 9", "locate", "locate --core B1",
-  "mappings", "cores", "ties", "marks", "marks --version 1", "versions", "verify",
-]
-
-const writers: List<Str> = [
-  "init",
-  "seal C1 a1.csv --hole C --top 0 --length 9",
-  "tie A1@8 B1@3",
-  "retract 1",
-  "exclude A1",
-  "prefer B1",
-  "unmark 1",
-  "publish",
-]
-
 test "a reader answers as usual if the disk is read-only or can't sync, but not if it fails"
     with scenarios {
   with_store(spliced, () => {
-    command = readers[each(0..readers.size)]
+    command = reading_commands[each(0..reading_commands.size)]
     usual = run_command("s {command}")
     for reason in FsError.all {
       answer = run_unsynced(command, reason)
@@ -919,7 +937,7 @@ test "a reader answers as usual if the disk is read-only or can't sync, but not 
 test "nothing is changed on a disk that's read-only or can't sync" with scenarios {
   with_store(spliced + ["prefer A1"], () => {
     (before, reason) = (stored_contents(), each(FsError.read_only, FsError.unsupported))
-    for command in writers {
+    for command in changing_commands {
       // `init` also syncs the folder above the store.
       if command == "init" { Disk.sync_yielding.answer_next(:failed(reason)) }
       answer = run_unsynced(command, reason)
@@ -936,7 +954,7 @@ test "every command takes the store's path however it's written" with scenarios 
       scenarios.main_host().edit_disk(disk => disk.folders["twin"] = true)
     }
 
-    for command in ["cores", "publish", "init"] + spliced + writers + readers {
+    for command in ["cores", "publish", "init"] + spliced + changing_commands + reading_commands {
       usual = run_command("s {command}")
       expect run_command("{start}twin{end} {command}") == usual
     }
@@ -1131,10 +1149,6 @@ fn Model.expect_mappings(self) {
     offsets = layout.tied_points(core).map(point => point.offset.units) + [0, length * 1_000_000]
     expect layout.lines[core].map(knot => knot.0) == Set.of(offsets).keys().sorted()
   }
-}
-
-fn rows_of(command: Str) -> List<List<Text>> {
-  output(command).lines()[1..].map(line => line.split(',').map(cell => Text(cell)))
 }
 
 fn micrometres(text: Str) -> Int {
@@ -1361,107 +1375,5 @@ test "a version that anyone has seen outlasts a power cut, though publish was ki
     seen = run_command("s read")
     scenarios.power_loss()
     expect run_command("s read") == seen
-  })
-}
-
-// Stores that earlier releases wrote. Don't make them again with this one. `clear` and
-// `overlapping` have one version of A1, B1, C1 and B2, and in the second, B2 begins above the
-// bottom of B1. `uneven` has two versions, and in the later one a millimetre of B1 takes a loop's
-// whole stretch. `taken_over` is README.md's first example with a centimetre of A1 excluded, and
-// its version gives every depth from there down to X1, which has no ties.
-const old_stores = embed "old_stores/"
-
-fn with_old_store(store: Str, scene: fn()) {
-  with_machine(() => {
-    for (path, contents) in old_stores {
-      if path.strip_prefix("{store}/") is some(name) { write_file("s/{name}", contents) }
-    }
-
-    scene()
-  })
-}
-
-fn expect_overlapping_version() {
-  file = file_of("offset,density\n0.5,1.1\n8.5,1.2\n")
-  expect output("mappings --version 1")
-    == "core,offset,splice_depth\nA1,0,0\nA1,8,8\nA1,9,9\nB1,0,7\nB1,1,8\nB1,9,16\n"
-      + "C1,0,12\nC1,4,16\nC1,9,21\nB2,0,13.5\nB2,2.5,16\nB2,9,22.5\n"
-  expect output("locate --version 1") == located([
-    "piece,0,8,A1,0,8,{file},15,23",
-    "tie,8,16,B1,1,9,{file},23,31",
-    "piece,16,22.5,B2,2.5,9,{file},23,31",
-  ])
-  expect output("read --version 1")
-    == "splice_depth,splice_core,offset,density\n0.5,A1,0.5,1.1\n15.5,B1,8.5,1.2\n22,B2,8.5,1.2\n"
-}
-
-test "an earlier release's version keeps its answers, and new depths make a new one"
-    with scenarios {
-  with_old_store("overlapping", () => {
-    expect_overlapping_version()
-    expect output("publish") == "published version 2\n"
-    expect output("publish") == "published version 2\n"
-    expect output("mappings").ends_with("B2,0,16.5\nB2,2.5,19\nB2,9,25.5\n")
-    expect_overlapping_version()
-    expect output("verify") == "every file is intact\n"
-  })
-}
-
-test "an earlier release's store gets no new version if no depth changes" with scenarios {
-  with_old_store("clear", () => {
-    expect output("publish") == "published version 1\n"
-    expect output("versions") == "version,cores,ties\n1,4,3\n"
-  })
-}
-
-test "an earlier release's store takes marks, and its version has none" with scenarios {
-  with_old_store("clear", () => {
-    for command in ["exclude A1", "unmark 1"] { _ = output(command) }
-    expect output("publish") == "published version 1\n"
-    _ = output("prefer B1")
-    expect output("publish") == "published version 2\n"
-    expect output("marks --version 1") == marks_listed([])
-    expect output("marks --version 2") == marks_listed(["2,prefer,B1,0,9,,active"])
-  })
-}
-
-fn expect_uneven_version() {
-  file = file_of("offset,density\n0.5,1.1\n4.25,1.2\n8.5,1.3\n")
-  expect output("mappings --version 2")
-    == "core,offset,splice_depth\nA1,0,0\nA1,1,1\nA1,8,8\nA1,9,9\n"
-      + "B1,0,0\nB1,1,1\nB1,7.499,7.499\nB1,7.5,8\nB1,9,9.5\nC1,0,6.499\nC1,1,7.499\nC1,9,15.499\n"
-  expect output("locate --version 2") == located([
-    "piece,0,1,A1,0,1,{file},15,23",
-    "tie,1,7.499,B1,1,7.499,{file},23,32",
-    "tie,7.499,15.499,C1,1,9,{file},23,40",
-  ])
-  expect output("read --version 2")
-    == "splice_depth,splice_core,offset,density\n"
-      + "0.5,A1,0.5,1.1\n4.25,B1,4.25,1.2\n10.749,C1,4.25,1.2\n14.999,C1,8.5,1.3\n"
-  expect output("read --version 2 --core B1")
-    == densities + "0.5,B1,0.5,1.1\n4.25,B1,4.25,1.2\n9,B1,8.5,1.3\n"
-}
-
-test "a version whose stretch wasn't spread keeps its answers, and the next spreads it"
-    with scenarios {
-  with_old_store("uneven", () => {
-    expect_uneven_version()
-    expect output("publish") == "published version 3\n"
-    expect output("publish") == "published version 3\n"
-    expect output("mappings") == even_mappings
-    expect_uneven_version()
-  })
-}
-
-test "a version that an untied core took over keeps its answers, and the next gives it just the void"
-    with scenarios {
-  with_old_store("taken_over", () => {
-    taken_over = densities + "0,A1,0,1.1\n1,X1,1,2.1\n5,X1,5,2.2\n"
-    expect output("read") == taken_over
-    expect output("publish") == "published version 3\n"
-    expect output("publish") == "published version 3\n"
-    expect rows_of("locate").map(row => row[..4].join(","))
-      == ["piece,0,1,A1", "piece,1,1.01,X1", "piece,1.01,7,A1", "tie,7,14,B1"]
-    expect output("read --version 2") == taken_over
   })
 }
