@@ -6,6 +6,9 @@ import server/scenarios {
 import shlex
 import system { FsError }
 import ./catalog { Digest }
+import ./end_to_end/shared_site {
+  file_of_core, with_four_cores, with_marked_cores, with_six_cores, with_untied_core,
+}
 import ./marks { Mark, MarkKind }
 import ./metres { Distance, Metres, show }
 import ./models { Layout, Line, Stretch, is_consistent }
@@ -54,6 +57,12 @@ pub fn output(command: Str) -> Text {
 
 pub fn run_all(commands: [Str]) {
   for command in commands { _ = output(command) }
+}
+
+// Seals a core with these rows of offsets and densities. Its hole is its name's first letter.
+pub fn seal_core(name: Str, top: Distance, length: Distance, rows: Str = "0.5,1\n") {
+  write_file("in.csv", "offset,density\n{rows}")
+  _ = output("seal {name} in.csv --hole {name[..1]} --top {show(top)} --length {show(length)}")
 }
 
 pub fn expect_refusal(command: Str, reason: Str) {
@@ -262,17 +271,12 @@ test "a version keeps its mappings when ties are added" with scenarios {
   })
 }
 
-// Seals each core, given as its name, top and length. Its hole is its name's first letter.
-fn seal_cores(cores: [(Str, Str, Str)]) {
-  write_file("in.csv", "offset\n0.5\n")
-  for (name, top, length) in cores {
-    _ = output("seal {name} in.csv --hole {name[..1]} --top {top} --length {length}")
-  }
-}
-
 test "a tie doesn't lift a core into the one above it in its hole" with scenarios {
   with_store([], () => {
-    seal_cores([("A1", "0", "9"), ("B1", "4", "9"), ("C1", "12", "9"), ("B2", "13.5", "9")])
+    seal_core("A1", 0, 9)
+    seal_core("B1", 4, 9)
+    seal_core("C1", 12, 9)
+    seal_core("B2", 13.5, 9)
     run_all(["tie A1@8 B1@1", "tie C1@4 B2@2.5", "publish"])
     expect output("mappings")
       == "core,offset,splice_depth\nA1,0,0\nA1,8,8\nA1,9,9\nB1,0,7\nB1,1,8\nB1,9,16\n"
@@ -280,18 +284,9 @@ test "a tie doesn't lift a core into the one above it in its hole" with scenario
   })
 }
 
-const four_cores: List<(Str, Str, Str)> = [
-  ("A1", "0", "10.5"),
-  ("A2", "9.5", "1"),
-  ("A3", "19", "9"),
-  ("C1", "9", "9"),
-]
-
 test "a group is measured from the nearest placed core, past one that isn't placed yet"
     with scenarios {
-  with_store([], () => {
-    seal_cores(four_cores)
-    run_all(["tie C1@8.5 A3@0.5", "publish"])
+  with_four_cores(() => {
     expect output("mappings")
       == "core,offset,splice_depth\nA1,0,0\nA1,10.5,10.5\nA2,0,10.5\nA2,1,11.5\n"
         + "A3,0,19\nA3,0.5,19.5\nA3,9,28\nC1,0,11\nC1,8.5,19.5\nC1,9,20\n"
@@ -300,23 +295,16 @@ test "a group is measured from the nearest placed core, past one that isn't plac
 
 test "a tie to a third core leaves a stretched one where it was" with scenarios {
   with_store([], () => {
-    seal_cores([("A1", "0", "9"), ("B1", "0", "9"), ("C1", "6", "9")])
+    seal_core("A1", 0, 9)
+    seal_core("B1", 0, 9)
+    seal_core("C1", 6, 9)
     run_all(["tie A1@1 B1@1", "tie A1@8 B1@7.5", "tie B1@7.499 C1@1", "publish"])
-
     expect output("mappings") == even_mappings
   })
 }
 
-const two_loops: List<Str> = ["B1@1 C1@4.5", "B1@7 A3@1.5", "D1@0.5 C1@6.5", "D1@3.2 C1@8.5"]
-
 test "two loops that share an interval are settled in order of their factors" with scenarios {
-  with_store([], () => {
-    seal_cores(four_cores)
-    run_all(["tie C1@8.5 A3@0.5", "publish"])
-    seal_cores([("B1", "13", "9"), ("D1", "16", "4")])
-    for tie in two_loops { _ = output("tie {tie}") }
-
-    expect output("publish") == "published version 2\n"
+  with_six_cores(() => {
     expect output("mappings")
       == "core,offset,splice_depth\nA1,0,0\nA1,10.5,10.5\nA2,0,10.5\nA2,1,11.5\n"
         + "A3,0,19\nA3,0.5,19.5\nA3,1.5,20.6\nA3,9,28.1\n"
@@ -521,39 +509,15 @@ test "a mark keeps its offsets when its core moves" with scenarios {
   })
 }
 
-// Seals a core of densities, and returns the name of its file.
-fn seal_densities(name: Str, top: Str, length: Str, rows: Str) -> Text {
-  write_file("in.csv", "offset,density\n{rows}")
-  _ = output("seal {name} in.csv --hole {name[..1]} --top {top} --length {length}")
-  file_of("offset,density\n{rows}")
-}
-
 test "marks steer the splice around a void in a stretched core" with scenarios {
-  with_store([], () => {
-    file_a1 = seal_densities("A1", "0", "10.5", "0,1.1\n10,1.2\n")
-    _ = seal_densities("A2", "9.5", "1", "0.5,1.3\n")
-    file_a3 = seal_densities("A3", "19", "9", "0.5,1.5\n8,1.6\n")
-    file_c1 = seal_densities("C1", "9", "9", "1,1.4\n8.5,1.5\n")
-    run_all(["tie C1@8.5 A3@0.5", "publish"])
-    _ = seal_densities("B1", "13", "9", "1,1.4\n7,1.6\n")
-    file_d1 = seal_densities("D1", "16", "4", "2,1.5\n")
-    for tie in two_loops { _ = output("tie {tie}") }
-    _ = output("publish")
-    mappings = output("mappings")
-
-    expect output("exclude C1 --from 7 --to 8 --reason 'void, gas'")
-      == "mark 1: exclude C1 from 7 to 8\n"
-    expect output("exclude A3 --from 7.50 --reason flow-in") == "mark 2: exclude A3 from 7.5 to 9\n"
-    expect output("prefer C1 --from 7.5 --to 8.5") == "mark 3: prefer C1 from 7.5 to 8.5\n"
-    expect output("publish") == "published version 3\n"
-    expect output("unmark 2") == "withdrew mark 2\n"
-    expect output("mappings") == mappings
+  with_marked_cores(() => {
+    expect output("mappings") == output("mappings --version 2")
     expect output("locate") == located([
-      "piece,0,10.1,A1,0,10.1,{file_a1},15,28",
-      "piece,10.1,16.8,C1,0,6.5,{file_c1},15,21",
-      "tie,16.8,18.825,D1,0.5,2.525,{file_d1},15,21",
-      "piece,18.825,19.5,C1,8,8.5,{file_c1},21,21",
-      "tie,19.5,26.6,A3,0.5,7.5,{file_a3},15,23",
+      "piece,0,10.1,A1,0,10.1,{file_of_core("A1")},15,28",
+      "piece,10.1,16.8,C1,0,6.5,{file_of_core("C1")},15,21",
+      "tie,16.8,18.825,D1,0.5,2.525,{file_of_core("D1")},15,21",
+      "piece,18.825,19.5,C1,8,8.5,{file_of_core("C1")},21,21",
+      "tie,19.5,26.6,A3,0.5,7.5,{file_of_core("A3")},15,23",
       "excluded,26.6,28.1,,,,,,",
     ])
     expect run_command("s read") == CommandResult {
@@ -570,51 +534,16 @@ test "marks steer the splice around a void in a stretched core" with scenarios {
   })
 }
 
-// Version 1 has four cores, and version 2 adds B1 and D1. Version 3 has three marks, of which the
-// second is then withdrawn. The scene is given each core's file.
-fn with_six_cores(scene: fn(Map<Text, Text>)) {
-  with_store([], () => {
-    var files = Map<Text, Text>()
-    files["A1"] = seal_densities("A1", "0", "10.5", "0,1.1\n10,1.2\n")
-    files["A2"] = seal_densities("A2", "9.5", "1", "0.5,1.3\n")
-    files["A3"] = seal_densities("A3", "19", "9", "0.5,1.5\n8,1.6\n")
-    files["C1"] = seal_densities("C1", "9", "9", "1,1.4\n8.5,1.5\n")
-    run_all(["tie C1@8.5 A3@0.5", "publish"])
-    files["B1"] = seal_densities("B1", "13", "9", "1,1.4\n7,1.6\n")
-    files["D1"] = seal_densities("D1", "16", "4", "2,1.5\n")
-    for tie in two_loops { _ = output("tie {tie}") }
-    for command in [
-      "publish",
-      "exclude C1 --from 7 --to 8",
-      "exclude A3 --from 7.5",
-      "prefer C1 --from 7.5 --to 8.5",
-      "publish",
-      "unmark 2",
-    ] {
-      _ = output(command)
-    }
-
-    scene(files)
-  })
-}
-
 test "an untied core fills a void and what's preferred, and goes on below the tied cores"
     with scenarios {
-  with_six_cores(files => {
-    x1 = "offset,density\n1,2.1\n3.1,2.2\n3.11,2.3\n5.5,2.4\n7,2.5\n8.1,2.6\n"
-    expect run_command("s/. seal X1 - --hole X --top 20 --length 12", input: x1)
-      == CommandResult { stdout: "sealed X1 with 6 samples\n" }
-    expect run_command("s/. exclude A3 --from 4 --to 4.01")
-      == CommandResult { stdout: "mark 4: exclude A3 from 4 to 4.01\n" }
-    expect output("prefer X1 --from 5 --to 6") == "mark 5: prefer X1 from 5 to 6\n"
-    expect run_command("s/. publish") == CommandResult { stdout: "published version 4\n" }
+  with_untied_core(() => {
     expect output("locate --from 21") == located([
-      "piece,21,23.1,A3,1.9,4,{files["A3"]},23,23",
-      "piece,23.1,23.11,X1,3.1,3.11,{file_of(x1)},21,29",
-      "piece,23.11,25,A3,4.01,5.9,{files["A3"]},23,23",
-      "piece,25,26,X1,5,6,{file_of(x1)},38,46",
-      "piece,26,28.1,A3,6.9,9,{files["A3"]},23,29",
-      "piece,28.1,32,X1,8.1,12,{file_of(x1)},52,60",
+      "piece,21,23.1,A3,1.9,4,{file_of_core("A3")},23,23",
+      "piece,23.1,23.11,X1,3.1,3.11,{file_of_core("X1")},21,29",
+      "piece,23.11,25,A3,4.01,5.9,{file_of_core("A3")},23,23",
+      "piece,25,26,X1,5,6,{file_of_core("X1")},38,46",
+      "piece,26,28.1,A3,6.9,9,{file_of_core("A3")},23,29",
+      "piece,28.1,32,X1,8.1,12,{file_of_core("X1")},52,60",
     ])
     expect output("read --from 21")
       == densities + "23.1,X1,3.1,2.2\n25.5,X1,5.5,2.4\n27.1,A3,8,1.6\n28.1,X1,8.1,2.6\n"
@@ -622,15 +551,16 @@ test "an untied core fills a void and what's preferred, and goes on below the ti
 }
 
 test "one core is read at its spliced depths, even where the splice passes over it" with scenarios {
-  with_six_cores(files => {
+  with_marked_cores(() => {
     expect output("read --core B1") == densities + "14.6,B1,1,1.4\n20.6,B1,7,1.6\n"
     expect output("read --core B1 --from 14.6 --to 20.6") == densities + "14.6,B1,1,1.4\n"
     expect output("read --core A2 --version 1") == densities + "11,A2,0.5,1.3\n"
-    expect output("locate --core B1") == located(["piece,13.6,22.6,B1,0,9,{files["B1"]},15,27"])
+    expect output("locate --core B1")
+      == located(["piece,13.6,22.6,B1,0,9,{file_of_core("B1")},15,27"])
     expect output("locate --core D1 --from 16.8 --to 40")
-      == located(["piece,16.8,20.3,D1,0.5,4,{files["D1"]},15,21"])
+      == located(["piece,16.8,20.3,D1,0.5,4,{file_of_core("D1")},15,21"])
     expect output("locate --core A3 --version 2 --to 20.05")
-      == located(["piece,19,20.05,A3,0,1,{files["A3"]},15,23"])
+      == located(["piece,19,20.05,A3,0,1,{file_of_core("A3")},15,23"])
     expect_refusal(
       "read --core B1 --version 1",
       "core B1 was sealed after this version was published",
@@ -661,12 +591,12 @@ test "a core that a version doesn't have is refused" with scenarios {
 
 test "one core is read without what that version excludes, whatever is marked later"
     with scenarios {
-  with_six_cores(files => {
+  with_marked_cores(() => {
     _ = output("exclude C1 --to 2")
     expect output("locate --core C1") == located([
-      "piece,10.1,17.475,C1,0,7,{files["C1"]},15,21",
+      "piece,10.1,17.475,C1,0,7,{file_of_core("C1")},15,21",
       "excluded,17.475,18.825,,,,,,",
-      "piece,18.825,20,C1,8,9,{files["C1"]},21,29",
+      "piece,18.825,20,C1,8,9,{file_of_core("C1")},21,29",
     ])
     expect run_command("s read --core A3") == CommandResult {
       stdout: densities + "19.5,A3,0.5,1.5\n",
