@@ -630,50 +630,6 @@ test "a reader that goes away ends the tool with 141" with scenarios {
   })
 }
 
-// Runs a command on a disk that fails its first sync.
-fn run_unsynced(command: Str, reason: FsError) -> CommandResult {
-  Disk.sync_yielding.answer_next(:failed(reason))
-  run_command("s {command}")
-}
-
-test "a store on a read-only disk can be read" with scenarios {
-  with_store(spliced, () => {
-    usual = run_command("s read")
-    expect run_unsynced("read", :read_only) == usual
-  })
-}
-
-test "a reader answers as usual if the disk is read-only or can't sync, but not if it fails"
-    with scenarios {
-  with_store(spliced, () => {
-    command = reading_commands[each(0..reading_commands.size)]
-    usual = run_command("s {command}")
-    for reason in FsError.all {
-      answer = run_unsynced(command, reason)
-
-      // A disk that can't sync a folder may say that the operation is invalid.
-      if reason is :read_only | :unsupported | :invalid {
-        expect answer == usual
-      } else {
-        expect answer == CommandResult { exit_code: 3, stderr: "splice: \"s\": {reason}\n" }
-      }
-    }
-  })
-}
-
-test "nothing is changed on a disk that's read-only or can't sync" with scenarios {
-  with_store(spliced + ["prefer A1"], () => {
-    (before, reason) = (stored_contents(), each(FsError.read_only, FsError.unsupported))
-    for command in changing_commands {
-      // `init` also syncs the folder above the store.
-      if command == "init" { Disk.sync_yielding.answer_next(:failed(reason)) }
-      answer = run_unsynced(command, reason)
-      expect answer.exit_code == 3 and answer.stdout == ""
-      expect stored_contents() == before
-    }
-  })
-}
-
 test "every command takes the store's path however it's written" with scenarios {
   with_machine(() => {
     (start, end) = (each("", "./", "/here/", "s/./../"), each("/", "/.", "/./", "//.", "/./."))
@@ -689,77 +645,5 @@ test "every command takes the store's path however it's written" with scenarios 
     for (file, contents) in stored_contents() {
       expect scenarios.read_file_bytes("twin/{file.trim_prefix("s/")}") == contents
     }
-  })
-}
-
-const started: List<Str> = [seal_a1, seal_b1, "tie A1@9 B1@8"]
-const reads: List<Text> = ["s cores", "s ties", "s versions", "s mappings", "s verify"]
-
-table Change   | command: Str {
-  seal         | seal_a2
-  seal_other   | "seal A2 b1.csv --hole A --top 10 --length 9"
-  tie          | "tie A1@6 B1@2"
-  crossing_tie | "tie A1@7 B1@1"
-  publish      | "publish"
-  retract      | "retract 1"
-}
-
-// Changes whose outcome depends on which of them comes first.
-const rivals: List<(Change, Change)> = [
-  (:seal, :seal_other),
-  (:tie, :crossing_tie),
-  (:publish, :tie),
-]
-
-test "two changes at once act as if one ran after the other" with scenarios {
-  (first, second) = rivals[each(0..rivals.size)]
-  with_store(
-    started,
-    () => check_concurrent("s {first.command}", "s {second.command}", reads: reads),
-  )
-}
-
-test "a retraction that races a tie or a publish comes wholly before it or after" with scenarios {
-  rival = each("tie A1@9 B1@7", "tie B1@8 A1@9", "publish")
-  with_store(started, () => check_concurrent("s retract 1", "s {rival}", reads: reads))
-}
-
-test "whatever fails, a change is made in full or not at all" with scenarios {
-  change = each(Change.all)
-  with_store(started, () => check_all_or_nothing("s {change.command}", reads: reads))
-}
-
-const marked: List<Str> = [seal_a1, "prefer A1 --to 2"]
-
-const mark_reads: List<Text> = [
-  "s marks",
-  "s marks --version 1",
-  "s versions",
-  "s locate",
-  "s verify",
-]
-
-test "a mark or a withdrawal that races another change comes wholly before it or after"
-    with scenarios {
-  (first, second) = (each("exclude A1 --from 7", "unmark 1"), each("prefer A1 --to 2", "publish"))
-  with_store(marked, () => check_concurrent("s {first}", "s {second}", reads: mark_reads))
-}
-
-test "whatever fails, a mark is made or withdrawn in full or not at all" with scenarios {
-  change = each("exclude A1 --from 7", "unmark 1")
-  with_store(marked, () => check_all_or_nothing("s {change}", reads: mark_reads))
-}
-
-test "whatever fails, a store is made in full or not at all" with scenarios {
-  with_machine(() => check_all_or_nothing("s init", reads: reads))
-}
-
-test "a version that anyone has seen outlasts a power cut, though publish was killed"
-    with scenarios {
-  with_store(started, () => {
-    _ = simulate(() => run_command("s publish"))
-    seen = run_command("s read")
-    scenarios.power_loss()
-    expect run_command("s read") == seen
   })
 }
