@@ -98,7 +98,9 @@ pub fn marks_listed(rows: [Str]) -> Text {
   "mark,kind,core,from_offset,to_offset,reason,status\n" + rows.map(row => "{row}\n").join("")
 }
 
+// The first line that `read` prints if the cores have only densities, and for the `spliced` store.
 pub const densities = "splice_depth,splice_core,offset,density\n"
+pub const spliced_header = "splice_depth,splice_core,offset,density,color\n"
 
 // The samples that a query gives, which for `locate` are the bytes that its rows point to.
 pub fn samples_given(query: Str, stdout: Str) -> List<u8> {
@@ -129,188 +131,6 @@ pub const changing_commands: List<Str> = [
   "publish",
 ]
 
-// The mappings of a site in which B1 is stretched to match A1, and C1 is tied near the end of that.
-pub const even_mappings = """
-  core,offset,splice_depth
-  A1,0,0\nA1,1,1\nA1,8,8\nA1,9,9
-  B1,0,0\nB1,1,1\nB1,7.499,7.998923\nB1,7.5,8\nB1,9,9.5
-  C1,0,6.998923\nC1,1,7.998923\nC1,9,15.998923\n
-  """
-
-test "a sealed file is kept byte for byte" with scenarios {
-  with_store([], () => {
-    expect output(seal_b1) == "sealed B1 with 4 samples\n"
-    expect output("cores") == "core,hole,top,length,samples,file\nB1,B,4,9,4,{file_of(b1)}\n"
-    expect read_file("s/{file_of(b1)}") == b1
-  })
-}
-
-test "a sealed core can be sealed again, but only as it was" with scenarios {
-  with_store([seal_a1], () => {
-    listed = output("cores")
-    expect run_command("s seal A1 - --hole A --top 0 --length 9", input: a1).exit_code == 0
-    expect output("init") == "" and output("cores") == listed
-
-    reason = "core A1 is already sealed, and can't be changed"
-    expect_refusal("seal A1 a2.csv --hole A --top 0 --length 9", reason)
-    expect_refusal("seal A1 a1.csv --hole A --top 1 --length 9", reason)
-    expect read_file("s/{file_of(a1)}") == a1 and read_file("s/{file_of(a2)}") is none
-  })
-}
-
-test "a core with a bad file or a bad option isn't sealed" with scenarios {
-  with_store([], () => {
-    expect_refusal(
-      "seal A1 a1.csv --hole A --top 0 --length 8",
-      "line 6: offset 8 isn't less than the core's length",
-    )
-
-    expect run_command("s seal A1 x --hole A --top 0 --length 9")
-      == CommandResult { exit_code: 3, stderr: "splice: \"x\": no such file or folder\n" }
-    for options in ["--top 0 --length 0", "--top -1 --length 9", "--top 0.0000001 --length 9"] {
-      expect run_command("s seal A1 a1.csv --hole A {options}").exit_code == 2
-    }
-
-    expect run_command("s seal ../A1 a1.csv --hole A --top 0 --length 9").exit_code == 2
-  })
-}
-
-test "a repeated option is a bad command line" with scenarios {
-  with_store([seal_a1, seal_b1, "publish"], () => {
-    expect_bad_command_line("exclude A1 --from 1 --to 2 --from 5 --to 6", "--from was given twice")
-    expect_bad_command_line("read --core A1 --core B1", "--core was given twice")
-    expect_bad_command_line("{seal_a2} --top 9", "--top was given twice")
-  })
-}
-
-const with_every_option: List<Str> = [
-  seal_a2,
-  "exclude A1 --from 1 --to 2 --reason gas",
-  "prefer A1 --from 1 --to 2 --reason best",
-  "read --version 1 --core A1 --from 1 --to 2",
-  "locate --version 1 --core A1 --from 1 --to 2",
-  "marks --version 1",
-  "mappings --version 1",
-]
-
-test "no option may be repeated, even with the same value" with scenarios {
-  with_store([seal_a1, "publish"], () => {
-    for command in with_every_option {
-      for option in command.split_text(" --").list()[1..] {
-        for again in [Text(option), option.replace(" ", "=")] {
-          expect_bad_command_line("{command} --{again}", "--{option.cut(' ').0} was given twice")
-        }
-      }
-    }
-  })
-}
-
-test "only init makes a store, and only in an empty folder" with scenarios {
-  with_machine(() => {
-    expect_refusal("cores", "there's no store here. Make one with init")
-    expect_refusal(seal_a1, "there's no store here. Make one with init")
-    write_file("s/notes.txt", "mine")
-    expect_refusal("init", "a new store needs an empty folder")
-    write_file("s/cores/mine.csv", a1)
-    expect_refusal("cores", "there's no store here. Make one with init")
-  })
-}
-
-test "a store's path may end in /." with scenarios {
-  with_store([seal_a1, seal_b1, "tie A1@7 B1@2"], () => {
-    expect run_command("s/. tie A1@8 B1@3") == CommandResult { stdout: "tie 2: A1@8 = B1@3\n" }
-  })
-}
-
-test "a tie is recorded once, whichever way round it's given" with scenarios {
-  with_store([seal_a1, seal_b1], () => {
-    expect output("tie A1@7.50 B1@3") == "tie 1: A1@7.5 = B1@3\n"
-    expect output("tie B1@3 A1@7.5") == "tie 1: B1@3 = A1@7.5\n"
-    expect output("tie B1@9 A1@9") == "tie 2: B1@9 = A1@9\n"
-    expect output("ties")
-      == "tie,point,same_layer_as,status\n1,A1@7.5,B1@3,active\n2,B1@9,A1@9,active\n"
-  })
-}
-
-test "a refused tie is explained" with scenarios {
-  with_store([seal_a1, seal_b1, seal_a2, "tie A1@7 B1@2", "tie B1@8 A2@1"], () => {
-    expect_refusal("tie A1@8 B1@1", "the tie contradicts tie 1, which puts B1@1 above A1@8")
-    expect_refusal("tie A1@7 B1@3", "the tie contradicts tie 1, which puts A1@7 above B1@3")
-    expect_refusal("tie A2@2 A1@3", "the tie contradicts ties 1, 2, which put A1@3 above A2@2")
-    expect_refusal(
-      "tie A1@5 A1@4",
-      "the tie would break the order of layers within a core, which has A1@4 above A1@5",
-    )
-
-    expect_refusal("tie A1@4 A1@4", "a tie needs two different points")
-    expect_refusal("tie A1@4 C1@4", "there's no core C1")
-    expect_refusal("tie A1@9.1 B1@4", "A1@9.1 is outside its core, which is 9 m long")
-    expect run_command("s tie A1 B1@4").exit_code == 2
-  })
-}
-
-test "a version keeps its mappings when ties are added" with scenarios {
-  with_store([seal_a1, seal_b1], () => {
-    expect_refusal("mappings", "no version has been published yet")
-    expect output("publish") == "published version 1\n"
-    expect output("publish") == "published version 1\n"
-
-    untied = "core,offset,splice_depth\nA1,0,0\nA1,9,9\nB1,0,4\nB1,9,13\n"
-    _ = output("tie A1@7 B1@2")
-    expect output("mappings") == untied
-    expect output("publish") == "published version 2\n"
-    expect output("mappings")
-      == "core,offset,splice_depth\nA1,0,0\nA1,7,7\nA1,9,9\nB1,0,5\nB1,2,7\nB1,9,14\n"
-    expect output("mappings --version 1") == untied
-    expect output("versions") == "version,cores,ties\n1,2,0\n2,2,1\n"
-    expect_refusal("mappings --version 3", "there's no version 3. The latest is 2")
-    expect_refusal("mappings --version 0", "there's no version 0. The latest is 2")
-  })
-}
-
-test "a tie doesn't lift a core into the one above it in its hole" with scenarios {
-  with_store([], () => {
-    seal_core("A1", 0, 9)
-    seal_core("B1", 4, 9)
-    seal_core("C1", 12, 9)
-    seal_core("B2", 13.5, 9)
-    run_all(["tie A1@8 B1@1", "tie C1@4 B2@2.5", "publish"])
-    expect output("mappings")
-      == "core,offset,splice_depth\nA1,0,0\nA1,8,8\nA1,9,9\nB1,0,7\nB1,1,8\nB1,9,16\n"
-        + "C1,0,15\nC1,4,19\nC1,9,24\nB2,0,16.5\nB2,2.5,19\nB2,9,25.5\n"
-  })
-}
-
-test "a group is measured from the nearest placed core, past one that isn't placed yet"
-    with scenarios {
-  with_four_cores(() => {
-    expect output("mappings")
-      == "core,offset,splice_depth\nA1,0,0\nA1,10.5,10.5\nA2,0,10.5\nA2,1,11.5\n"
-        + "A3,0,19\nA3,0.5,19.5\nA3,9,28\nC1,0,11\nC1,8.5,19.5\nC1,9,20\n"
-  })
-}
-
-test "a tie to a third core leaves a stretched one where it was" with scenarios {
-  with_store([], () => {
-    seal_core("A1", 0, 9)
-    seal_core("B1", 0, 9)
-    seal_core("C1", 6, 9)
-    run_all(["tie A1@1 B1@1", "tie A1@8 B1@7.5", "tie B1@7.499 C1@1", "publish"])
-    expect output("mappings") == even_mappings
-  })
-}
-
-test "two loops that share an interval are settled in order of their factors" with scenarios {
-  with_six_cores(() => {
-    expect output("mappings")
-      == "core,offset,splice_depth\nA1,0,0\nA1,10.5,10.5\nA2,0,10.5\nA2,1,11.5\n"
-        + "A3,0,19\nA3,0.5,19.5\nA3,1.5,20.6\nA3,9,28.1\n"
-        + "C1,0,10.1\nC1,4.5,14.6\nC1,6.5,16.8\nC1,8.5,19.5\nC1,9,20\n"
-        + "B1,0,13.6\nB1,1,14.6\nB1,7,20.6\nB1,9,22.6\n"
-        + "D1,0,16.3\nD1,0.5,16.8\nD1,3.2,19.5\nD1,4,20.3\n"
-  })
-}
-
 test "a range of depths translates into ranges of the files, and gaps" with scenarios {
   with_store(spliced, () => {
     expect output("locate") == located([
@@ -329,46 +149,18 @@ test "a range of depths translates into ranges of the files, and gaps" with scen
   })
 }
 
-const header = "splice_depth,splice_core,offset,density,color\n"
-
 test "samples come out in order of depth, with their cells as they were written" with scenarios {
   with_store(spliced, () => {
     expect output("read")
-      == header
+      == spliced_header
         + "0,A1,0,1.1,\n2,A1,2,1.2,\n4,A1,4,1.3,\n6,A1,6,1.4,\n"
         + "8,B1,3,,\"gray, dark\"\n10.5,B1,5.50,,blue\n"
         + "15,A2,3,2.2,\n20,A2,8,2.3,\n"
-    expect output("read --from 4 --to 8") == header + "4,A1,4,1.3,\n6,A1,6,1.4,\n"
+    expect output("read --from 4 --to 8") == spliced_header + "4,A1,4,1.3,\n6,A1,6,1.4,\n"
     expect run_command("s read --from 20 --to 25") == CommandResult {
-      stdout: header + "20,A2,8,2.3,\n",
+      stdout: spliced_header + "20,A2,8,2.3,\n",
       stderr: "gap: no core covers 21 to 25 m\n",
     }
-  })
-}
-
-test "a stretch moves the samples of the next version only" with scenarios {
-  with_store(spliced, () => {
-    first = output("read")
-    _ = output("tie A1@5.5 B1@0")
-    _ = output("publish")
-    expect output("read --from 4 --to 9")
-      == header + "4,A1,4,1.3,\n6.166666,A1,6,1.4,\n8.5,B1,3,,\"gray, dark\"\n"
-    expect output("read --version 1") == first
-  })
-}
-
-test "a retracted tie stays on record, and makes way for one that contradicts it" with scenarios {
-  with_store(spliced, () => {
-    first = output("read")
-    expect_refusal("tie A1@7 B1@3", "the tie contradicts tie 1, which puts A1@7 above B1@3")
-    expect output("retract 1") == "retracted tie 1\n" and output("retract 1") == "retracted tie 1\n"
-    expect output("tie A1@7 B1@3") == "tie 3: A1@7 = B1@3\n"
-    expect_refusal("tie A1@7 B1@2", "the tie contradicts tie 3, which puts B1@2 above A1@7")
-    expect_refusal("retract 4", "there's no tie 4")
-    expect output("ties").lines()[1] == "1,A1@7,B1@2,retracted"
-
-    expect output("publish") == "published version 2\n"
-    expect output("mappings").contains("B1,3,7\n") and output("read --version 1") == first
   })
 }
 
@@ -608,7 +400,7 @@ test "one core has all the version's columns, and reading it writes nothing" wit
   with_store(spliced, () => {
     before = stored_contents()
     expect output("read --core B1")
-      == header + "6,B1,1,,red\n8,B1,3,,\"gray, dark\"\n10.5,B1,5.50,,blue\n13,B1,8,,tan\n"
+      == spliced_header + "6,B1,1,,red\n8,B1,3,,\"gray, dark\"\n10.5,B1,5.50,,blue\n13,B1,8,,tan\n"
     expect output("locate --core B1") == located(["piece,5,14,B1,0,9,{file_of(b1)},14,55"])
     expect stored_contents() == before
   })
@@ -619,31 +411,5 @@ test "a store with no cores can be published, and is all gap" with scenarios {
     expect output("locate") == located([])
     expect output("locate --to 3") == located(["gap,0,3,,,,,,"])
     expect output("read") == "splice_depth,splice_core,offset\n"
-  })
-}
-
-test "a reader that goes away ends the tool with 141" with scenarios {
-  with_store(spliced, () => {
-    process = scenarios.start_command("s read")
-    process.close_output()
-    expect process.wait_for_exit(1m) == 141
-  })
-}
-
-test "every command takes the store's path however it's written" with scenarios {
-  with_machine(() => {
-    (start, end) = (each("", "./", "/here/", "s/./../"), each("/", "/.", "/./", "//.", "/./."))
-    if each(false, true) {
-      scenarios.main_host().edit_disk(disk => disk.folders["twin"] = true)
-    }
-
-    for command in ["cores", "publish", "init"] + spliced + changing_commands + reading_commands {
-      usual = run_command("s {command}")
-      expect run_command("{start}twin{end} {command}") == usual
-    }
-
-    for (file, contents) in stored_contents() {
-      expect scenarios.read_file_bytes("twin/{file.trim_prefix("s/")}") == contents
-    }
   })
 }

@@ -1,8 +1,7 @@
 // Stores that earlier releases wrote keep their answers, and get a new version only if it differs.
 import server/scenarios { write_file }
-import ../main {
-  densities, even_mappings, file_of, located, marks_listed, output, rows_of, run_all, with_machine,
-}
+import ../main { densities, file_of, located, marks_listed, output, rows_of, run_all, with_machine }
+import ./publishing { even_mappings }
 
 // Don't make these stores again with this release.
 // - `clear` and `overlapping` have one version of A1, B1, C1 and B2. In the second, B2 begins above
