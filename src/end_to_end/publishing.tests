@@ -1,9 +1,10 @@
 // The depths that a new version gives the cores, which later versions leave as they are.
 import server/scenarios
 import ../main {
-  expect_refusal, output, run_all, seal_a1, seal_b1, seal_core, spliced, spliced_header, with_store,
+  expect_refusal, located, marks_listed, output, run_all, seal_a1, seal_b1, seal_core, spliced,
+  spliced_header, with_store,
 }
-import ./shared_site { with_four_cores, with_six_cores }
+import ./shared_site { file_of_core, with_four_cores, with_six_cores, with_untied_core }
 
 test "a version keeps its mappings when ties are added" with scenarios {
   with_store([seal_a1, seal_b1], () => {
@@ -83,5 +84,27 @@ test "two loops that share an interval are settled in order of their factors" wi
         + "C1,0,10.1\nC1,4.5,14.6\nC1,6.5,16.8\nC1,8.5,19.5\nC1,9,20\n"
         + "B1,0,13.6\nB1,1,14.6\nB1,7,20.6\nB1,9,22.6\n"
         + "D1,0,16.3\nD1,0.5,16.8\nD1,3.2,19.5\nD1,4,20.3\n"
+  })
+}
+
+test "a retraction that opens one of two loops changes the next version, and no earlier one"
+    with scenarios {
+  with_untied_core(() => {
+    expect output("retract 5") == "retracted tie 5\n"
+    expect output("publish") == "published version 5\n"
+    expect output("mappings")
+      == "core,offset,splice_depth\nA1,0,0\nA1,10.5,10.5\nA2,0,10.5\nA2,1,11.5\n"
+        + "A3,0,19\nA3,0.5,19.5\nA3,1.5,20.7\nA3,9,28.2\n"
+        + "C1,0,10.2\nC1,4.5,14.7\nC1,6.5,17.1\nC1,8.5,19.5\nC1,9,20\n"
+        + "B1,0,13.7\nB1,1,14.7\nB1,7,20.7\nB1,9,22.7\n"
+        + "D1,0,16.6\nD1,0.5,17.1\nD1,4,20.6\nX1,0,20\nX1,12,32\n"
+    expect output("versions") == "version,cores,ties\n1,4,1\n2,6,5\n3,6,5\n4,7,5\n5,7,4\n"
+    expect output("marks --version 3") == marks_listed([
+      `1,exclude,C1,7,8,"void, gas",active`,
+      "2,exclude,A3,7.5,9,flow-in,active",
+      "3,prefer,C1,7.5,8.5,,active",
+    ])
+    expect output("locate --version 4 --from 28.1 --to 33")
+      == located(["piece,28.1,32,X1,8.1,12,{file_of_core("X1")},52,60", "gap,32,33,,,,,,"])
   })
 }

@@ -1,8 +1,10 @@
 // Making a store, and sealing cores into it.
 import server/scenarios { CommandResult, read_file, run_command, write_file }
 import ../main {
-  a1, a2, b1, expect_refusal, file_of, output, seal_a1, seal_b1, with_machine, with_store,
+  a1, a2, b1, expect_refusal, file_of, output, seal_a1, seal_b1, stored_contents, with_machine,
+  with_store,
 }
+import ./shared_site { with_untied_core }
 
 test "only init makes a store, and only in an empty folder" with scenarios {
   with_machine(() => {
@@ -50,5 +52,14 @@ test "a core with a bad file or a bad option isn't sealed" with scenarios {
     }
 
     expect run_command("s seal ../A1 a1.csv --hole A --top 0 --length 9").exit_code == 2
+  })
+}
+
+test "a core whose offsets are out of order isn't sealed" with scenarios {
+  with_untied_core(() => {
+    (before, file) = (stored_contents(), "offset,density\n2,1.1\n1.5,1.2\n")
+    expect run_command("s seal E1 - --hole E --top 30 --length 9", input: file)
+      == CommandResult { exit_code: 1, stderr: "splice: line 3: offset 1.5 is out of order\n" }
+    expect stored_contents() == before
   })
 }

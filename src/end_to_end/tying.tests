@@ -1,6 +1,7 @@
 // Making, refusing and retracting ties.
 import server/scenarios { run_command }
 import ../main { expect_refusal, output, seal_a1, seal_a2, seal_b1, spliced, with_store }
+import ./shared_site { with_untied_core }
 
 test "a tie is recorded once, whichever way round it's given" with scenarios {
   with_store([seal_a1, seal_b1], () => {
@@ -26,6 +27,12 @@ test "a refused tie is explained" with scenarios {
     expect_refusal("tie A1@4 C1@4", "there's no core C1")
     expect_refusal("tie A1@9.1 B1@4", "A1@9.1 is outside its core, which is 9 m long")
     expect run_command("s tie A1 B1@4").exit_code == 2
+  })
+}
+
+test "a tie that crosses one of a loop's ties is refused" with scenarios {
+  with_untied_core(() => {
+    expect_refusal("tie B1@2 C1@4", "the tie contradicts tie 2, which puts C1@4 above B1@2")
   })
 }
 
