@@ -132,6 +132,8 @@ pub fn Usable.part_from(self, core: CoreId, depth: Depth) -> Part? {
     }
   }
 
+  // The splice asks this for every span, and about half of the cores end above it.
   parts = @by_core[core]
+  if (try parts.last()).bottom <= depth { return none }
   try parts.get(parts.partition_point(part => part.bottom <= depth))
 }

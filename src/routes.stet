@@ -9,7 +9,16 @@ import ./ties { CoreId, Layer, Point, Points, Tie, is_tied, max_points }
 // down usable parts and crossing ties. An excluded point is a junction too, but leads nowhere.
 data Junction { depth: Depth, layer: Layer, reach: Depth }
 
-pub type Routes { by_core: List<List<Junction>> }
+pub type Routes {
+  by_core: List<List<Junction>>,
+  pub readonly tied_cores: List<CoreId>,
+  pub readonly untied_cores: List<CoreId>,
+}
+  claim every core in @tied_cores { core < @by_core.size and not @by_core[core].is_empty() }
+  claim every core in @untied_cores { core < @by_core.size }
+  claim every core, junctions in @by_core {
+    if junctions.is_empty() { @untied_cores.has(core) } else { @tied_cores.has(core) }
+  }
 
 pub spec fn Routes.core_count(self) -> Int { @by_core.size }
 
@@ -58,7 +67,10 @@ pub fn Routes.of(mappings: [Mapping], ties: [Tie], usable: Usable) -> Routes {
     by_core[point.core].push(Junction { depth: depths[at], layer, reach: reach[layer] })
   }
 
-  Routes { by_core }
+  cores = List.filled_by(mappings.size, core => CoreId(core))
+  tied_cores = cores.filter(core => not by_core[core].is_empty())
+  untied_cores = cores.filter(core => by_core[core].is_empty())
+  Routes { by_core, tied_cores, untied_cores }
 }
 
 // How deep a reader can get by staying in this part past this depth.

@@ -52,7 +52,8 @@ pub fn Splice.derive(mappings: [Mapping], ties: [Tie], marks: [Mark]) -> Splice 
   follow_ties(usable, routes).overlaid(preferences, usable, routes)
 }
 
-// Returns the splice that there would be with no preferences.
+// Returns the cores that the splice would have with no preferences. Which spans start at a tie is
+// left to `Splice.overlaid`, since a preference can change that.
 fn follow_ties(usable: Usable, routes: Routes) -> Splice {
   proved require routes.core_count() == usable.core_count()
   claim never panics
@@ -71,6 +72,8 @@ fn follow_ties(usable: Usable, routes: Routes) -> Splice {
   }
 }
 
+// Returns the span that begins at `top`, below one from the core `above`. Untied cores only fill
+// the gaps that the tied ones leave.
 fn next_span(usable: Usable, routes: Routes, top: Depth, above: CoreId?) -> Span {
   require top < end_of_scale
   proved require routes.core_count() == usable.core_count()
@@ -81,63 +84,67 @@ fn next_span(usable: Usable, routes: Routes, top: Depth, above: CoreId?) -> Span
     and is_honest_in_parts(result, usable)
     and favors_tied_cores_in_parts(result, [], usable, routes)
 
-  var candidates = List<Part>(), gap_bottom: Depth = end_of_scale
-  var next_tied_top: Depth = end_of_scale
-  for core in 0..usable.core_count() {
-    invariant top < gap_bottom <= next_tied_top
-    invariant every piece in candidates { piece.core < core and piece.has(top) }
-    invariant every piece in candidates {
+  tied = best_span(routes.tied_cores, usable, routes, top, above)
+  if tied.core is not none {
+    tied
+  } else {
+    untied = best_span(routes.untied_cores, usable, routes, top, above)
+    Span { ..untied, bottom: min(untied.bottom, tied.bottom) }
+  }
+}
+
+// Chooses among just these cores. If none is usable at `top`, the span is a gap down to where one
+// is.
+fn best_span(cores: [CoreId], usable: Usable, routes: Routes, top: Depth, above: CoreId?) -> Span {
+  require top < end_of_scale
+  proved require every core in cores { core < usable.core_count() }
+  proved require routes.core_count() == usable.core_count()
+    and if above is some(id) { id < usable.core_count() }
+  claim never panics
+  claim terminates
+  claim result.top == top
+  claim if result.core is some(id) {
+    cores.has(id) and is_honest_in_parts(result, usable)
+  } else {
+    every core in cores {
       every depth: Depth {
-        if top <= depth < piece.bottom { usable.has(piece.core, depth) }
+        if result.has(depth) { not usable.has(core, depth) }
+      }
+    }
+  }
+
+  var candidates = List<Part>(), gap_bottom: Depth = end_of_scale
+  for done, core in cores {
+    invariant top < gap_bottom
+    invariant every part in candidates { cores.has(part.core) and part.has(top) }
+    invariant every part in candidates {
+      every depth: Depth {
+        if top <= depth < part.bottom { usable.has(part.core, depth) }
       }
     }
 
     invariant if candidates.is_empty() {
-      every id in 0..core {
+      every at in 0..done {
         every depth: Depth {
-          if top <= depth < gap_bottom { not usable.has(id, depth) }
-        }
-      }
-    }
-
-    invariant every id in 0..core {
-      every depth: Depth {
-        if top <= depth < next_tied_top and routes.has_ties(id) and usable.has(id, depth) {
-          any piece in candidates { piece.core == id }
+          if top <= depth < gap_bottom { not usable.has(cores[at], depth) }
         }
       }
     }
 
     part = usable.part_from(core, top) else continue
-    if part.top <= top {
-      candidates.push(part)
-    } else {
-      gap_bottom = min(gap_bottom, part.top)
-      if routes.has_ties(core) { next_tied_top = min(next_tied_top, part.top) }
-    }
+    if part.top <= top { candidates.push(part) } else { gap_bottom = min(gap_bottom, part.top) }
   }
 
-  best = candidates.max_by(part => merit(part, routes, top, above))
-    else return Span { top, bottom: gap_bottom, core: none }
-
-  // An untied core only fills in until tied sediment begins.
-  if not routes.has_ties(best.core) {
-    return Span { top, bottom: min(best.bottom, next_tied_top), core: best.core }
+  match candidates.max_by(part => merit(part, routes, top, above)) {
+    some(best) => Span { top, bottom: routes.exit_below(best, top), core: best.core }
+    none => Span { top, bottom: gap_bottom, core: none }
   }
-
-  starts_at_tie = is_tied_on(routes, above, best.core, top)
-  Span { top, bottom: routes.exit_below(best, top), core: best.core, starts_at_tie }
 }
 
-// A part that's tied on is best, and next one whose core is tied to anything. Then comes the one
-// whose ties lead deepest, and last the one that was sealed first.
-fn merit(part: Part, routes: Routes, top: Depth, above: CoreId?) -> (Bool, Bool, Depth, Int) {
-  (
-    is_tied_on(routes, above, part.core, top),
-    routes.has_ties(part.core),
-    routes.reach_below(part, top),
-    -part.core,
-  )
+// A part that's tied on is best. Then comes the one that leads deepest, and last the one that was
+// sealed first.
+fn merit(part: Part, routes: Routes, top: Depth, above: CoreId?) -> (Bool, Depth, Int) {
+  (is_tied_on(routes, above, part.core, top), routes.reach_below(part, top), -part.core)
 }
 
 // Whether ties join a core, at this depth, to the one that the splice has just above.
