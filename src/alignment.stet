@@ -1,8 +1,7 @@
 // Derives each core's mapping from the ties.
 //
-// Tied points are merged into layers, and the sediment between two neighboring points of a core
-// becomes an interval, which may be stretched but not squeezed. stretching.stet gives each group of
-// layers its shape, and the groups are then placed one at a time.
+// layers.stet merges tied points into layers. rough_depths.stet and then stretching.stet give each
+// group of layers its shape, and the groups are then placed one at a time.
 import bitset { BitSet }
 import ./catalog { Core, Refused, are_inside, is_inside }
 import ./mapping { Knot, Mapping, follows, is_line, keeps_order, passes_through_knots }
@@ -11,23 +10,18 @@ import ./ties {
   CoreId, Labels, Layer, Point, Points, Ranking, Tie, max_points, ranking_ranks_points, ties_agree,
 }
 
-part placement
+part layers
+part rough_depths
 part stretching
+part placement
 part proofs/layers
+part proofs/rough_depths
 part proofs/stretching
 part proofs/groups
 part proofs/holes
 part proofs/knots
 part proofs/shifts
 part proofs/placement
-
-data Interval { upper: Layer, lower: Layer, length: Distance } where length > 0
-
-type Layers {
-  of_point: List<Layer>,
-  intervals: List<List<Interval>>,  // those that begin or end at each layer
-}
-  claim are_listed_at_both_ends(@intervals)
 
 // So many cores and ties fit on the scale of depths, even if every core is 100 km long. It's only
 // the limit of the proof, and a larger site isn't refused for it.
@@ -58,9 +52,10 @@ pub fn align(cores: [Core], ties: [Tie]) -> List<Mapping> {
 
   points = knot_points(cores, ties)
   layers = Layers.of(points, ties)
+  even = layers.even_depths(layers.rough_depths())
   drilled = drilled_extents(cores, points, layers)
   proof ends_are_joined(cores, ties, points, layers, drilled)
-  placed = layers.place_groups(drilled)
+  placed = layers.place_groups(drilled, even)
   proof every_point_is_placed(cores, ties, points, layers, drilled, placed)
 
   depths = layers.of_point.map(layer => placed[layer])
@@ -159,45 +154,6 @@ fn mappings_through(
   knots.map(line => Mapping.through(line) else panic("no interval is squeezed"))
 }
 
-fn Layers.of(points: Points, ties: [Tie]) -> Layers {
-  proved require points.covers(ties) and points.all.size <= max_points
-  claim never panics
-  claim terminates
-  claim result.is_made_of(points, ties)
-  claim if ties_agree(ties) { result.have_an_order() }
-
-  of_point = points.layers(ties)
-  var intervals = List.filled(points.all.size, List<Interval>())
-  for at, point in points.all {
-    invariant has_intervals_up_to(intervals, points, of_point, at)
-
-    next = points.below(at) else continue
-    length = points.all[next].offset - point.offset
-    interval = Interval { upper: of_point[at], lower: of_point[next], length }
-    prove is_interval_below(interval, points, of_point, at)
-    add_interval(edit intervals, interval)
-  }
-
-  layers = Layers { of_point, intervals }
-  proof agreeing_ties_order_layers(layers, points, ties)
-  layers
-}
-
-fn add_interval(edit intervals: List<List<Interval>>, interval: Interval) {
-  require interval.upper < intervals.size, interval.lower < intervals.size
-  claim intervals.size == old intervals.size
-  claim every layer in 0..intervals.size {
-    every other: Interval {
-      intervals[layer].has(other)
-        == ((old intervals)[layer].has(other)
-          or (other == interval and (layer == interval.upper or layer == interval.lower)))
-    }
-  }
-
-  intervals[interval.upper].push(interval)
-  intervals[interval.lower].push(interval)
-}
-
 // A core, and the layers at its two ends.
 data Extent { id: CoreId, core: Core, top: Layer, bottom: Layer }
 
@@ -222,15 +178,15 @@ fn drilled_extents(cores: [Core], points: Points, layers: Layers) -> List<Extent
 // A group is the cores that ties connect. Nothing relates one group to another but the drilling,
 // so each starts where its shallowest core would, given the core above that one in its hole. Then
 // it moves down to clear the groups before it in its other holes.
-fn Layers.place_groups(self, drilled: [Extent]) -> Map<Layer, Metres> {
+fn Layers.place_groups(self, drilled: [Extent], even: [Metres]) -> Map<Layer, Metres> {
+  proved require @fit(even) and @are_compact(even)
   proved require every extent in drilled { @are_joined(extent.top, extent.bottom) }
   claim never panics
   claim terminates
-  claim if @have_an_order() and @are_few() { succeeds }
+  claim if @are_few() { succeeds }
   claim if succeeds { @has_placed(drilled, drilled.size, result) }
   claim if succeeds { @groups_lie_right(drilled, drilled.size, result) }
 
-  even = @even_depths(@rough_depths())
   beginning_at = cores_by_top(drilled, @intervals.size)
   var depths = Map<Layer, Metres>()
   for at, first in drilled {
@@ -424,72 +380,6 @@ spec fn is_placed_in_hole(
 // Cores swell once they're up, so one may be longer than the drill advanced. But two cores of one
 // hole can't hold the same sediment, so they don't overlap.
 fn coring_gap(above: Core, below: Core) -> Metres { max(below.top - above.top - above.length, 0) }
-
-type Visit = waiting | open | done
-
-// Returns the least depths that squeeze no interval, which stretch some for no reason. A layer gets
-// its depth after those just above it, which a depth-first search climbs to. The graph library's
-// sort would do, but it isn't proved to succeed where there's no cycle.
-fn Layers.rough_depths(self) -> List<Metres> {
-  claim never panics
-  claim terminates
-  claim if @have_an_order() and @are_few() { succeeds }
-  claim if succeeds { @fit(result) and @are_least(result) }
-
-  size = @intervals.size
-  var depths = List.filled(size, Metres(0)), visits = List.filled(size, Visit.waiting)
-  var passed = List.filled(size, Size(0))  // how many of each layer's intervals ask for no climb
-  var path = List<Layer>()
-  for first in 0..size {
-    invariant @has_rough_depths(visits, depths) and @has_passed(visits, passed)
-    invariant path.is_empty()
-      and every at, visit in visits { visit != :open and (at >= first or visit == :done) }
-
-    if visits[first] != :waiting { continue }
-    visits[first] = :open
-    path.push(first)
-    while path.last() is some(layer) {
-      invariant @has_rough_depths(visits, depths) and @has_passed(visits, passed)
-      invariant @is_climb(visits, path) and every at in 0..first + 1 { visits[at] != :waiting }
-      decreases (visits.count(visit => visit == :waiting), path.size)
-
-      rest = @intervals[layer][passed[layer]..]
-      if rest.find_where(each => each.lower == layer and visits[each.upper] != :done) is some(at) {
-        upper = rest[at].upper
-
-        // An open layer is on the path, so it would have to be above itself.
-        prove if visits[upper] == :open { not @have_an_order() }
-        if visits[upper] == :open { fail Refused { reason: "the ties contradict each other" } }
-        passed[layer] += at
-        visits[upper] = :open
-        path.push(upper)
-      } else {
-        depth = @depth_below_all(layer, depths)
-        depths[layer] = on_scale(depth)
-        visits[layer] = :done
-        _ = path.pop()
-      }
-    }
-  }
-
-  depths
-}
-
-// Returns the least depth for a layer that squeezes none of the intervals above it.
-fn Layers.depth_below_all(self, layer: Layer, depths: [Metres]) -> Metres {
-  require layer < @intervals.size, depths.size == @intervals.size
-  proved require every depth in depths { depth <= end_of_scale }
-  claim never panics
-  claim terminates
-  claim @is_below_all(layer, depths, result)
-
-  var depth: Metres = 0
-  for interval in @intervals[layer] {
-    if interval.lower == layer { depth = max(depth, depths[interval.upper] + interval.length) }
-  }
-
-  depth
-}
 
 // Returns the layers that intervals join to `first`, with their depths relative to it.
 fn Layers.group_of(self, first: Layer, depths: [Metres]) -> Map<Layer, Metres> {

@@ -1,4 +1,4 @@
-// Why ties that agree give layers that can be put in order, and rough depths that squeeze nothing.
+// Why ties that agree give layers that can be put in order, and which depths fit those layers.
 part of alignment
 
 // The longest interval, in micrometres, and one more for rounding.
@@ -90,75 +90,4 @@ spec fn Layers.squeezes_none(self, depths: [Metres]) -> Bool {
 
 spec fn Layers.fit(self, depths: [Metres]) -> Bool {
   @squeezes_none(depths) and every depth in depths { 0 <= depth <= end_of_scale }
-}
-
-// Whether each layer is at 0, or at the end of an unstretched interval.
-spec fn Layers.are_least(self, depths: [Metres]) -> Bool {
-  depths.size == @intervals.size and every layer, list in @intervals {
-    depths[layer] == 0 or any interval in list {
-      interval.lower == layer
-        and depths[interval.upper].units + interval.length.units == depths[layer].units
-    }
-  }
-}
-
-spec fn Layers.is_below_all(self, layer: Layer, depths: [Metres], depth: Metres) -> Bool {
-  layer < @intervals.size
-    and depths.size == @intervals.size
-    and depth >= 0
-    and (every interval in @intervals[layer] {
-      if interval.lower == layer {
-        depths[interval.upper].units + interval.length.units <= depth.units
-      }
-    })
-    and (depth == 0 or any interval in @intervals[layer] {
-      interval.lower == layer
-        and depths[interval.upper].units + interval.length.units == depth.units
-    })
-}
-
-// Whether each layer that's done is far enough below those above it, which are done too.
-spec fn Layers.has_rough_depths(self, visits: [Visit], depths: [Metres]) -> Bool {
-  visits.size == @intervals.size
-    and @are_least(depths)
-    and (every layer, visit in visits { visit == :done or depths[layer] == 0 })
-    and (every depth in depths {
-      0 <= depth.units <= visits.count(visit => visit == :done) * longest and depth <= end_of_scale
-    })
-    and every list in @intervals {
-      every interval in list {
-        if visits[interval.lower] == :done {
-          visits[interval.upper] == :done
-            and depths[interval.upper].units + interval.length.units <= depths[interval.lower].units
-        }
-      }
-    }
-}
-
-spec fn Layers.has_passed(self, visits: [Visit], passed: [Size]) -> Bool {
-  visits.size == @intervals.size
-    and passed.size == @intervals.size
-    and every layer, list in @intervals {
-      passed[layer] <= list.size
-        and every i in 0..passed[layer] { list[i].lower != layer or visits[list[i].upper] == :done }
-    }
-}
-
-// Whether the path is just the open layers, each above those before it in any order of layers.
-spec fn Layers.is_climb(self, visits: [Visit], path: [Layer]) -> Bool {
-  visits.size == @intervals.size
-    and (every layer in path { layer < visits.size and visits[layer] == :open })
-    and (every layer, visit in visits {
-      if visit == :open { path.has(layer) }
-    })
-    and (every j in 0..path.size {
-      every i in 0..j { path[i] != path[j] }
-    })
-    and every ranks: Labels {
-      if @is_ordered_by(ranks.of) {
-        every j in 0..path.size {
-          every i in 0..j { ranks.of[path[j]] < ranks.of[path[i]] }
-        }
-      }
-    }
 }
