@@ -195,8 +195,8 @@ Proved of publishing:
   gets the next number and keeps those marks. Looking up a number finds that version and no other.
 - A new version has every core, and just the ties in force. Tied points get the same depth, and each
   mapping covers its whole core.
-- Each group lies where "Where groups lie" says, and no deeper. src/placement.stet has the exact
-  rule.
+- Each group lies where "Where groups lie" says, and no deeper. src/placement_rules.stet has the
+  exact rule.
 - Of two offsets in a core, the upper one always gets the smaller depth, and no core is squeezed.
   How far each interval is stretched is only tested.
 - Each depth of a splice is in exactly one piece or one gap. In a new version, a piece is all usable

@@ -13,15 +13,15 @@ import ./ties {
 part layers
 part rough_depths
 part stretching
-part placement
+part placement_rules
 part proofs/layers
 part proofs/rough_depths
 part proofs/stretching
-part proofs/groups
-part proofs/holes
+part proofs/placement/whole_groups
+part proofs/placement/order_of_groups
+part proofs/placement/least_shifts
+part proofs/placement/rules_are_met
 part proofs/knots
-part proofs/shifts
-part proofs/placement
 
 // So many cores and ties fit on the scale of depths, even if every core is 100 km long. It's only
 // the limit of the proof, and a larger site isn't refused for it.

@@ -1,6 +1,13 @@
 // Why the placed layers give mappings that cover their cores and meet the ties.
 part of alignment
 
+spec fn has_ends(points: Points, cores: [Core]) -> Bool {
+  every id, core in cores {
+    (any point in points.all { point.core == id and point.offset == 0 })
+      and any point in points.all { point.core == id and point.offset == core.length }
+  }
+}
+
 // Whether the points of each sealed core are on the scale, and far enough apart.
 spec fn are_unsqueezed(points: Points, depths: [Metres]) -> Bool {
   depths.size == points.all.size and every at in 0..depths.size {

@@ -97,34 +97,6 @@ spec fn Layers.groups_lie_right(
   }
 }
 
-proof fn ends_are_joined(
-  cores: [Core],
-  ties: [Tie],
-  points: Points,
-  layers: Layers,
-  drilled: [Extent],
-) {
-  require layers.is_made_of(points, ties),
-    has_ends(points, cores),
-    are_extents(drilled, cores, points, layers)
-  claim every extent in drilled { layers.are_joined(extent.top, extent.bottom) } by {
-    if points.all.find_where(
-      point => point.core == extent.id and point.offset == extent.core.length
-    ) is some(at) {
-      point_is_joined_to_top(cores, ties, points, layers, extent, at)
-    }
-  }
-}
-
-proof fn ends_share_a_turn(layers: Layers, drilled: [Extent]) {
-  require every extent in drilled { layers.are_joined(extent.top, extent.bottom) }
-  claim every extent in drilled {
-    extent.top < layers.intervals.size
-      and extent.bottom < layers.intervals.size
-      and layers.turn_of(drilled, extent.bottom) == layers.turn_of(drilled, extent.top)
-  }
-}
-
 proof fn limits_agree(layers: Layers, drilled: [Extent], at: Int, placed: Map<Layer, Metres>) {
   require every extent in drilled { layers.are_joined(extent.top, extent.bottom) }
   require 0 <= at < drilled.size, layers.has_placed(drilled, layers.turn_at(drilled, at), placed)

@@ -1,13 +1,6 @@
 // Why the groups are placed in turn, each of them once, and stay on the scale.
 part of alignment
 
-spec fn has_ends(points: Points, cores: [Core]) -> Bool {
-  every id, core in cores {
-    (any point in points.all { point.core == id and point.offset == 0 })
-      and any point in points.all { point.core == id and point.offset == core.length }
-  }
-}
-
 spec fn Extent.is_right(self, cores: [Core], points: Points, layers: Layers) -> Bool {
   @id < cores.size
     and @core == cores[@id]
@@ -107,6 +100,34 @@ spec fn Layers.has_placed(self, drilled: [Extent], count: Int, depths: Map<Layer
     and every list in @intervals {
       every interval in list { is_unsqueezed(interval, depths) }
     }
+}
+
+proof fn ends_are_joined(
+  cores: [Core],
+  ties: [Tie],
+  points: Points,
+  layers: Layers,
+  drilled: [Extent],
+) {
+  require layers.is_made_of(points, ties),
+    has_ends(points, cores),
+    are_extents(drilled, cores, points, layers)
+  claim every extent in drilled { layers.are_joined(extent.top, extent.bottom) } by {
+    if points.all.find_where(
+      point => point.core == extent.id and point.offset == extent.core.length
+    ) is some(at) {
+      point_is_joined_to_top(cores, ties, points, layers, extent, at)
+    }
+  }
+}
+
+proof fn ends_share_a_turn(layers: Layers, drilled: [Extent]) {
+  require every extent in drilled { layers.are_joined(extent.top, extent.bottom) }
+  claim every extent in drilled {
+    extent.top < layers.intervals.size
+      and extent.bottom < layers.intervals.size
+      and layers.turn_of(drilled, extent.bottom) == layers.turn_of(drilled, extent.top)
+  }
 }
 
 proof fn joined_layers_share_a_turn(layers: Layers, drilled: [Extent], a: Int, b: Int) {
