@@ -2,6 +2,30 @@
 // Cores are known by their positions in `drilled`.
 part of alignment
 
+spec fn is_first_in_hole(drilled: [Extent], members: [Size], i: Int) -> Bool {
+  every other in members[..i] { drilled[other].core.hole != drilled[members[i]].core.hole }
+}
+
+// What `least_depth` returns, in micrometres.
+spec fn limit_of(drilled: [Extent], at: Int, placed: Map<Layer, Metres>) -> Int? {
+  require 0 <= at < drilled.size
+
+  core = drilled[at].core
+  above = drilled[..at].last_where(
+    other => other.core.hole == core.hole and placed.has(other.bottom)
+  ) else return none
+  placed[above.bottom].units + drilled_distance(above.core, core)
+}
+
+spec fn is_placed_in_hole(
+  drilled: [Extent],
+  placed: Map<Layer, Metres>,
+  other: Int,
+  at: Int,
+) -> Bool {
+  drilled[other].core.hole == drilled[at].core.hole and placed.has(drilled[other].bottom)
+}
+
 spec fn is_least_shift(
   drilled: [Extent],
   at: Size,
