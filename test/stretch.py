@@ -1,54 +1,35 @@
 #!/usr/bin/env python3
 """Publishes CORES cores with TIES ties whose loops don't add up, and checks the time and factors.
 
-Three holes have swollen or shrunken cores, and each end of a tie is picked to about 2 cm.
+Each end of a tie is picked to about 2 cm.
 """
 import os
 import random
-import subprocess
-import time
 from collections import defaultdict, deque
-from decimal import Decimal
+
+from program import metres, micrometres, rows, run, timed
+from three_holes import make_cores
 
 CORES = int(os.environ.get("CORES", 100))
 TIES = int(os.environ.get("TIES", 300))
-METRE = 1_000_000
-
-
-def run(*arguments, stdin=None):
-    command = [os.environ["PROGRAM"], "site", *arguments]
-    result = subprocess.run(command, input=stdin, capture_output=True, text=True)
-    assert (result.returncode, result.stderr) == (0, ""), (arguments, result.stderr)
-    return result.stdout
-
-
-def metres(units):
-    return f"{units // METRE}.{units % METRE:06}"
-
-
-def micrometres(text):
-    return int(Decimal(text) * METRE)
 
 
 def pick(core, true_depth):
-    offset = (true_depth - tops[core]) * lengths[core] // (9 * METRE)
-    return core, offset + random.randint(-20_000, 20_000)
+    return core, cores[core].offset_at(true_depth) + random.randint(-20_000, 20_000)
 
 
 random.seed(1)
 run("init")
-tops = [core // 3 * 10 * METRE + core % 3 * 3 * METRE for core in range(CORES)]
-lengths = [random.randint(8_800_000, 9_600_000) for _ in range(CORES)]
-for core in range(CORES):
-    options = ["--top", metres(tops[core]), "--length", metres(lengths[core])]
-    run("seal", str(core), "-", "--hole", "ABC"[core % 3], *options, stdin="offset\n0\n")
+cores = make_cores(CORES)
+for core in cores:
+    core.seal("offset\n0\n")
 
 # The tied layers are 5 cm apart or more, so that a bad pick can't swap two of them.
 overlaps = [
     (upper, lower, depth)
     for upper in range(CORES)
     for lower in range(upper + 1, min(upper + 3, CORES))
-    for depth in range(tops[lower] + 50_000, tops[upper] + 9 * METRE, 50_000)
+    for depth in range(cores[lower].top + 50_000, cores[upper].bottom, 50_000)
 ]
 random.shuffle(overlaps)
 pairs = {depth: (upper, lower) for upper, lower, depth in overlaps}
@@ -56,14 +37,10 @@ ties = [[pick(core, depth) for core in pairs[depth]] for depth in random.sample(
 for tie in ties:
     run("tie", *(f"{core}@{metres(offset)}" for core, offset in tie))
 
-start = time.monotonic()
-run("publish")
-seconds = time.monotonic() - start
-print(f"publish: {seconds:.3f} s")
-assert seconds < 5
+timed("publish", limit=5)
 
-rows = [line.split(",") for line in run("mappings").splitlines()[1:]]
-depths = {(int(core), micrometres(offset)): micrometres(depth) for core, offset, depth in rows}
+knots = rows(run("mappings"))
+depths = {(int(core), micrometres(offset)): micrometres(depth) for core, offset, depth in knots}
 points = list(depths)
 intervals = [(upper, lower) for upper, lower in zip(points, points[1:]) if upper[0] == lower[0]]
 
