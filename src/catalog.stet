@@ -35,6 +35,16 @@ pub data Core {
   index: Digest,
 } where length > 0
 
+// Refuses an offset that's below the core's bottom.
+fn Core.check_offset(self, offset: Distance) {
+  claim fails == (offset > @length)
+
+  if offset > @length {
+    point = NamedPoint { core: @name, offset }
+    fail Refused { reason: "{point} is outside its core, which is {show(@length)} m long" }
+  }
+}
+
 // A point as people write it, such as A1@8.25.
 pub data NamedPoint { core: Name, offset: Distance }
 
@@ -122,8 +132,14 @@ fn begins_with<T: Equal>(items: [T], start: [T]) -> Bool {
   start.size <= items.size and items[..start.size] == start
 }
 
-pub fn Catalog.find_core(self, name: Str) -> CoreId? {
+fn Catalog.find_core(self, name: Str) -> CoreId? {
   try @cores.find_where(core => core.name == name)
+}
+
+pub fn Catalog.core_named(self, name: Str) -> CoreId {
+  claim if @find_core(name) is some(found) { succeeds and result == found } else { fails }
+
+  @find_core(name) else fail Refused { reason: "there's no core {name}" }
 }
 
 // Sealing the very same core again is allowed, so that an interrupted command can be repeated.
@@ -157,12 +173,8 @@ pub spec fn Catalog.point_named(self, point: NamedPoint) -> Point? {
 fn Catalog.resolve(self, point: NamedPoint) -> Point {
   claim if @point_named(point) is some(found) { succeeds and result == found } else { fails }
 
-  core = @find_core(point.core) else fail Refused { reason: "there's no core {point.core}" }
-  length = @cores[core].length
-  if point.offset > length {
-    fail Refused { reason: "{point} is outside its core, which is {show(length)} m long" }
-  }
-
+  core = @core_named(point.core)
+  @cores[core].check_offset(point.offset)
   Point { core, offset: point.offset }
 }
 
@@ -296,8 +308,10 @@ pub fn Catalog.mark(
   claim if fails { identical(self, old self) }
   claim identical(self, Catalog { ..old self, marks: @marks })
 
-  core = @resolve(NamedPoint { core: name, offset: from }).core
-  end = @resolve(NamedPoint { core: name, offset: to else @cores[core].length }).offset
+  core = @core_named(name)
+  end = to else @cores[core].length
+  @cores[core].check_offset(from)
+  @cores[core].check_offset(end)
   if from >= end {
     fail Refused { reason: "there's no sediment from {show(from)} down to {show(end)}" }
   }

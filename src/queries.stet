@@ -37,7 +37,7 @@ pub fn select(
   manifest = store.manifest(version)
   end = to else manifest.bottom()
   spans = if core is some(name) {
-    id = catalog.find_core(name) else fail Refused { reason: "there's no core {name}" }
+    id = catalog.core_named(name)
     if id >= manifest.cores.size {
       fail Refused { reason: "core {name} was sealed after this version was published" }
     }
