@@ -144,18 +144,20 @@ fn run(store: Store, command: Command) -> u8 {
     :unmark(number) => print_line(commands.unmark(store, number))
     :publish => print_line(commands.publish(store))
     :locate(Query { version, core, from, to }) => {
-      (manifest, spans) = queries.select(store, version, core, from, to)
-      io.with_stdout(add => queries.locate(store, manifest, spans, add))
+      published = store.published(version)
+      spans = queries.spans_in(published, core, from, to)
+      io.with_stdout(add => queries.locate(store, published.manifest, spans, add))
     }
     :read(Query { version, core, from, to }) => {
-      (manifest, spans) = queries.select(store, version, core, from, to)
-      io.with_stdout(add => queries.read_samples(store, manifest, spans, add, report_gap))
+      published = store.published(version)
+      spans = queries.spans_in(published, core, from, to)
+      io.with_stdout(add => queries.read_samples(store, published.manifest, spans, add, report_gap))
     }
     :cores => print(listings.cores(store.catalog()))
     :ties => print(listings.ties(store.catalog()))
     :marks(Listed { version }) => print(listings.marks(store.catalog(), version))
     :versions => print(listings.versions(store.catalog()))
-    :mappings(Published { version }) => print(listings.mappings(store.published(version)))
+    :mappings(Published { version }) => print(listings.mappings(store.published(version).manifest))
     :verify => return verify(store)
   }
 

@@ -1,8 +1,9 @@
-// One published version. It holds all that a query needs, so that neither later changes to the
+// One published version's mappings and splice. They're saved, so that neither later changes to the
 // store nor later ways of aligning and splicing can change its answers.
 //
-// `publish` tells that nothing has changed by the digest of these bytes, so a new field would give
-// every existing store a needless version. That's why the catalog says which marks a version has.
+// A query with `--core` also needs the version's marks, which it takes from the catalog. They
+// aren't here because `publish` tells that nothing has changed by the digest of these bytes, so a
+// new field would give every existing store a needless version.
 import bytes { Bytes }
 import ./alignment { align, clears_holes, is_highest, meets_ties, proved_site_size }
 import ./catalog { Catalog, Core }

@@ -1,15 +1,28 @@
 // Depth queries, which translate a range of spliced depths back into ranges of the sealed files.
 import io
-import ./catalog { Name, Refused }
+import ./catalog { Name }
 import ./gaps { Gap, divide_gap }
 import ./listings { row }
 import ./manifest { Manifest }
 import ./metres { Depth, Distance, show }
 import ./one_core { spans_of_core }
 import ./samples { ByteRange, added_columns }
+import ./publication { Publication }
 import ./splice { Span }
 import ./store { CoreFile, Kind, Store }
 import ./ties { CoreId }
+
+// Returns the spans to read in a range of a version: the splice's, or else one core's. With no
+// `to`, the range runs to the bottom of the deepest core.
+pub fn spans_in(published: Publication, core: Name?, from: Depth, to: Depth?) -> List<Span> {
+  manifest = published.manifest
+  end = to else manifest.bottom()
+  if core is some(name) {
+    spans_of_core(published.core_named(name), manifest.mappings, published.marks(), from, end)
+  } else {
+    manifest.splice.within(from, end)
+  }
+}
 
 // Where the samples of one span are.
 type Piece { from_offset: Distance, to_offset: Distance, file: CoreFile, bytes: ByteRange }
@@ -20,34 +33,6 @@ fn find_piece(store: Store, manifest: Manifest, core: CoreId, span: Span) -> Pie
   file = store.open(manifest.cores[core])
   bytes = file.index.byte_range(from_offset, to_offset, block => file.load(block))
   Piece { from_offset, to_offset, file, bytes }
-}
-
-// Returns a version, and the spans to read in a range of it: the splice's, or else one core's. With
-// no `to`, the range runs to the bottom of the deepest core.
-pub fn select(
-  store: Store,
-  number: Int?,
-  core: Name?,
-  from: Depth,
-  to: Depth?,
-) -> (Manifest, List<Span>) {
-  // The catalog is read once, so that the marks are this version's even if another is published.
-  catalog = store.catalog()
-  version = catalog.version(number)
-  manifest = store.manifest(version)
-  end = to else manifest.bottom()
-  spans = if core is some(name) {
-    id = catalog.core_named(name)
-    if id >= manifest.cores.size {
-      fail Refused { reason: "core {name} was sealed after this version was published" }
-    }
-
-    spans_of_core(id, manifest.mappings, catalog.marks_in(version), from, end)
-  } else {
-    manifest.splice.within(from, end)
-  }
-
-  (manifest, spans)
 }
 
 const locate_columns: List<Text> = [

@@ -5,8 +5,9 @@ import bytes
 import file_trees
 import io
 import sha256
-import ./catalog { Catalog, Core, Digest, Refused, Version }
+import ./catalog { Catalog, Core, Digest, Refused }
 import ./manifest { Manifest }
+import ./publication { Publication }
 import ./samples { Block, Index }
 
 pub type Store { folder: Path }
@@ -142,11 +143,12 @@ fn Store.get(self, kind: Kind, digest: Digest) -> List<u8> {
 }
 
 // Returns the latest version if there's no number.
-pub fn Store.published(self, number: Int?) -> Manifest { @manifest(@catalog().version(number)) }
-
-pub fn Store.manifest(self, version: Version) -> Manifest {
-  bytes.try_decode<Manifest>(@get(:manifest, version.manifest))
+pub fn Store.published(self, number: Int?) -> Publication {
+  catalog = @catalog()
+  version = catalog.version(number)
+  manifest = bytes.try_decode<Manifest>(@get(:manifest, version.manifest))
     else fail damaged(:manifest, version.manifest)
+  Publication { catalog, version, manifest }
 }
 
 pub fn Store.index(self, core: Core) -> Index {
