@@ -12,32 +12,32 @@ pub fn Splice.within(self, from: Depth, to: Depth) -> List<Span> {
   claim every i in 1..result.size { result[i - 1].bottom == result[i].top }
 
   // It agrees with the splice on where each depth comes from.
-  claim every part in result {
-    any span in @spans { is_part_of(part, span) }
+  claim every cut in result {
+    any span in @spans { is_cut_from(cut, span) }
   }
 
-  var parts = List<Span>(), reached = from
+  var cuts = List<Span>(), reached = from
   for at, span in @spans {
     invariant reached >= span_top(@spans, at) or reached >= to
-    invariant if parts.is_empty() {
+    invariant if cuts.is_empty() {
       reached == from
     } else {
-      parts[0].top == from and parts[parts.size - 1].bottom == reached and from < reached <= to
+      cuts[0].top == from and cuts[cuts.size - 1].bottom == reached and from < reached <= to
     }
 
     bottom = min(span.bottom, to)
     if reached < bottom {
       starts_at_tie = span.starts_at_tie and reached == span.top
-      parts.push(Span { top: reached, bottom, core: span.core, starts_at_tie })
+      cuts.push(Span { top: reached, bottom, core: span.core, starts_at_tie })
       reached = bottom
     }
   }
 
-  parts
+  cuts
 }
 
-spec fn is_part_of(part: Span, span: Span) -> Bool {
-  part.core == span.core and span.top <= part.top and part.bottom <= span.bottom
+spec fn is_cut_from(cut: Span, span: Span) -> Bool {
+  cut.core == span.core and span.top <= cut.top and cut.bottom <= span.bottom
 }
 
 // Whatever range a query cuts from a piece, its offsets hold no sample that's excluded.
@@ -48,8 +48,8 @@ pub proof fn holds_no_excluded_sample(
   mappings: [Mapping],
   marks: [Mark],
 ) {
-  require is_honest(span, mappings, marks) and is_part_of(cut, span)
-  require every mark in marks { is_mapped(mark, mappings) }
+  require is_honest(span, mappings, marks) and is_cut_from(cut, span)
+  require every mark in marks { is_mark_mapped(mark, mappings) }
   claim if cut.core is some(id) { id < mappings.size and cut.bottom <= mappings[id].bottom() }
   claim if cut.core is some(id)
       and mappings[id].offset_at(cut.top) <= sample < mappings[id].offset_at(cut.bottom) {

@@ -22,7 +22,7 @@ pub spec fn is_reached(depth: Depth, mappings: [Mapping]) -> Bool {
   any mapping in mappings { mapping.top() <= depth < mapping.bottom() }
 }
 
-// Divides a gap in the splice into the fewest stretches that are each of one kind.
+// Divides a gap in the splice into the fewest gaps that are each of one kind.
 pub fn divide_gap(mappings: [Mapping], top: Depth, bottom: Depth) -> List<Gap> {
   require top < bottom
   claim result.size > 0 and result[0].top == top and result[result.size - 1].bottom == bottom

@@ -46,8 +46,8 @@ fn interpolate(upper: Knot, lower: Knot, offset: Distance) -> Depth {
 
   rise = (lower.depth - upper.depth).units
   run = (lower.offset - upper.offset).units
-  part = rise.mul_div((offset - upper.offset).units, run, :floor) else panic("it's at most `rise`")
-  upper.depth + Metres.units(part)
+  gain = rise.mul_div((offset - upper.offset).units, run, :floor) else panic("it's at most `rise`")
+  upper.depth + Metres.units(gain)
 }
 
 pub fn Mapping.depth_at(self, offset: Distance) -> Depth {

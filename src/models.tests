@@ -104,7 +104,7 @@ fn all_loops(intervals: [(Point, Point)], ties: [Tie]) -> List<List<Way>> {
 pub type Line = List<(Int, Int)>
 
 // A piece, or a gap if it has no core. Its depths are in micrometres.
-pub data Stretch {
+pub data ModelSpan {
   top: Int,
   bottom: Int,
   core: CoreId?,
@@ -212,72 +212,71 @@ fn Layout.in_parts(self) -> (Layout, List<CoreId>) {
 }
 
 // The splice down to the deepest core's bottom, worked out afresh at every knot and every mark.
-pub fn Layout.splice(self) -> List<Stretch> {
+pub fn Layout.splice(self) -> List<ModelSpan> {
   (parts, owners) = @in_parts()
   routed = parts.unmarked_splice()
   ids = List.filled_by(@lines.size, id => CoreId(id))
   depths = Set.of(ids.flat_map(id => @marked_line(id).map(knot => knot.1)) + [0]).keys().sorted()
-  var stretches = List<Stretch>()
+  var spans = List<ModelSpan>()
   for i in 1..depths.size {
     (top, bottom) = (depths[i - 1], depths[i])
     preferences = @marks.filter(mark => {
       mark.kind == :prefer and @covers(mark, top) and not @excludes(mark.core, top)
     })
 
-    part = routed.first_where(stretch => top < stretch.bottom)?.core
+    part = routed.first_where(span => top < span.bottom)?.core
     core = preferences.max_by(mark => mark.number)?.core else part.map(id => owners[id])
     is_excluded = core is none and ids.any(id => @top(id) <= top < @bottom(id))
-    if edit stretches.last() is some(last)
-        and (last.core, last.is_excluded) == (core, is_excluded) {
+    if edit spans.last() is some(last) and (last.core, last.is_excluded) == (core, is_excluded) {
       last.bottom = bottom
       continue
     }
 
-    above = stretches.last()?.core
+    above = spans.last()?.core
     points = ids.filter(id => id == above).flat_map(id => @tied_points(id))
     layer = @explore(points.filter(point => @depth(point) == top), may_descend: false)
     starts_at_tie = layer.any(point => point.core == core)
-    stretches.push(Stretch { top, bottom, core, starts_at_tie, is_excluded })
+    spans.push(ModelSpan { top, bottom, core, starts_at_tie, is_excluded })
   }
 
-  stretches
+  spans
 }
 
 // One core from its top to its bottom, worked out afresh at every knot and every mark.
-pub fn Layout.alone(self, id: CoreId) -> List<Stretch> {
+pub fn Layout.alone(self, id: CoreId) -> List<ModelSpan> {
   line = @marked_line(id)
-  var stretches = List<Stretch>()
+  var spans = List<ModelSpan>()
   for i in 1..line.size {
     (top, bottom) = (line[i - 1].1, line[i].1)
     is_excluded = @excludes(id, top)
-    if edit stretches.last() is some(last) and last.is_excluded == is_excluded {
+    if edit spans.last() is some(last) and last.is_excluded == is_excluded {
       last.bottom = bottom
     } else {
       core: CoreId? = if is_excluded { none } else { id }
-      stretches.push(Stretch { top, bottom, core, starts_at_tie: false, is_excluded })
+      spans.push(ModelSpan { top, bottom, core, starts_at_tie: false, is_excluded })
     }
   }
 
-  stretches
+  spans
 }
 
 // The splice that there is with no marks, worked out afresh at every knot's depth.
-pub fn Layout.unmarked_splice(self) -> List<Stretch> {
+pub fn Layout.unmarked_splice(self) -> List<ModelSpan> {
   depths = Set.of(@lines.flat_map(line => line.map(knot => knot.1)) + [0]).keys().sorted()
-  var stretches = List<Stretch>(), current: CoreId? = none
+  var spans = List<ModelSpan>(), current: CoreId? = none
   for i in 1..depths.size {
     (top, bottom) = (depths[i - 1], depths[i])
     (core, starts_at_tie) = @choose(current, top)
     if i > 1 and core == current {
-      stretches[stretches.size - 1].bottom = bottom
+      spans[spans.size - 1].bottom = bottom
     } else {
-      stretches.push(Stretch { top, bottom, core, starts_at_tie })
+      spans.push(ModelSpan { top, bottom, core, starts_at_tie })
     }
 
     current = core
   }
 
-  stretches
+  spans
 }
 
 // Returns the core to read from this depth on, and whether a tie leads to it from `current`.

@@ -9,13 +9,13 @@ pub data Part { core: CoreId, top: Depth, bottom: Depth } where top < bottom
 
 pub spec fn Part.has(self, depth: Depth) -> Bool { @top <= depth < @bottom }
 
-pub spec fn is_mapped(mark: Mark, mappings: [Mapping]) -> Bool {
+pub spec fn is_mark_mapped(mark: Mark, mappings: [Mapping]) -> Bool {
   mark.core < mappings.size and mark.to <= mappings[mark.core].length()
 }
 
 // Whether a mark's sediment lies at this depth.
 pub spec fn covers(mark: Mark, depth: Depth, mappings: [Mapping]) -> Bool {
-  is_mapped(mark, mappings)
+  is_mark_mapped(mark, mappings)
     and mappings[mark.core].depth_at(mark.from) <= depth < mappings[mark.core].depth_at(mark.to)
 }
 
@@ -30,7 +30,7 @@ pub spec fn is_usable(core: CoreId, depth: Depth, mappings: [Mapping], marks: [M
 
 // The sediment that a mark covers.
 pub fn Part.marked(mark: Mark, mappings: [Mapping]) -> Part {
-  proved require is_mapped(mark, mappings)
+  proved require is_mark_mapped(mark, mappings)
   claim never panics
   claim terminates
   claim result.core == mark.core
@@ -51,16 +51,16 @@ spec fn are_parts_of(core: Int, parts: [Part]) -> Bool {
   }
 }
 
-spec fn reach(parts: [Part], depth: Depth) -> Bool {
+spec fn any_has(parts: [Part], depth: Depth) -> Bool {
   any part in parts { part.has(depth) }
 }
 
 pub spec fn Usable.has(self, core: CoreId, depth: Depth) -> Bool {
-  core < @by_core.size and reach(@by_core[core], depth)
+  core < @by_core.size and any_has(@by_core[core], depth)
 }
 
 pub fn Usable.of(mappings: [Mapping], marks: [Mark]) -> Usable {
-  proved require every mark in marks { is_mapped(mark, mappings) }
+  proved require every mark in marks { is_mark_mapped(mark, mappings) }
   claim never panics
   claim terminates
   claim result.core_count() == mappings.size
@@ -77,7 +77,7 @@ pub fn Usable.of(mappings: [Mapping], marks: [Mark]) -> Usable {
     // The parts are just what the marks so far leave usable.
     invariant every core, parts in by_core {
       every depth: Depth {
-        reach(parts, depth) == is_usable(core, depth, mappings, marks[..done])
+        any_has(parts, depth) == is_usable(core, depth, mappings, marks[..done])
       }
     }
 
@@ -92,7 +92,7 @@ fn whole(core: CoreId, mapping: Mapping) -> List<Part> {
   claim never panics
   claim are_parts_of(core, result)
   claim every depth: Depth {
-    reach(result, depth) == (mapping.top() <= depth < mapping.bottom())
+    any_has(result, depth) == (mapping.top() <= depth < mapping.bottom())
   }
 
   [Part { core, top: mapping.top(), bottom: mapping.bottom() }]
@@ -103,7 +103,7 @@ fn without(parts: [Part], cut: Part) -> List<Part> {
   claim never panics
   claim are_parts_of(cut.core, result)
   claim every depth: Depth {
-    reach(result, depth) == (reach(parts, depth) and not cut.has(depth))
+    any_has(result, depth) == (any_has(parts, depth) and not cut.has(depth))
   }
 
   var kept = List<Part>()

@@ -22,13 +22,14 @@ pub type Routes {
 
 pub spec fn Routes.core_count(self) -> Int { @by_core.size }
 
-spec fn is_mapped(point: Point, mappings: [Mapping]) -> Bool {
+spec fn is_point_mapped(point: Point, mappings: [Mapping]) -> Bool {
   point.core < mappings.size and point.offset <= mappings[point.core].length()
 }
 
 pub spec fn can_route(mappings: [Mapping], ties: [Tie]) -> Bool {
-  2 * ties.size <= max_points
-    and every tie in ties { is_mapped(tie.a, mappings) and is_mapped(tie.b, mappings) }
+  2 * ties.size <= max_points and every tie in ties {
+    is_point_mapped(tie.a, mappings) and is_point_mapped(tie.b, mappings)
+  }
 }
 
 pub fn Routes.of(mappings: [Mapping], ties: [Tie], usable: Usable) -> Routes {

@@ -52,12 +52,12 @@ pub fn Site.ties(self) -> List<Tie> {
 }
 
 // A mark from one pick down to another offset of its core.
-pub data Marking { kind: MarkKind, pick: Pick, other_offset: u8 }
+pub data PickedMark { kind: MarkKind, pick: Pick, other_offset: u8 }
 
-// The markings that would be accepted, since they aren't empty.
-pub fn Site.marks(self, markings: [Marking]) -> List<Mark> {
+// The picked marks that would be accepted, since they aren't empty.
+pub fn Site.marks(self, picked_marks: [PickedMark]) -> List<Mark> {
   var marks = List<Mark>()
-  for Marking { kind, pick, other_offset } in markings {
+  for PickedMark { kind, pick, other_offset } in picked_marks {
     (a, b) = (@point(pick), @point(Pick { ..pick, offset: other_offset }))
     if a != b {
       made = mark(kind, a.core, min(a.offset, b.offset), max(a.offset, b.offset))

@@ -3,7 +3,7 @@ import bytes { Bytes }
 import ./mapping { Mapping, cuts_exactly, keeps_order }
 import ./marks { Mark, are_in_order }
 import ./metres { Depth, Distance, end_of_scale }
-import ./parts { Part, Usable, covers, is_mapped, is_usable }
+import ./parts { Part, Usable, covers, is_mark_mapped, is_usable }
 import ./routes { Routes, can_route }
 import ./ties { CoreId, Tie, is_tied }
 
@@ -39,7 +39,7 @@ pub proof fn has_one_source(splice: Splice, depth: Depth) {
 
 pub fn Splice.derive(mappings: [Mapping], ties: [Tie], marks: [Mark]) -> Splice {
   proved require can_route(mappings, ties) and are_in_order(marks)
-  proved require every mark in marks { is_mapped(mark, mappings) }
+  proved require every mark in marks { is_mark_mapped(mark, mappings) }
   claim never panics
   claim terminates
   claim every span in result.spans { is_honest(span, mappings, marks) }

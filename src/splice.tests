@@ -2,8 +2,8 @@ import ./alignment { align }
 import ./catalog { Core }
 import ./gaps { divide_gap }
 import ./metres { show }
-import ./models { Layout, Stretch }
-import ./sites { Drilled, Marking, Pick, Site, core, mark, tie }
+import ./models { Layout, ModelSpan }
+import ./sites { Drilled, Pick, PickedMark, Site, core, mark, tie }
 
 // Shows each span's top and core, with = in front if a tie joins it on.
 fn spliced(cores: [Core], ties: [Tie], marks: [Mark] = []) -> Text {
@@ -123,20 +123,20 @@ test "the splice leaves a core only at its bottom, at a tie or, if it's untied, 
 }
 
 // Returns a site's layout, and its splice down to the deepest core's bottom.
-fn laid_out(site: Site, marks: [Mark] = []) -> (Layout, List<Stretch>) {
+fn laid_out(site: Site, marks: [Mark] = []) -> (Layout, List<ModelSpan>) {
   ties = site.ties()
   mappings = align(site.cores(), ties)
   deepest = mappings.map(mapping => mapping.bottom()).max() else panic("a site has cores")
   lines = mappings.map(mapping => mapping.knots.map(knot => (knot.offset.units, knot.depth.units)))
-  var stretches = List<Stretch>()
+  var spans = List<ModelSpan>()
   for Span { top, bottom, core, starts_at_tie } in Splice.derive(mappings, ties, marks)
       .within(0, deepest) {
     if core is not none {
-      stretches.push(Stretch { top: top.units, bottom: bottom.units, core, starts_at_tie })
+      spans.push(ModelSpan { top: top.units, bottom: bottom.units, core, starts_at_tie })
       continue
     }
 
-    stretches.extend(divide_gap(mappings, top, bottom).map(gap => Stretch {
+    spans.extend(divide_gap(mappings, top, bottom).map(gap => ModelSpan {
       top: gap.top.units,
       bottom: gap.bottom.units,
       core,
@@ -145,7 +145,7 @@ fn laid_out(site: Site, marks: [Mark] = []) -> (Layout, List<Stretch>) {
     }))
   }
 
-  (Layout { lines, ties, marks }, stretches)
+  (Layout { lines, ties, marks }, spans)
 }
 
 test "the splice picks the cores that a slow model does" (
@@ -153,18 +153,18 @@ test "the splice picks the cores that a slow model does" (
   picks: [(Pick, Pick); 16],
 ) {
   site = Site { drilled: drilled[..each(3, 8)], picks: picks[..each(0, 2, 5, 16)] }
-  (layout, stretches) = laid_out(site)
-  expect stretches == layout.unmarked_splice()
+  (layout, spans) = laid_out(site)
+  expect spans == layout.unmarked_splice()
 }
 
 test "marks steer the splice as they do a slow model's" (
   drilled: [Drilled; 8],
   picks: [(Pick, Pick); 16],
-  markings: [Marking; 16],
+  picked_marks: [PickedMark; 16],
 ) {
   site = Site { drilled: drilled[..each(3, 8)], picks: picks[..each(2, 16)] }
-  (layout, stretches) = laid_out(site, site.marks(markings[..each(3, 16)]))
-  expect stretches == layout.splice()
+  (layout, spans) = laid_out(site, site.marks(picked_marks[..each(3, 16)]))
+  expect spans == layout.splice()
 }
 
 // A jump that no tie vouches for may skip sediment, or read it twice.
@@ -172,20 +172,19 @@ test "the splice never jumps between cores where ties could have led it deeper" 
   drilled: [Drilled; 8],
   picks: [(Pick, Pick); 16],
 ) {
-  (layout, stretches) = laid_out(Site { drilled: drilled[..], picks: picks[..each(5, 16)] })
-  for at, stretch in stretches {
-    core = stretch.core else continue
-    joined =
-      stretches[at + 1..].find_where(below => not below.starts_at_tie) else stretches.size - at - 1
-    var end = layout.reach(core, stretch.top)
+  (layout, spans) = laid_out(Site { drilled: drilled[..], picks: picks[..each(5, 16)] })
+  for at, span in spans {
+    core = span.core else continue
+    joined = spans[at + 1..].find_where(below => not below.starts_at_tie) else spans.size - at - 1
+    var end = layout.reach(core, span.top)
     if not layout.is_tied(core) {
       for other in 0..layout.lines.size {
-        if layout.is_tied(other) and layout.top(other) > stretch.top {
+        if layout.is_tied(other) and layout.top(other) > span.top {
           end = min(end, layout.top(other))
         }
       }
     }
 
-    expect stretches[at + joined].bottom == end
+    expect spans[at + joined].bottom == end
   }
 }

@@ -10,11 +10,11 @@
 // to the next, and touches only the layers that an event affects.
 part of alignment
 
-// Stretches count in parts of 1, and depths in parts of a micrometre. The parts are so fine that a
-// whole site's rounding errors add up to far less than a micrometre.
-const parts: i128 = 1 << 64
+// Stretches and depths are counted in ticks, and a stretch of 1 or a depth of a micrometre is this
+// many. Ticks are so fine that a whole site's rounding errors add up to far less than a micrometre.
+const ticks_per_unit: i128 = 1 << 64
 
-type Fine = i128 where 0 <= it <= end_of_scale.units * parts
+type Fine = i128 where 0 <= it <= end_of_scale.units * ticks_per_unit
 type Rate = Int where 0 <= it <= end_of_scale.units
 
 // One of the two ways in which an interval keeps a layer down.
@@ -81,7 +81,9 @@ fn Layers.even_depths(self, rough: [Metres]) -> List<Metres> {
 
 // Rounds down, but first adds more than any error, so that a depth that's a whole micrometre stays
 // one. The margin is no simple fraction of a micrometre, so no exact depth lands on its edge.
-fn rounded(depth: Fine) -> Metres { Metres.units(Int((depth + 1_000_000_000_000_000) / parts)) }
+fn rounded(depth: Fine) -> Metres {
+  Metres.units(Int((depth + 1_000_000_000_000_000) / ticks_per_unit))
+}
 
 fn Forest.of(layers: Layers, rough: [Metres]) -> Forest {
   proved require layers.fit(rough) and layers.are_least(rough)
@@ -90,7 +92,7 @@ fn Forest.of(layers: Layers, rough: [Metres]) -> Forest {
   claim result.is_sound(layers, no_limit())
 
   Forest {
-    descents: rough.map(depth => Descent { end: depth.units * parts, rate: 0 }),
+    descents: rough.map(depth => Descent { end: depth.units * ticks_per_unit, rate: 0 }),
     holders: List.filled_by(rough.size, layer => layers.push_onto(layer, rough)),
     settled: Map(),
     ranks: proof_only(Labels { of: rough.map(depth => depth.units) }),
@@ -127,11 +129,11 @@ fn Forest.slack(self, link: Link) -> Slack {
   (from, to) = (@descents[link.from()], @descents[link.to()])
   (rate, shortfall, length) = (from.rate - to.rate, from.end - to.end, link.interval.length.units)
   if not link.is_pull {
-    Slack { rate, shortfall: shortfall + length * parts }
+    Slack { rate, shortfall: shortfall + length * ticks_per_unit }
   } else if @settled.get(link.interval) is some(gain) {
-    Slack { rate, shortfall: shortfall - length * parts - gain }
+    Slack { rate, shortfall: shortfall - length * ticks_per_unit - gain }
   } else {
-    Slack { rate: rate + length, shortfall: shortfall - length * parts }
+    Slack { rate: rate + length, shortfall: shortfall - length * ticks_per_unit }
   }
 }
 

@@ -19,12 +19,12 @@ pub spec fn is_tied(core: CoreId, ties: [Tie]) -> Bool {
 
 // Some points, each with its layer's rank, which grows with depth.
 pub spec data Ranked { point: Point, rank: Int }
-pub spec data Ranking { marks: List<Ranked> }
+pub spec data Ranking { entries: List<Ranked> }
 
 // Each point has one rank, and the layers of each core are in their order.
 pub spec fn Ranking.keeps_order(self) -> Bool {
-  every upper in @marks {
-    upper.rank >= 0 and every lower in @marks {
+  every upper in @entries {
+    upper.rank >= 0 and every lower in @entries {
       if upper.point.core == lower.point.core {
         (upper.point.offset < lower.point.offset) == (upper.rank < lower.rank)
       }
@@ -33,8 +33,8 @@ pub spec fn Ranking.keeps_order(self) -> Bool {
 }
 
 pub spec fn Ranking.is_one_layer(self, a: Point, b: Point) -> Bool {
-  any first in @marks {
-    first.point == a and any second in @marks { second.point == b and second.rank == first.rank }
+  any first in @entries {
+    first.point == a and any second in @entries { second.point == b and second.rank == first.rank }
   }
 }
 

@@ -3,7 +3,7 @@ import server/scenarios { CommandResult, run_command, write_file }
 import ../main { expect_refusal, output, rows_of, samples_given, with_store }
 import ../marks { Mark, MarkKind }
 import ../metres { Distance, Metres, show }
-import ../models { Layout, Line, Stretch, is_consistent }
+import ../models { Layout, Line, ModelSpan, is_consistent }
 import ../ties { CoreId, Point, Tie }
 
 type Small = Int where 0 <= it <= 4
@@ -160,7 +160,7 @@ test "ties are accepted and refused as a model's are, whatever has been retracte
 // it if that's in the range, and in one of the model's pieces of that core.
 fn expected_samples(
   layout: Layout,
-  pieces: [Stretch],
+  pieces: [ModelSpan],
   from: Int,
   to: Int,
 ) -> List<(Int, Text, Int)> {
@@ -182,15 +182,15 @@ fn expected_samples(
 }
 
 // The kind, top, bottom and core of each of the model's pieces and gaps, cut to fit a range.
-fn expected_places(stretches: [Stretch], from: Int, to: Int) -> List<List<Text>> {
+fn expected_places(spans: [ModelSpan], from: Int, to: Int) -> List<List<Text>> {
   var places = List<List<Text>>()
-  for stretch in stretches {
-    (top, bottom) = (max(stretch.top, from), min(stretch.bottom, to))
+  for span in spans {
+    (top, bottom) = (max(span.top, from), min(span.bottom, to))
     if top >= bottom { continue }
-    is_tie = stretch.starts_at_tie and top == stretch.top
-    gap_kind = if stretch.is_excluded { "excluded" } else { "gap" }
-    kind = if stretch.core is none { gap_kind } else if is_tie { "tie" } else { "piece" }
-    core = stretch.core.map(id => "{id}") else ""
+    is_tie = span.starts_at_tie and top == span.top
+    gap_kind = if span.is_excluded { "excluded" } else { "gap" }
+    kind = if span.core is none { gap_kind } else if is_tie { "tie" } else { "piece" }
+    core = span.core.map(id => "{id}") else ""
     places.push([kind, show(Metres.units(top)), show(Metres.units(bottom)), core])
   }
 
@@ -205,8 +205,8 @@ fn expect_queries(
   core: CoreId? = none,
 ) -> (Text, CommandResult) {
   var options = "--version {rows_of("versions").size} --from {from}"
-  var stretches = if core is some(id) { layout.alone(id) } else { layout.splice() }
-  bottom = stretches.last()?.bottom else 0
+  var spans = if core is some(id) { layout.alone(id) } else { layout.splice() }
+  bottom = spans.last()?.bottom else 0
   var end = bottom
   if to is some(metres) {
     options += " --to {metres}"
@@ -216,10 +216,10 @@ fn expect_queries(
   if core is some(id) {
     options += " --core {id}"
   } else {
-    stretches.push(Stretch { top: bottom, bottom: end, core: none, starts_at_tie: false })
+    spans.push(ModelSpan { top: bottom, bottom: end, core: none, starts_at_tie: false })
   }
 
-  places = expected_places(stretches, from * 1_000_000, end)
+  places = expected_places(spans, from * 1_000_000, end)
   expect rows_of("locate {options}").map(row => copy row[..4]) == places
 
   query = "s read {options}"
@@ -235,7 +235,7 @@ fn expect_queries(
   })
 
   expect answer.exit_code == 0
-  expect samples == expected_samples(layout, stretches, from * 1_000_000, end)
+  expect samples == expected_samples(layout, spans, from * 1_000_000, end)
   expect answer.stderr == gaps.join("")
   (query, answer)
 }

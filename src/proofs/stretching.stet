@@ -20,7 +20,7 @@ spec fn missing(set: BitSet, count: Int) -> Int {
 }
 
 // An allowance that even the shortest interval can't use up.
-spec fn no_limit() -> Int { end_of_scale.units * parts }
+spec fn no_limit() -> Int { end_of_scale.units * ticks_per_unit }
 
 spec fn Forest.rate_at(self, layer: Int) -> Int { @descents.get(layer)?.rate else 0 }
 spec fn Forest.end_at(self, layer: Int) -> Int { @descents.get(layer)?.end else 0 }
@@ -36,7 +36,7 @@ spec fn Forest.rate_of(self, link: Link) -> Int {
 }
 
 spec fn Forest.shortfall_of(self, link: Link) -> Int {
-  length = link.interval.length.units * parts
+  length = link.interval.length.units * ticks_per_unit
   own = if link.is_pull { -length - (@settled.get(link.interval) else 0) } else { length }
   @end_at(link.from()) - @end_at(link.to()) + own
 }
@@ -65,7 +65,7 @@ spec fn Forest.is_held(self, layers: Layers, layer: Int) -> Bool {
         and link.to() == layer
         and @rank_at(link.from()) < @rank_at(layer)
         and @rate_of(link) == 0
-        and @shortfall_of(link) >= -parts
+        and @shortfall_of(link) >= -ticks_per_unit
     } else {
       @end_at(layer) == 0 and @rate_at(layer) == 0
     }
@@ -290,7 +290,8 @@ proof fn held_near_top(forest: Forest, layers: Layers, region: Region, layer: In
   require forest.is_forest(layers), layers.encloses(region), region.layers.has(layer)
 
   spec above = region.layers.count(other => forest.rank_at(other) < forest.rank_at(layer))
-  claim forest.rate_at(layer) <= above * longest and forest.end_at(layer) <= above * longest * parts
+  claim forest.rate_at(layer) <= above * longest
+    and forest.end_at(layer) <= above * longest * ticks_per_unit
 
   decreases forest.rank_at(layer)
 
@@ -445,7 +446,8 @@ proof fn hanging_fits(forest: Forest, layers: Layers, event: Event, moved: BitSe
   site = Region { layers: range_list(0, size) }
   prove every layer in 0..size { site.layers[layer] == layer and site.layers.has(layer) }
   prove every layer in 0..size {
-    forest.rate_at(layer) <= size * longest and forest.end_at(layer) <= size * longest * parts
+    forest.rate_at(layer) <= size * longest
+      and forest.end_at(layer) <= size * longest * ticks_per_unit
   } by {
     held_near_top(forest, layers, site, layer)
   }

@@ -64,51 +64,51 @@ pub spec fn Points.are_ranked(self, ties: [Tie], ranks: [Int]) -> Bool {
 // More than any offset, in micrometres.
 const rank_spacing = 200_000_000_000
 
-// Ranks every point, whether or not it's marked, by the last mark above it and the distance below.
-spec fn rank_by(marks: [Ranked], point: Point) -> Int {
+// Ranks every point, even one with no entry, by the last entry above it and the distance below.
+spec fn rank_by(entries: [Ranked], point: Point) -> Int {
   claim result >= point.offset.units
 
-  mark = marks.last() else return point.offset.units
-  others = rank_by(marks[..marks.size - 1], point)
-  if mark.point.core != point.core or mark.point.offset > point.offset { return others }
-  max(others, (mark.rank + 1) * rank_spacing + point.offset.units - mark.point.offset.units)
+  entry = entries.last() else return point.offset.units
+  others = rank_by(entries[..entries.size - 1], point)
+  if entry.point.core != point.core or entry.point.offset > point.offset { return others }
+  max(others, (entry.rank + 1) * rank_spacing + point.offset.units - entry.point.offset.units)
 }
 
-proof fn rank_grows(marks: [Ranked], upper: Point, lower: Point) {
+proof fn rank_grows(entries: [Ranked], upper: Point, lower: Point) {
   require upper.core == lower.core, upper.offset < lower.offset
-  claim rank_by(marks, upper) < rank_by(marks, lower)
+  claim rank_by(entries, upper) < rank_by(entries, lower)
 
-  if marks.size > 0 { rank_grows(marks[..marks.size - 1], upper, lower) }
+  if entries.size > 0 { rank_grows(entries[..entries.size - 1], upper, lower) }
 }
 
 proof fn one_layer_has_one_rank(ranking: Ranking, a: Point, b: Point) {
   require ranking.keeps_order(), ranking.is_one_layer(a, b)
-  claim rank_by(ranking.marks, a) == rank_by(ranking.marks, b)
+  claim rank_by(ranking.entries, a) == rank_by(ranking.entries, b)
 
-  prove every mark in ranking.marks {
-    rank_by(ranking.marks, mark.point) == (mark.rank + 1) * rank_spacing
+  prove every entry in ranking.entries {
+    rank_by(ranking.entries, entry.point) == (entry.rank + 1) * rank_spacing
   }
 }
 
 pub spec fn Points.ranks_by(self, ranking: Ranking) -> [Int] {
-  @all.map(point => rank_by(ranking.marks, point))
+  @all.map(point => rank_by(ranking.entries, point))
 }
 
 pub proof fn ranking_ranks_points(points: Points, ties: [Tie], ranking: Ranking) {
   require ranking.fits(ties)
   claim points.are_ranked(ties, points.ranks_by(ranking))
 
-  marks = ranking.marks
-  prove every tie in ties { rank_by(marks, tie.a) == rank_by(marks, tie.b) } by {
+  entries = ranking.entries
+  prove every tie in ties { rank_by(entries, tie.a) == rank_by(entries, tie.b) } by {
     one_layer_has_one_rank(ranking, tie.a, tie.b)
   }
 
   prove every at in 0..points.all.size {
     if points.continues(at) {
-      rank_by(marks, points.all[at]) < rank_by(marks, points.all[at + 1])
+      rank_by(entries, points.all[at]) < rank_by(entries, points.all[at + 1])
     }
   } by {
-    rank_grows(marks, points.all[at], points.all[at + 1])
+    rank_grows(entries, points.all[at], points.all[at + 1])
   }
 }
 
@@ -118,10 +118,10 @@ proof fn level_ranks_allow(points: Points, ties: [Tie], ranks: [Int], a: Int, b:
   claim ties_allow(ties, points.all[a], points.all[b])
 
   size = points.all.size
-  marks = range_list(0, size).map(at => Ranked { point: points.all[at], rank: ranks[at] })
-  ranking = Ranking { marks }
+  entries = range_list(0, size).map(at => Ranked { point: points.all[at], rank: ranks[at] })
+  ranking = Ranking { entries }
   prove every at in 0..size {
-    marks[at].point == points.all[at] and marks[at].rank == ranks[at]
+    entries[at].point == points.all[at] and entries[at].rank == ranks[at]
   }
 
   prove every lower in 0..size {
@@ -247,7 +247,7 @@ proof fn searches_decide(
 pub proof fn no_ties_agree() {
   claim ties_agree([])
 
-  prove Ranking { marks: [] }.fits([])
+  prove Ranking { entries: [] }.fits([])
 }
 
 // The two terms that the claims use for the rule mean the same.
