@@ -1,5 +1,5 @@
-// Slow, plain versions of the rules in NOTES.md, for other modules' tests to compare against. They
-// mustn't call the code that they check.
+// Slow, plain versions of the rules in README.md and NOTES.md, for other modules' tests to compare
+// against. They mustn't call the code that they check.
 import ./marks { Mark }
 import ./ties { CoreId, Point, Tie }
 
