@@ -11,8 +11,8 @@ README.md explains the words that these rules use.
 4. Each spliced depth comes from exactly one core or is a declared gap, and it's a gap only if no
    usable sediment reaches it.
 5. A query gives me every spliced sample in its range, once, and no others. With `--core`, it gives
-   every usable sample of that core in its range instead, each with the depth and values that it has
-   in the splice. Neither kind gives or points to a sample that the version excludes.
+   every usable sample of that core in its range instead. A sample has the same depth and values
+   either way, and no query gives or points to one that the version excludes.
 6. A published version always gives the same answers: whatever I seal, tie or mark later, however I
    write the store's path, and on a read-only disk. If its files are damaged, I'm told so.
 7. A command that fails, crashes or runs beside another makes all of its change or none.

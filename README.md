@@ -29,8 +29,9 @@ You need the Stet toolchain. Run these commands in this project's folder:
 
 Run the examples in order, in an empty folder, since each goes on from the one before it. This one
 makes a store named `site`, and adds a core from each of two holes. Adding a core is called
-**sealing** it, because it can never be changed afterward. The example then ties the point 7 m down
-A1 to the point 2 m down B1, and publishes version 1.
+**sealing** it, because it can never be changed or removed, even if its file, top or length was
+wrong. The example then ties the point 7 m down A1 to the point 2 m down B1, and publishes
+version 1.
 
     printf 'offset,density\n0,1.1\n4,1.3\n8,1.5\n' > a1.csv
     printf 'offset,density\n1,1.4\n3,1.5\n7,1.7\n' > b1.csv
